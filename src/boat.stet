@@ -1,0 +1,85 @@
+// A boat's voyage, and the wake that it leaves.
+import math { pi }
+import ./geometry { Point, direction }
+import ./water { Crest, Fix, Side }
+
+// Time is counted in ticks from the start of the voyages, and ends when the picture is taken.
+pub const tick_seconds = 0.5
+pub const photo_tick = 320
+pub type Tick = Int where 0 <= it <= photo_tick
+
+// How long a ripple lasts. The water can only be shown once the voyages are that old, since until
+// then it would hold ripples from before them.
+pub const wake_ticks = 180
+pub type ShownTick = Int where wake_ticks <= it <= photo_tick
+
+// 15 km/h, in meters a second.
+pub const speed_limit = 15.0 / 3.6
+
+// A change of course by `angle` radians clockwise, which eases in and out.
+pub data Turn { start: Int, ticks: Int, angle: F64 }
+
+// A burst of speed, which is at its fastest around the tick `peak`.
+pub data Burst { peak: Tick, speed: F64 }
+
+const burst_hold_ticks = 6.0
+const burst_ramp_ticks = 10.0
+
+pub data Plan { heading: F64, cruise: F64, turns: List<Turn> = [], burst: Burst? = none }
+
+// Rises smoothly from 0 to 1 as `progress` does.
+fn ease(progress: F64) -> F64 {
+  if progress <= 0.0 { return 0.0 }
+  if progress >= 1.0 { return 1.0 }
+  (1.0 - (progress * pi).cos()) / 2.0
+}
+
+fn Plan.heading_at(self, tick: Int) -> F64 {
+  var heading = @heading
+  for turn in @turns {
+    heading += turn.angle * ease(F64(tick - turn.start) / F64(turn.ticks))
+  }
+
+  heading
+}
+
+fn Plan.speed_at(self, tick: Tick) -> F64 {
+  burst = @burst else return @cruise
+  past_hold = F64((tick - burst.peak).abs()) - burst_hold_ticks / 2.0
+  @cruise + (burst.speed - @cruise) * ease(1.0 - past_hold / burst_ramp_ticks)
+}
+
+// There's a fix for every tick. It's the only record of a boat, so that its wake, its hull and its
+// replay can't disagree.
+pub type Boat { pub readonly track: List<Fix> } where track.size == photo_tick + 1
+
+pub fn Boat.new(plan: Plan, start: Point) -> Boat {
+  var track = List<Fix>(), at = start
+  for tick in 0..=photo_tick {
+    (heading, speed) = (direction(plan.heading_at(tick)), plan.speed_at(tick))
+    if track.last() is some(last) {
+      at += (last.heading * last.speed + heading * speed) * (tick_seconds / 2.0)
+    }
+
+    track.push(Fix { at, heading, speed })
+  }
+
+  Boat { track }
+}
+
+// The same voyage, somewhere else.
+pub fn Boat.shifted(self, offset: Point) -> Boat {
+  Boat { track: @track.map(fix => Fix { ..fix, at: fix.at + offset }) }
+}
+
+// The point of a crest that the boat made at one tick, as it is at a later one.
+pub fn Boat.crest(self, side: Side, made: Tick, now: Tick) -> Crest {
+  require made <= now
+
+  @track[made].crest(side, F64(now - made) * tick_seconds)
+}
+
+// One side of the wake, from the boat to where it has faded away. An index is an age in ticks.
+pub fn Boat.arm(self, side: Side, now: ShownTick) -> List<Crest> {
+  List.filled_by(wake_ticks + 1, age => @crest(side, now - age, now))
+}

@@ -1,0 +1,44 @@
+// How this simplified water behaves.
+//
+// At every instant a boat starts a ripple, which spreads as a circle at a steady rate and fades.
+// Boats outrun their ripples, so the circles pile up along two crests, one on each side. Each
+// circle touches each crest at one point, and that's all that can be seen of it.
+import ./geometry { Point }
+
+// Speeds are in meters a second, heights in centimeters and ages in seconds.
+pub const ripple_speed = 1.5
+pub const ripple_life = 90.0
+
+// A fresh ripple is this many times as tall as the square of its boat's speed.
+const height_factor = 0.6
+
+// A lower crest than this can't be seen from the air.
+pub const visible_height = 0.8
+
+// The side of the boat that a crest spreads to. `turn` is 1 for clockwise from its heading.
+pub table Side | turn: F64 {
+  port_side    | -1.0
+  starboard    | 1.0
+}
+
+// Where a boat was at one instant, and how it was moving. `heading` is a unit vector.
+pub data Fix { at: Point, heading: Point, speed: F64 }
+
+// One point of a crest. `direction` is the unit vector along which it's traveling.
+pub data Crest { at: Point, direction: Point, height: F64 }
+
+// The part of a ripple's height that's left at this age.
+fn remaining(age: F64) -> F64 { max(1.0 - age / ripple_life, 0.0) }
+
+pub fn height(speed: F64, age: F64) -> F64 { height_factor * speed * speed * remaining(age) }
+
+// Where the ripple that began at this fix touches the crest on one side, `age` seconds later.
+pub fn Fix.crest(self, side: Side, age: F64) -> Crest {
+  require @speed > ripple_speed
+
+  // The faster the boat, the more squarely its crests move away from its path.
+  ahead = ripple_speed / @speed
+  aside = side.turn * (1.0 - ahead * ahead).sqrt()
+  direction = @heading * ahead + @heading.perpendicular() * aside
+  Crest { at: @at + direction * (ripple_speed * age), direction, height: height(@speed, age) }
+}

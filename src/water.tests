@@ -1,0 +1,14 @@
+import ./geometry { distance, point }
+
+test "a crest on the starboard side of a boat that's heading east is south of it" {
+  // At 2.5 m/s the crest moves along a 3-4-5 triangle.
+  fix = Fix { at: point(100.0, 0.0), heading: point(1.0, 0.0), speed: 2.5 }
+  expect distance(fix.crest(:starboard, 10.0).at, point(109.0, 12.0)) < 1e-9
+  expect distance(fix.crest(:port_side, 10.0).at, point(109.0, -12.0)) < 1e-9
+}
+
+test "twice the speed makes four times the height, which fades steadily to nothing" {
+  expect height(5.0, 0.0) == 15.0 and height(10.0, 0.0) == 60.0
+  expect height(10.0, 45.0) == 30.0
+  expect height(10.0, 90.0) == 0.0 and height(10.0, 500.0) == 0.0
+}
