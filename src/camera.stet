@@ -63,3 +63,8 @@ pub fn Camera.cell_of(self, at: Point) -> (Int, Int) {
 pub fn Camera.middle_of(self, column: Int, row: Int) -> Point {
   point(F64(@first_column + column) + 0.5, F64(@first_row + row) + 0.5) * @cell_size()
 }
+
+// Where `at` is on the screen, in dots from its top left corner.
+pub fn Camera.dot_of(self, at: Point) -> Point {
+  at / @meters_per_dot - point(F64(@first_column * dots_across), F64(@first_row * dots_down))
+}

@@ -3,13 +3,20 @@
 import random
 import ./camera { Zoom, max_zoom }
 import ./geometry { Point, point }
-import ./shore { Shore, half_height, half_width }
+import ./lake { Lake }
+import ./shore { half_height, half_width }
+import ./traffic
 
-pub type Game { pub readonly shore: Shore, pub readonly cursor: Point, pub readonly zoom: Zoom }
+pub type Game {
+  pub readonly lake: Frozen<Lake>,
+  pub readonly cursor: Point,
+  pub readonly zoom: Zoom,
+}
 
 pub fn Game.new(seed: Int) -> Game {
   var rng = random.new(seed)
-  Game { shore: Shore.random(edit rng), cursor: point(0.0, 0.0), zoom: 0 }
+  lake = traffic.busy_lake(edit rng, 36)
+  Game { cursor: lake.home, lake: Frozen.of(lake), zoom: 0 }
 }
 
 // The cursor stops at the edge of the picture.

@@ -1,10 +1,14 @@
 // What the screen shows, and what each key does.
 import extra/term_ui as ui
 import extra/tui { Frame, Key, Style }
+import ./boat { photo_tick }
 import ./camera { Camera }
 import ./game { Game }
 import ./geometry { Point, point }
-import ./scenery
+import ./picture { Picture }
+import ./scenery { rgb }
+
+const cursor_color = rgb(255, 240, 90)
 
 // How many cells the cursor moves with Shift.
 const stride = 5.0
@@ -46,14 +50,7 @@ fn look_around(edit game: Game, camera: Camera) {
 }
 
 fn draw_lake(edit frame: Frame, game: Game, camera: Camera) {
-  for row in 0..camera.rows {
-    for column in 0..camera.columns {
-      ground = scenery.ground(game.shore, camera.middle_of(column, row), camera.cell_size())
-      style = Style { color: scenery.treetops.color(), background: ground.color.color() }
-      frame.put(column, row, "{ground.glyph}", style)
-    }
-  }
-
-  (column, row) = camera.cell_of(game.cursor)
-  frame.put(column - 1, row, "[ ]", Style { bold: true })
+  var picture = Picture(game.lake.value, photo_tick, camera)
+  picture.bracket(game.cursor, '[', ']', cursor_color)
+  picture.paint(edit frame)
 }

@@ -11,10 +11,10 @@ fn Player.press(edit self, keys: Str) -> Frame {
   @session.render((edit provider) => with ui.View = edit provider { show(edit game) })
 }
 
-test "the screen shows the shore, the cursor and the keys" {
+test "the screen shows the shore, the cursor on the home and the keys" {
   var player = Player()
   screen = player.press("").text()
-  expect screen.contains("♣") and screen.contains("[ ]") and screen.contains("q quit")
+  expect screen.contains("♣") and screen.contains("[⌂]") and screen.contains("q quit")
 }
 
 test "zooming stops at both ends" {

@@ -1,0 +1,218 @@
+// The aerial picture, as a grid of cells. The study and the replay are both drawn by `Picture.new`.
+import math { tau }
+import extra/tui { Frame, Style }
+import ./boat { ShownTick }
+import ./camera { Camera, dots_across, dots_down, whole }
+import ./geometry { Point, point }
+import ./lake { Lake }
+import ./scenery { Rgb, rgb }
+import ./water { Crest, Fix, Side, visible_height }
+
+const faint_crest = rgb(58, 104, 150)
+const plain_crest = rgb(110, 190, 225)
+const tall_crest = rgb(255, 255, 255)
+const foam = rgb(90, 150, 185)
+const hull_color = rgb(255, 170, 80)
+const deck_color = rgb(170, 50, 50)
+
+// In meters.
+const hull_length = 9.0
+const hull_width = 3.2
+const deck_reach = 3.5
+
+// A crest is drawn dotted below the first of these heights, and double from the second.
+const dotted_height = 2.0
+const double_height = 15.0
+
+// The bit of a braille pattern for each row and column of its dots.
+const dot_bits: [[u8; 2]; 4] = [[0x01, 0x08], [0x02, 0x10], [0x04, 0x20], [0x40, 0x80]]
+
+// A cell shows its dots if it has any, and otherwise its glyph. `height` is its tallest crest's.
+data Cell {
+  glyph: Char,
+  dots: u8 = 0,
+  height: F64 = 0.0,
+  color: Rgb,
+  background: Rgb,
+  is_water: Bool,
+  is_bold: Bool = false,
+}
+
+pub type Picture { pub readonly camera: Camera, cells: List<Cell> }
+
+pub fn Picture.new(lake: Lake, now: ShownTick, camera: Camera) -> Picture {
+  var picture = Picture { camera, cells: ground_cells(lake, camera) }
+  for boat in lake.boats {
+    for side in Side.all { picture.draw_arm(boat.arm(side, now)) }
+  }
+
+  picture.light_crests()
+  for boat in lake.boats { picture.draw_boat(boat.track[now]) }
+  picture.draw_home(lake.home)
+  picture
+}
+
+fn ground_cells(lake: Lake, camera: Camera) -> List<Cell> {
+  List.filled_by(camera.columns * camera.rows, index => {
+    at = camera.middle_of(index % camera.columns, index / camera.columns)
+    scenery.Ground { color, glyph, is_water } = scenery.ground(lake.shore, at, camera.cell_size())
+    Cell { glyph, color: scenery.treetops, background: color, is_water }
+  })
+}
+
+// The position in `cells` of a column and row, or none if that's off the screen.
+fn Picture.index(self, column: Int, row: Int) -> Int? {
+  if not (0 <= column < @camera.columns and 0 <= row < @camera.rows) { return none }
+  row * @camera.columns + column
+}
+
+// The cell that a dot is in, and its bit there.
+fn Picture.locate(self, x: Int, y: Int) -> (Int, u8)? {
+  index = try @index(x.floor_div(dots_across), y.floor_div(dots_down))
+  (index, dot_bits[y.floor_mod(dots_down)][x.floor_mod(dots_across)])
+}
+
+// A line is `width` dots wide, and has one dot in every `spacing` along it.
+data Stroke { width: Int = 1, spacing: Int = 1 }
+
+const dotted = Stroke { spacing: 2 }
+
+// Calls `plot` with the dots of a line. It takes one step for each dot whose
+// middle the line passes, so the short pieces of a curve join up without gaps or lumps.
+fn each_dot(from: Point, to: Point, stroke: Stroke, plot: fn(Int, Int)) {
+  is_steep = (to.y - from.y).abs() > (to.x - from.x).abs()
+  (start, end) = if is_steep { (from.y, to.y) } else { (from.x, to.x) }
+  (side_start, side_end) = if is_steep { (from.x, to.x) } else { (from.y, to.y) }
+  for along in whole(min(start, end) + 0.5)..whole(max(start, end) + 0.5) {
+    if along % stroke.spacing != 0 { continue }
+
+    middle = side_start + (side_end - side_start) * (F64(along) + 0.5 - start) / (end - start)
+    first = whole(middle - F64(stroke.width - 1) / 2.0)
+    for aside in first..first + stroke.width {
+      if is_steep { plot(aside, along) } else { plot(along, aside) }
+    }
+  }
+}
+
+fn Picture.draw_arm(edit self, arm: [Crest]) {
+  for age in 1..arm.size {
+    height = (arm[age - 1].height + arm[age].height) / 2.0
+    if height < visible_height { continue }
+
+    (from, to) = (@camera.dot_of(arm[age - 1].at), @camera.dot_of(arm[age].at))
+    stroke = if height < dotted_height {
+      dotted
+    } else {
+      Stroke { width: crest_width(height, @camera) }
+    }
+
+    each_dot(from, to, stroke, (x, y) => @put_crest(x, y, height))
+  }
+}
+
+// In dots. A taller crest is wider, so that heights can be told apart without colors.
+fn crest_width(height: F64, camera: Camera) -> Int {
+  max(
+    whole(0.07 * height / camera.meters_per_dot + 0.7),
+    if height < double_height { 1 } else { 2 },
+  )
+}
+
+fn Picture.put_crest(edit self, x: Int, y: Int, height: F64) {
+  (index, bit) = @locate(x, y) else return
+  edit cell = @cells[index]
+  if not cell.is_water { return }
+
+  cell.dots |= bit
+  cell.height = max(cell.height, height)
+}
+
+fn Picture.light_crests(edit self) {
+  for edit cell in @cells {
+    if cell.dots == 0 { continue }
+    cell.color = faint_crest
+      .mix(plain_crest, (cell.height - 1.0) / 7.0)
+      .mix(tall_crest, (cell.height - 8.0) / 14.0)
+    cell.background = cell.background.mix(foam, min(cell.height, 40.0) / 130.0)
+  }
+}
+
+// From far away a boat is an arrow, and close up it has a hull.
+fn Picture.draw_boat(edit self, fix: Fix) {
+  if hull_length < 6.0 * @camera.meters_per_dot {
+    return @put_glyph(fix.at, arrow(fix.heading), hull_color)
+  }
+
+  middle = @camera.dot_of(fix.at)
+  reach = whole(hull_length / @camera.meters_per_dot)
+  for y in whole(middle.y) - reach..=whole(middle.y) + reach {
+    for x in whole(middle.x) - reach..=whole(middle.x) + reach {
+      offset = (point(F64(x), F64(y)) + 0.5 - middle) * @camera.meters_per_dot
+      if is_in_hull(offset.dot(fix.heading), offset.cross(fix.heading)) {
+        @put_dot(x, y, hull_color)
+      }
+    }
+  }
+}
+
+// The stern is square, and the bow comes to a point. The wake starts from the middle.
+fn is_in_hull(ahead: F64, aside: F64) -> Bool {
+  bow = max(ahead, 0.0) / (hull_length / 2.0)
+  ahead >= -hull_length / 2.0 and aside.abs() <= hull_width / 2.0 * (1.0 - bow * bow)
+}
+
+// The arrow that's nearest to this direction.
+pub fn arrow(direction: Point) -> Char {
+  eighths = whole(direction.y.atan2(direction.x) / tau * 8.0 + 0.5)
+  ['→', '↘', '↓', '↙', '←', '↖', '↑', '↗'][eighths.floor_mod(8)]
+}
+
+fn Picture.draw_home(edit self, home: Point) {
+  (middle_column, middle_row) = @camera.cell_of(home)
+  (across, down) =
+    (whole(deck_reach / @camera.cell_size().x), whole(deck_reach / @camera.cell_size().y))
+  for row in middle_row - down..=middle_row + down {
+    for column in middle_column - across..=middle_column + across {
+      if @index(column, row) is some(index) { @cells[index].background = deck_color }
+    }
+  }
+
+  @put_glyph(home, '⌂', tall_crest)
+}
+
+fn Picture.put_dot(edit self, x: Int, y: Int, color: Rgb) {
+  (index, bit) = @locate(x, y) else return
+  @cells[index].dots |= bit
+  @cells[index].color = color
+}
+
+fn Picture.put_cell(edit self, column: Int, row: Int, glyph: Char, color: Rgb) {
+  index = @index(column, row) else return
+  @cells[index] = Cell { ..@cells[index], glyph, dots: 0, color, is_bold: true }
+}
+
+pub fn Picture.put_glyph(edit self, at: Point, glyph: Char, color: Rgb) {
+  (column, row) = @camera.cell_of(at)
+  @put_cell(column, row, glyph, color)
+}
+
+// Puts brackets on each side of a point, which leaves the point itself in view.
+pub fn Picture.bracket(edit self, at: Point, open: Char, close: Char, color: Rgb) {
+  (column, row) = @camera.cell_of(at)
+  @put_cell(column - 1, row, open, color)
+  @put_cell(column + 1, row, close, color)
+}
+
+pub fn Picture.paint(self, edit frame: Frame) {
+  for index, cell in @cells {
+    braille = Char.of(0x2800 + u32(cell.dots)) else panic("every braille pattern is a character")
+    glyph = if cell.dots == 0 { cell.glyph } else { braille }
+    style = Style {
+      color: cell.color.color(),
+      background: cell.background.color(),
+      bold: cell.is_bold,
+    }
+
+    frame.put(index % @camera.columns, index / @camera.columns, "{glyph}", style)
+  }
+}
