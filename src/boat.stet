@@ -1,6 +1,6 @@
 // A boat's voyage, and the wake that it leaves.
 import math { pi }
-import ./geometry { Point, direction }
+import ./geometry { Point, direction, distance }
 import ./water { Crest, Fix, Side }
 
 // Time is counted in ticks from the start of the voyages, and ends when the picture is taken.
@@ -83,3 +83,22 @@ pub fn Boat.crest(self, side: Side, made: Tick, now: Tick) -> Crest {
 pub fn Boat.arm(self, side: Side, now: ShownTick) -> List<Crest> {
   List.filled_by(wake_ticks + 1, age => @crest(side, now - age, now))
 }
+
+// A point of a crest, and the tick at which it was made.
+pub data Wave { crest: Crest, side: Side, made: Tick }
+
+// For each piece of the wake that comes within `reach` of `target`, its nearest point.
+pub fn Boat.waves_near(self, target: Point, reach: F64, now: ShownTick) -> List<Wave> {
+  var waves = List<Wave>()
+  for side in Side.all {
+    arm = @arm(side, now)
+    for age in 0..wake_ticks {
+      crest = arm[age].nearest_toward(arm[age + 1], target)
+      if distance(crest.at, target) <= reach { waves.push(Wave { crest, side, made: now - age }) }
+    }
+  }
+
+  waves
+}
+
+pub fn Boat.is_speeding(self, tick: Tick) -> Bool { @track[tick].speed > speed_limit }

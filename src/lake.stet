@@ -10,6 +10,9 @@ const home_gap = 20.0
 const passing_gap = 12.0
 const photo_gap = 30.0
 
+// How far the home's deck reaches from its middle.
+pub const deck_reach = 3.5
+
 pub data Lake { shore: Shore, home: Point, boats: List<Boat> = [] }
 
 // Whether a boat could make this voyage without coming close to the shore, the home or another

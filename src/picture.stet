@@ -4,9 +4,9 @@ import extra/tui { Frame, Style }
 import ./boat { ShownTick }
 import ./camera { Camera, dots_across, dots_down, whole }
 import ./geometry { Point, point }
-import ./lake { Lake }
+import ./lake { Lake, deck_reach }
 import ./scenery { Rgb, rgb }
-import ./water { Crest, Fix, Side, visible_height }
+import ./water { Crest, Fix, Side, solid_height, visible_height }
 
 const faint_crest = rgb(58, 104, 150)
 const plain_crest = rgb(110, 190, 225)
@@ -18,10 +18,8 @@ const deck_color = rgb(170, 50, 50)
 // In meters.
 const hull_length = 9.0
 const hull_width = 3.2
-const deck_reach = 3.5
 
-// A crest is drawn dotted below the first of these heights, and double from the second.
-const dotted_height = 2.0
+// A crest is at least two dots wide from this height.
 const double_height = 15.0
 
 // The bit of a braille pattern for each row and column of its dots.
@@ -100,7 +98,7 @@ fn Picture.draw_arm(edit self, arm: [Crest]) {
     if height < visible_height { continue }
 
     (from, to) = (@camera.dot_of(arm[age - 1].at), @camera.dot_of(arm[age].at))
-    stroke = if height < dotted_height {
+    stroke = if height < solid_height {
       dotted
     } else {
       Stroke { width: crest_width(height, @camera) }

@@ -47,7 +47,7 @@ test "the dots are the boat's crests: nothing else, and nothing missing" {
   }
 
   for crest in crests {
-    if crest.height < dotted_height or not picture.is_open_water(crest.at) { continue }
+    if crest.height < solid_height or not picture.is_open_water(crest.at) { continue }
     expect dots.any(dot => distance(crest.at, dot) < 2.0 * camera.meters_per_dot)
   }
 }

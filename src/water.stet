@@ -12,8 +12,10 @@ pub const ripple_life = 90.0
 // A fresh ripple is this many times as tall as the square of its boat's speed.
 const height_factor = 0.6
 
-// A lower crest than this can't be seen from the air.
+// From the air, a crest shows as a broken line from the first of these heights, and as a solid one
+// from the second.
 pub const visible_height = 0.8
+pub const solid_height = 2.0
 
 // The side of the boat that a crest spreads to. `turn` is 1 for clockwise from its heading.
 pub table Side | turn: F64 {
@@ -41,4 +43,17 @@ pub fn Fix.crest(self, side: Side, age: F64) -> Crest {
   aside = side.turn * (1.0 - ahead * ahead).sqrt()
   direction = @heading * ahead + @heading.perpendicular() * aside
   Crest { at: @at + direction * (ripple_speed * age), direction, height: height(@speed, age) }
+}
+
+// The point that's nearest to `target` on the piece of crest from here to `next`.
+pub fn Crest.nearest_toward(self, next: Crest, target: Point) -> Crest {
+  piece = next.at - @at
+  if piece.length_squared() == 0.0 { return self }
+
+  part = ((target - @at).dot(piece) / piece.length_squared()).clamp(0.0, 1.0)
+  Crest {
+    at: @at.mix(next.at, part),
+    direction: @direction.mix(next.direction, part).normalize_or_zero(),
+    height: @height + (next.height - @height) * part,
+  }
 }

@@ -1,0 +1,61 @@
+// What makes a lake a fair mystery. Nothing here knows how lakes are made up, and a Mystery can
+// only come from `Mystery.of`, which finds the culprit from the water itself.
+import ./boat { Boat, ShownTick, Wave, photo_tick }
+import ./geometry { Point }
+import ./lake { Lake, deck_reach }
+import ./trail { Trail }
+
+// A crest this tall spills the soup. In centimeters.
+pub const spill_height = 20.0
+
+// The tallest of a boat's waves that's under the home's deck.
+pub fn wave_at(home: Point, boat: Boat, now: ShownTick) -> Wave? {
+  boat.waves_near(home, deck_reach, now).max_by(wave => wave.crest.height)
+}
+
+pub fn height_at(home: Point, boat: Boat, now: ShownTick) -> F64 {
+  wave_at(home, boat, now)?.crest.height else 0.0
+}
+
+pub fn spills_soup(home: Point, boat: Boat) -> Bool {
+  height_at(home, boat, photo_tick) >= spill_height
+}
+
+pub type Unfair = nobody_spilled | several_spilled | others_add_up | caught_speeding | trail_lost
+
+// `culprit` is a position in the lake's boats, and `wave` is the one that spilled the soup.
+pub type Mystery { pub readonly lake: Lake, pub readonly culprit: Size, pub readonly wave: Wave }
+
+pub fn Mystery.of(take lake: Lake) -> Mystery {
+  culprit = sole_culprit(lake.boats.map(boat => spills_soup(lake.home, boat)))
+  wave = wave_at(lake.home, lake.boats[culprit], photo_tick) else panic("the culprit made a wave")
+  if height_of_others(lake, culprit) >= spill_height { fail Unfair.others_add_up }
+  if lake.boats.any(boat => boat.is_speeding(photo_tick)) { fail Unfair.caught_speeding }
+  if not can_follow(lake, culprit, wave) { fail Unfair.trail_lost }
+
+  Mystery { lake, culprit, wave }
+}
+
+fn sole_culprit(spilled: [Bool]) -> Size {
+  culprit = spilled.find(true) else fail Unfair.nobody_spilled
+  if spilled[culprit + 1..].has(true) { fail Unfair.several_spilled }
+  culprit
+}
+
+fn height_of_others(lake: Lake, culprit: Size) -> F64 {
+  var total = 0.0
+  for number, boat in lake.boats {
+    if number != culprit { total += height_at(lake.home, boat, photo_tick) }
+  }
+
+  total
+}
+
+fn can_follow(lake: Lake, culprit: Size, wave: Wave) -> Bool {
+  trail = Trail(lake.boats[culprit], wave)
+  for number, boat in lake.boats {
+    if number != culprit and trail.is_hidden_by(boat) { return false }
+  }
+
+  trail.is_clear(lake.shore)
+}

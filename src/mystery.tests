@@ -1,0 +1,70 @@
+import random
+import ./boat { Burst, Plan, Turn }
+import ./geometry { point }
+import ./shore { Shore }
+
+const home = point(0.0, 0.0)
+
+// A boat whose starboard crest from 40 seconds ago is now at `target`.
+fn reaching(target: Point, plan: Plan) -> Boat {
+  boat = Boat(plan, target)
+  boat.shifted(target - boat.crest(:starboard, 240, photo_tick).at)
+}
+
+fn cruising(heading: F64) -> Plan { Plan { heading, cruise: 4.0 } }
+
+fn speeding(heading: F64, speed: F64 = 10.0) -> Plan {
+  Plan { ..cruising(heading), burst: Burst { peak: 240, speed } }
+}
+
+fn mystery_of(boats: List<Boat>, at: Point = home) -> Mystery {
+  var rng = random.new(1)
+  Mystery.of(Lake { shore: Shore.random(edit rng), home: at, boats })
+}
+
+const speeder = reaching(home, speeding(0.0))
+
+test "the culprit is the boat whose tall wave is at the home, not one whose wave is weak or nearby" {
+  weak = reaching(home, cruising(1.5))
+  nearby = reaching(point(-15.0, 0.0), speeding(1.5))
+  mystery = mystery_of([weak, speeder, nearby])
+  expect mystery.culprit == 1 and mystery.wave.side is :starboard
+  expect (mystery.wave.made - 240).abs() <= 2 and mystery.wave.crest.height.is_near(33.3, 0.7)
+}
+
+test "a wave that's too low, that has passed or that hasn't arrived spills nothing" {
+  expect mystery_of([]) fails :nobody_spilled
+  expect mystery_of([reaching(home, speeding(0.0, speed: 7.5))]) fails :nobody_spilled
+  expect mystery_of([speeder], at: point(0.0, each(-5.0, 5.0))) fails :nobody_spilled
+}
+
+test "two tall waves make no mystery, and nor do low ones that add up to a tall one" {
+  expect mystery_of([speeder, reaching(home, speeding(1.5))]) fails :several_spilled
+  low = [1.0, 2.0].map(heading => reaching(home, speeding(heading, speed: 6.5)))
+  expect mystery_of(low + [speeder]) fails :others_add_up
+}
+
+test "no boat may be speeding in the picture" {
+  late =
+    Boat(Plan { ..cruising(0.0), burst: Burst { peak: 315, speed: 9.0 } }, point(-600.0, 200.0))
+  expect mystery_of([speeder, late]) fails :caught_speeding
+}
+
+test "a wake may cross the trail, but not run along it, and a boat may not sit on it" {
+  on_trail = speeder.crest(:starboard, 280, photo_tick).at
+  expect mystery_of([speeder, reaching(on_trail, cruising(1.2))]) succeeds
+  expect mystery_of([speeder, reaching(on_trail, cruising(0.1))]) fails :trail_lost
+
+  crossing = Boat(cruising(2.0), home)
+  sitting = crossing.shifted(on_trail - crossing.track[photo_tick].at)
+  expect mystery_of([speeder, sitting]) fails :trail_lost
+}
+
+test "a trail may not fold, fade or run ashore" {
+  swerve = Turn { start: 256, ticks: 20, angle: 1.5 }
+  expect mystery_of([reaching(home, Plan { ..speeding(0.0), turns: [swerve] })]) fails :trail_lost
+  expect mystery_of([reaching(home, Plan { ..speeding(0.0), cruise: 2.0 })]) fails :trail_lost
+
+  near_shore = point(400.0, 0.0)
+  expect mystery_of([reaching(near_shore, speeding(0.0))], at: near_shore) fails :trail_lost
+}
