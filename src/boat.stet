@@ -102,3 +102,5 @@ pub fn Boat.waves_near(self, target: Point, reach: F64, now: ShownTick) -> List<
 }
 
 pub fn Boat.is_speeding(self, tick: Tick) -> Bool { @track[tick].speed > speed_limit }
+
+pub fn Boat.has_sped(self) -> Bool { @track.any(fix => fix.speed > speed_limit) }

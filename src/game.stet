@@ -1,22 +1,22 @@
 // The state of a game, and what the player can do to it. This module knows nothing about the
 // screen.
-import random
 import ./camera { Zoom, max_zoom }
+import ./deal { Level, deal }
 import ./geometry { Point, point }
-import ./lake { Lake }
+import ./mystery { Mystery }
 import ./shore { half_height, half_width }
-import ./traffic
 
 pub type Game {
-  pub readonly lake: Frozen<Lake>,
+  pub readonly number: Int,
+  pub readonly level: Level,
+  pub readonly mystery: Frozen<Mystery>,
   pub readonly cursor: Point,
-  pub readonly zoom: Zoom,
+  pub readonly zoom: Zoom = 0,
 }
 
-pub fn Game.new(seed: Int) -> Game {
-  var rng = random.new(seed)
-  lake = traffic.busy_lake(edit rng, 36)
-  Game { cursor: lake.home, lake: Frozen.of(lake), zoom: 0 }
+pub fn Game.new(number: Int, level: Level) -> Game {
+  mystery = deal(number, level)
+  Game { number, level, cursor: mystery.lake.home, mystery: Frozen.of(mystery) }
 }
 
 // The cursor stops at the edge of the picture.

@@ -6,11 +6,20 @@ import io
 import screen_io { ScreenIo }
 import terminal
 import extra/term_ui as ui
+import ./deal { Level }
 import ./game { Game }
 import ./view
 
 // Find the boat whose wake spilled your soup.
-data Options is cli.Cli {}
+data Options {
+  case: u32?,            // play this case, which is the same lake every time
+  level: Level = :calm,  // how crowded the lake is
+}
+
+Options is cli.Cli { case as "--case NUMBER", level as "--level" }
+
+// A case that's chosen at random has a number that's easy to pass on.
+const random_cases = 99_999
 
 // How long the program has to finish after a signal such as SIGTERM.
 const time_to_stop = 5s
@@ -31,8 +40,8 @@ fn run_on_screen(edit game: Game) -> ui.Ending {
 }
 
 fn main() -> u8 {
-  _ = cli.read<Options>("wake") catch e { return cli.report(e) }
-  var game = Game(Random.below(1_000_000))
+  options = cli.read<Options>("wake") catch e { return cli.report(e) }
+  var game = Game(options.case else u32(1 + Random.below(random_cases)), options.level)
   ending = run_on_screen(edit game) catch e {
     return io.report(1, "wake: can't use the terminal: {e}")
   }

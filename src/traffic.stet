@@ -33,16 +33,6 @@ pub fn wanderer(edit rng: Rng) -> Boat {
   boat.shifted(anywhere(edit rng) - boat.track[photo_tick].at)
 }
 
-fn anywhere(edit rng: Rng) -> Point {
+pub fn anywhere(edit rng: Rng) -> Point {
   point(between(edit rng, -half_width, half_width), between(edit rng, -half_height, half_height))
-}
-
-pub fn busy_lake(edit rng: Rng, boats: Size) -> Lake {
-  var lake = empty_lake(edit rng)
-  while lake.boats.size < boats {
-    boat = wanderer(edit rng)
-    if lake.has_room_for(boat) { lake.boats.push(boat) }
-  }
-
-  lake
 }

@@ -23,7 +23,10 @@ const moves: [(Key, Char, Char, Point); 4] = [
 
 // This runs again after every key or timer, so it changes the game only inside a handler.
 pub fn show(edit game: Game) {
-  ui.label(" Whose Wake Was That  ×{1 << game.zoom}", style: Style { bold: true })
+  ui.label(
+    " Whose Wake Was That  case {game.number} · {game.level.name}  ×{1 << game.zoom}",
+    style: Style { bold: true },
+  )
   ui.with_size((columns, rows) => {
     camera = Camera(game.cursor, game.zoom, columns, rows)
     ui.canvas((edit frame) => draw_lake(edit frame, game, camera))
@@ -50,7 +53,7 @@ fn look_around(edit game: Game, camera: Camera) {
 }
 
 fn draw_lake(edit frame: Frame, game: Game, camera: Camera) {
-  var picture = Picture(game.lake.value, photo_tick, camera)
+  var picture = Picture(game.mystery.lake, photo_tick, camera)
   picture.bracket(game.cursor, '[', ']', cursor_color)
   picture.paint(edit frame)
 }

@@ -2,7 +2,9 @@
 
 type Player { game: Game, session: ui.Session }
 
-fn Player.new() -> Player { Player { game: Game(1), session: ui.Session.new((80, 24)) } }
+fn Player.new() -> Player {
+  Player { game: Game(1, :calm), session: ui.Session.new((80, 24)) }
+}
 
 // Types these keys, and returns the screen.
 fn Player.press(edit self, keys: Str) -> Frame {
