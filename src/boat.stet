@@ -84,7 +84,7 @@ pub fn Boat.arm(self, side: Side, now: ShownTick) -> List<Crest> {
   List.filled_by(wake_ticks + 1, age => @crest(side, now - age, now))
 }
 
-// A point of a crest, and the tick at which it was made.
+// A point of a crest, and the nearest tick to when it was made.
 pub data Wave { crest: Crest, side: Side, made: Tick }
 
 // For each piece of the wake that comes within `reach` of `target`, its nearest point.
@@ -94,7 +94,10 @@ pub fn Boat.waves_near(self, target: Point, reach: F64, now: ShownTick) -> List<
     arm = @arm(side, now)
     for age in 0..wake_ticks {
       crest = arm[age].nearest_toward(arm[age + 1], target)
-      if distance(crest.at, target) <= reach { waves.push(Wave { crest, side, made: now - age }) }
+      if distance(crest.at, target) > reach { continue }
+
+      is_older = distance(crest.at, arm[age + 1].at) < distance(crest.at, arm[age].at)
+      waves.push(Wave { crest, side, made: now - if is_older { age + 1 } else { age } })
     }
   }
 

@@ -54,6 +54,9 @@ pub fn whole(coordinate: F64) -> Int {
 // The width and height of a cell, in meters.
 pub fn Camera.cell_size(self) -> Point { cell_size(@meters_per_dot) }
 
+// How far from the cursor something can be and still be under it: about to the corner of its cell.
+pub fn Camera.reach(self) -> F64 { @cell_size().length() / 2.0 }
+
 // The column and row that show `at`, which may be off the screen.
 pub fn Camera.cell_of(self, at: Point) -> (Int, Int) {
   cell = @cell_size()

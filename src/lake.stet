@@ -15,6 +15,8 @@ pub const deck_reach = 3.5
 
 pub data Lake { shore: Shore, home: Point, boats: List<Boat> = [] }
 
+pub fn Lake.is_on_deck(self, at: Point) -> Bool { distance(at, @home) <= deck_reach }
+
 // Whether a boat could make this voyage without coming close to the shore, the home or another
 // boat.
 pub fn Lake.has_room_for(self, boat: Boat) -> Bool {

@@ -3,7 +3,7 @@ import math { tau }
 import extra/tui { Frame, Style }
 import ./boat { ShownTick }
 import ./camera { Camera, dots_across, dots_down, whole }
-import ./geometry { Point, point }
+import ./geometry { Point, direction, point }
 import ./lake { Lake, deck_reach }
 import ./scenery { Rgb, rgb }
 import ./water { Crest, Fix, Side, solid_height, visible_height }
@@ -33,7 +33,7 @@ data Cell {
   color: Rgb,
   background: Rgb,
   is_water: Bool,
-  is_bold: Bool = false,
+  is_symbol: Bool = false,
 }
 
 pub type Picture { pub readonly camera: Camera, cells: List<Cell> }
@@ -71,9 +71,9 @@ fn Picture.locate(self, x: Int, y: Int) -> (Int, u8)? {
 }
 
 // A line is `width` dots wide, and has one dot in every `spacing` along it.
-data Stroke { width: Int = 1, spacing: Int = 1 }
+pub data Stroke { width: Int = 1, spacing: Int = 1 }
 
-const dotted = Stroke { spacing: 2 }
+pub const dotted = Stroke { spacing: 2 }
 
 // Calls `plot` with the dots of a line. It takes one step for each dot whose
 // middle the line passes, so the short pieces of a curve join up without gaps or lumps.
@@ -178,20 +178,42 @@ fn Picture.draw_home(edit self, home: Point) {
   @put_glyph(home, '⌂', tall_crest)
 }
 
+// A dot never covers a symbol, such as the home or a boat.
 fn Picture.put_dot(edit self, x: Int, y: Int, color: Rgb) {
   (index, bit) = @locate(x, y) else return
+  if @cells[index].is_symbol { return }
+
   @cells[index].dots |= bit
   @cells[index].color = color
 }
 
 fn Picture.put_cell(edit self, column: Int, row: Int, glyph: Char, color: Rgb) {
   index = @index(column, row) else return
-  @cells[index] = Cell { ..@cells[index], glyph, dots: 0, color, is_bold: true }
+  @cells[index] = Cell { ..@cells[index], glyph, dots: 0, color, is_symbol: true }
 }
 
 pub fn Picture.put_glyph(edit self, at: Point, glyph: Char, color: Rgb) {
   (column, row) = @camera.cell_of(at)
   @put_cell(column, row, glyph, color)
+}
+
+pub fn Picture.put_text(edit self, column: Int, row: Int, text: Str, color: Rgb) {
+  for offset, glyph in text.char_list() { @put_cell(column + offset, row, glyph, color) }
+}
+
+pub fn Picture.draw_line(
+  edit self,
+  from: Point,
+  to: Point,
+  color: Rgb,
+  stroke: Stroke = Stroke {},
+) {
+  each_dot(@camera.dot_of(from), @camera.dot_of(to), stroke, (x, y) => @put_dot(x, y, color))
+}
+
+pub fn Picture.draw_circle(edit self, center: Point, radius: F64, color: Rgb) {
+  corners = List.filled_by(181, corner => center + direction(F64(corner) * tau / 180.0) * radius)
+  for at in 1..corners.size { @draw_line(corners[at - 1], corners[at], color) }
 }
 
 // Puts brackets on each side of a point, which leaves the point itself in view.
@@ -208,7 +230,7 @@ pub fn Picture.paint(self, edit frame: Frame) {
     style = Style {
       color: cell.color.color(),
       background: cell.background.color(),
-      bold: cell.is_bold,
+      bold: cell.is_symbol,
     }
 
     frame.put(index % @camera.columns, index / @camera.columns, "{glyph}", style)

@@ -5,10 +5,12 @@ import ./boat { photo_tick }
 import ./camera { Camera }
 import ./game { Game }
 import ./geometry { Point, point }
+import ./overlay
 import ./picture { Picture }
-import ./scenery { rgb }
+import ./status
 
-const cursor_color = rgb(255, 240, 90)
+// How many rows of the screen aren't the picture.
+const text_rows = 4
 
 // How many cells the cursor moves with Shift.
 const stride = 5.0
@@ -23,17 +25,22 @@ const moves: [(Key, Char, Char, Point); 4] = [
 
 // This runs again after every key or timer, so it changes the game only inside a handler.
 pub fn show(edit game: Game) {
-  ui.label(
-    " Whose Wake Was That  case {game.number} · {game.level.name}  ×{1 << game.zoom}",
-    style: Style { bold: true },
-  )
   ui.with_size((columns, rows) => {
-    camera = Camera(game.cursor, game.zoom, columns, rows)
+    camera = Camera(game.cursor, game.zoom, columns, max(rows - text_rows, 0))
+    ui.label(" Whose Wake Was That · {status.title(game)}", style: Style { bold: true })
     ui.canvas((edit frame) => draw_lake(edit frame, game, camera))
+    ui.label(" {status.reading(game, camera)}")
+    if game.ring is some(ring) {
+      ui.label(" {status.ring_reading(ring)}", style: Style { color: overlay.ring_color.color() })
+    } else {
+      ui.label(" It takes a wave of 20 cm to spill soup.")
+    }
+
+    ui.label(" arrows move  + - zoom  g home  r ring  , . wind it  q quit")
     look_around(edit game, camera)
+    use_ring(edit game, camera)
   })
 
-  ui.label(" arrows move  + - zoom  q quit")
   if is_typed('q') { ui.quit() }
 }
 
@@ -50,10 +57,21 @@ fn look_around(edit game: Game, camera: Camera) {
 
   if is_typed('+') or is_typed('=') { game.zoom_in() }
   if is_typed('-') { game.zoom_out() }
+  if is_typed('g') { game.go_home() }
+}
+
+// The keys that turn time back, and by how many seconds.
+const winds: [(Char, i8); 4] = [(',', 1), ('.', -1), ('<', 5), ('>', -5)]
+
+fn use_ring(edit game: Game, camera: Camera) {
+  if is_typed('r') { game.toggle_ring(camera.reach()) }
+  for (key, seconds) in winds {
+    if is_typed(key) { game.wind_back(seconds) }
+  }
 }
 
 fn draw_lake(edit frame: Frame, game: Game, camera: Camera) {
   var picture = Picture(game.mystery.lake, photo_tick, camera)
-  picture.bracket(game.cursor, '[', ']', cursor_color)
+  overlay.draw(edit picture, game)
   picture.paint(edit frame)
 }

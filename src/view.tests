@@ -34,3 +34,12 @@ test "arrows and letters move the cursor, but never out of the picture" {
   _ = player.press("H".repeat(30) + "\x1b[1;2A".repeat(30))
   expect player.game.cursor == point(-600.0, -330.0)
 }
+
+test "the ring goes on the wave at the home, and the cursor follows it back" {
+  var player = Player()
+  home = player.game.cursor
+  expect player.press("").text().contains("At your home: crests of ")
+  expect player.press("r<<<,,.").text().contains("If the crest is 16 s old, it came 24 m")
+  expect geometry.distance(player.game.cursor, home).is_near(24.0, 0.1)
+  expect not player.press("rg").text().contains("If the crest") and player.game.cursor == home
+}

@@ -34,6 +34,13 @@ fn remaining(age: F64) -> F64 { max(1.0 - age / ripple_life, 0.0) }
 
 pub fn height(speed: F64, age: F64) -> F64 { height_factor * speed * speed * remaining(age) }
 
+// The speed of a boat whose ripple has this height at this age.
+pub fn speed_to_make(crest_height: F64, age: F64) -> F64 {
+  require age < ripple_life
+
+  (crest_height / (height_factor * remaining(age))).sqrt()
+}
+
 // Where the ripple that began at this fix touches the crest on one side, `age` seconds later.
 pub fn Fix.crest(self, side: Side, age: F64) -> Crest {
   require @speed > ripple_speed

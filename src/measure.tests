@@ -1,0 +1,42 @@
+import ./boat { photo_tick }
+import ./deal { Level, deal }
+import ./geometry { point }
+
+test "at the true age, the ring on the home's wave shows where the culprit was and how fast" {
+  mystery = deal(each(1..=5), each(Level.all))
+  lake = mystery.lake
+
+  // However far out the player has zoomed, the reading on the home is of the waves under it.
+  crests = crests_at(lake, lake.home, each(0.5, 40.0), photo_tick)
+  expect crests[0].height >= 20.0 and crests[1..].all(crest => crest.height < 20.0)
+
+  // The reading is of the point that's nearest the middle of the deck, which may not be the
+  // tallest.
+  boat = lake.boats[mystery.culprit]
+  waves = boat.waves_near(lake.home, 0.01, photo_tick)
+  made = waves.max_by(wave => wave.crest.height)?.made else panic("no crest is at the home")
+  ring = Ring { crest: crests[0], age: (photo_tick - made) / 2 }
+  fix = boat.track[made]
+  expect distance(ring.center(), fix.at) < 1.0 and ring.speed().is_near(fix.speed, 0.1)
+
+  // There it touches the twin, and 5 seconds short of that it doesn't.
+  other_side: Side = if mystery.wave.side is :starboard { :port_side } else { :starboard }
+  twin = boat.arm(other_side, photo_tick)
+  short = Ring { ..ring, age: ring.age - 5 }
+  expect twin.any(crest => distance(crest.at, ring.center()).is_near(ring.radius(), 2.0))
+  expect twin.all(
+    crest => crest.height < 20.0 or distance(crest.at, short.center()) > short.radius() + 8.0
+  )
+}
+
+test "there are no crests on land" {
+  expect crests_at(deal(1, :regatta).lake, point(599.0, 329.0), 60.0, photo_tick).is_empty()
+}
+
+test "the ring stops at both ends" {
+  var ring = Ring { crest: Crest { at: point(0.0, 0.0), direction: point(1.0, 0.0), height: 5.0 } }
+  ring.wind_back(-1)
+  expect ring.age == 0
+  ring.wind_back(120)
+  expect ring.age == 89 and ring.center() == point(-133.5, 0.0) and ring.speed().is_finite()
+}
