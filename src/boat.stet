@@ -16,6 +16,10 @@ pub type ShownTick = Int where wake_ticks <= it <= photo_tick
 // 15 km/h, in meters a second.
 pub const speed_limit = 15.0 / 3.6
 
+// In meters.
+pub const hull_length = 9.0
+pub const hull_width = 3.2
+
 // A change of course by `angle` radians clockwise, which eases in and out.
 pub data Turn { start: Int, ticks: Int, angle: F64 }
 

@@ -1,6 +1,6 @@
 // The player's instruments. They only tell what could be read off the picture, and never whose a
 // crest is or how old.
-import ./boat { ShownTick }
+import ./boat { ShownTick, hull_length }
 import ./geometry { Point, distance }
 import ./lake { Lake, deck_reach }
 import ./water { Crest, Side, ripple_speed, visible_height }
@@ -24,6 +24,16 @@ pub fn crests_at(lake: Lake, at: Point, reach: F64, now: ShownTick) -> List<Cres
   }
 
   crests.sorted_by(crest => -crest.height)
+}
+
+// The nearest boat, if it's about under the cursor. The cursor needn't be exactly on it.
+pub fn boat_at(lake: Lake, at: Point, reach: F64, now: ShownTick) -> Size? {
+  nearest = try lake.boats.find_min_by(boat => distance(boat.track[now].at, at))
+  if distance(lake.boats[nearest].track[now].at, at) <= 1.5 * reach + hull_length {
+    nearest
+  } else {
+    none
+  }
 }
 
 // In seconds. A ripple that's any older has faded away.

@@ -1,7 +1,7 @@
 // The aerial picture, as a grid of cells. The study and the replay are both drawn by `Picture.new`.
 import math { tau }
 import extra/tui { Frame, Style }
-import ./boat { ShownTick }
+import ./boat { ShownTick, hull_length, hull_width }
 import ./camera { Camera, dots_across, dots_down, whole }
 import ./geometry { Point, direction, point }
 import ./lake { Lake, deck_reach }
@@ -12,12 +12,8 @@ const faint_crest = rgb(58, 104, 150)
 const plain_crest = rgb(110, 190, 225)
 const tall_crest = rgb(255, 255, 255)
 const foam = rgb(90, 150, 185)
-const hull_color = rgb(255, 170, 80)
+pub const hull_color = rgb(255, 170, 80)
 const deck_color = rgb(170, 50, 50)
-
-// In meters.
-const hull_length = 9.0
-const hull_width = 3.2
 
 // A crest is at least two dots wide from this height.
 const double_height = 15.0
@@ -199,6 +195,33 @@ pub fn Picture.put_glyph(edit self, at: Point, glyph: Char, color: Rgb) {
 
 pub fn Picture.put_text(edit self, column: Int, row: Int, text: Str, color: Rgb) {
   for offset, glyph in text.char_list() { @put_cell(column + offset, row, glyph, color) }
+}
+
+// Writes a label beside a point, at least `gap` meters from it, where it covers no crest or symbol.
+// If there's no such place, it's left out.
+pub fn Picture.label(edit self, at: Point, gap: F64, text: Str, color: Rgb) {
+  (column, row) = @camera.cell_of(at)
+  size = text.char_count()
+  across = 2 + whole(gap / @camera.cell_size().x)
+  down = 1 + whole(gap / @camera.cell_size().y)
+  places = [
+    (column + across, row),
+    (column - across - size + 1, row),
+    (column - size / 2, row - down),
+    (column - size / 2, row + down),
+  ]
+  if places.first_where(((left, top)) => @is_blank(left, top, size)) is some((left, top)) {
+    @put_text(left, top, text, color)
+  }
+}
+
+fn Picture.is_blank(self, left: Int, row: Int, size: Size) -> Bool {
+  for column in left..left + size {
+    index = @index(column, row) else return false
+    if @cells[index].dots != 0 or @cells[index].is_symbol { return false }
+  }
+
+  true
 }
 
 pub fn Picture.draw_line(

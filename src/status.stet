@@ -4,7 +4,10 @@ import ./camera { Camera, whole }
 import ./game { Game }
 import ./geometry { distance }
 import ./measure { Ring }
+import ./mystery { spill_height }
+import ./names { name_of }
 import ./picture { arrow }
+import ./verdict { Verdict }
 
 // No more than this many crests fit on the line.
 const max_readings = 3
@@ -24,6 +27,11 @@ pub fn reading(game: Game, camera: Camera) -> Text {
     "{rounded(distance(game.cursor, lake.home))} m from home"
   }
 
+  if game.boat_at_cursor(camera.reach()) is some(boat) and not lake.is_on_deck(game.cursor) {
+    fix = lake.boats[boat].track[photo_tick]
+    return "{place}: {name_of(boat)}, doing {in_km_per_hour(fix.speed)} {arrow(fix.heading)}"
+  }
+
   if not lake.shore.is_water(game.cursor) { return "{place}: dry land" }
 
   crests = measure.crests_at(lake, game.cursor, camera.reach(), photo_tick)
@@ -37,4 +45,30 @@ pub fn reading(game: Game, camera: Camera) -> Text {
 
 pub fn ring_reading(ring: Ring) -> Text {
   "If the crest is {ring.age} s old, it came {rounded(ring.radius())} m, from a boat doing {in_km_per_hour(ring.speed())}"
+}
+
+// The player's answer so far, or what they have to find.
+pub fn progress(game: Game) -> Text {
+  match (game.suspect, game.mark) {
+    (none, none) =>
+      "It takes a {spill_height} cm wave to spill soup. Whose was it, and where did they speed?"
+    (some(suspect), none) => "You suspect {name_of(suspect)}. Now mark where it sped, with x."
+    (none, some(_)) => "You've marked the place. Now name the boat, with b."
+    (some(suspect), some(_)) =>
+      "You say that {name_of(suspect)} sped at the X. Enter makes the accusation."
+  }
+}
+
+pub fn question(game: Game) -> Text {
+  "Accuse {name_of(game.suspect else panic("nobody is accused"))} of speeding at the X? You get one try."
+}
+
+pub fn outcome(game: Game, verdict: Verdict) -> Text {
+  culprit = name_of(game.mystery.culprit)
+  match verdict {
+    :solved => "Solved! It was {culprit}, right where you said. They owe you soup."
+    :wrong_place => "It was {culprit}, but it didn't speed where you said. It gets off."
+    :wrong_boat => "You found the place, but not the boat. It was {culprit}."
+    :wrong_both => "Wrong boat, wrong place. It was {culprit}."
+  }
 }

@@ -30,18 +30,83 @@ pub fn show(edit game: Game) {
     ui.label(" Whose Wake Was That · {status.title(game)}", style: Style { bold: true })
     ui.canvas((edit frame) => draw_lake(edit frame, game, camera))
     ui.label(" {status.reading(game, camera)}")
-    if game.ring is some(ring) {
-      ui.label(" {status.ring_reading(ring)}", style: Style { color: overlay.ring_color.color() })
-    } else {
-      ui.label(" It takes a wave of 20 cm to spill soup.")
+    show_message(game)
+    match game.phase {
+      :studying => study(edit game, camera)
+      :confirming => ask(edit game)
+      :closed(_) => review(edit game, camera)
     }
-
-    ui.label(" arrows move  + - zoom  g home  r ring  , . wind it  q quit")
-    look_around(edit game, camera)
-    use_ring(edit game, camera)
   })
 
   if is_typed('q') { ui.quit() }
+}
+
+fn show_message(game: Game) {
+  if game.refusal is some(refusal) { return say(refusal.message, :yellow) }
+
+  match game.phase {
+    :confirming => say(status.question(game), :yellow)
+    :closed(verdict) =>
+      say(status.outcome(game, verdict), if verdict is :solved { :green } else { :red })
+    :studying if game.ring is some(ring) => say(status.ring_reading(ring), :green)
+    :studying => say(status.progress(game), :usual)
+  }
+}
+
+fn say(message: Str, color: tui.Color) {
+  ui.label(" {message}", style: Style { color, bold: true })
+}
+
+// The bottom row, which lists keys and what they do.
+fn list_keys(keys: [(Str, Str)]) {
+  ui.row(gap: 2, padding: (1, 0), () => {
+    for (key, action) in keys {
+      ui.row(gap: 1, () => {
+        ui.label(key, style: Style { color: :cyan, bold: true })
+        ui.label(action)
+      })
+    }
+  })
+}
+
+fn study(edit game: Game, camera: Camera) {
+  if game.ring is none {
+    list_keys([
+      ("←↑↓→", "move"),
+      ("+ -", "zoom"),
+      ("r", "ring"),
+      ("b", "boat"),
+      ("x", "place"),
+      ("Enter", "accuse"),
+      ("q", "quit"),
+    ])
+  } else {
+    list_keys([
+      (", <", "older"),
+      (". >", "newer"),
+      ("r", "ring off"),
+      ("+ -", "zoom"),
+      ("x", "place"),
+      ("q", "quit"),
+    ])
+  }
+
+  look_around(edit game, camera)
+  use_ring(edit game, camera)
+  if is_typed('b') { game.name_suspect(camera.reach()) }
+  if is_typed('x') { game.mark_place() }
+  if ui.is_pressed(:enter) { game.accuse() }
+}
+
+fn ask(edit game: Game) {
+  list_keys([("y", "accuse"), ("n", "keep looking")])
+  if is_typed('y') { game.confirm() }
+  if is_typed('n') or ui.is_pressed(:escape) { game.withdraw() }
+}
+
+fn review(edit game: Game, camera: Camera) {
+  list_keys([("←↑↓→", "move"), ("+ -", "zoom"), ("q", "quit")])
+  look_around(edit game, camera)
 }
 
 fn is_typed(letter: Char) -> Bool { ui.is_pressed(:char(letter)) }

@@ -1,9 +1,26 @@
 // A Session runs the view with no terminal.
+import ./boat { Boat }
+import ./names { name_of }
 
 type Player { game: Game, session: ui.Session }
 
 fn Player.new() -> Player {
   Player { game: Game(1, :calm), session: ui.Session.new((80, 24)) }
+}
+
+fn Player.culprit(self) -> Boat { @game.mystery.lake.boats[@game.mystery.culprit] }
+
+// Names the boat at one point, and marks another.
+fn Player.point_out(edit self, boat: Point, place: Point) {
+  @game.look_at(boat)
+  _ = @press("b")
+  @game.look_at(place)
+  _ = @press("x")
+}
+
+fn Player.point_out_truth(edit self) {
+  track = @culprit().track
+  @point_out(track[photo_tick].at, track[@game.mystery.wave.made].at)
 }
 
 // Types these keys, and returns the screen.
@@ -42,4 +59,34 @@ test "the ring goes on the wave at the home, and the cursor follows it back" {
   expect player.press("r<<<,,.").text().contains("If the crest is 16 s old, it came 24 m")
   expect geometry.distance(player.game.cursor, home).is_near(24.0, 0.1)
   expect not player.press("rg").text().contains("If the crest") and player.game.cursor == home
+}
+
+test "the right boat and place solve the case, once the accusation is confirmed" {
+  var player = Player()
+  name = name_of(player.game.mystery.culprit)
+  player.point_out_truth()
+  expect player.press("\r").text().contains("Accuse {name} of speeding at the X?")
+  expect player.press("n").text().contains("You say that {name} sped at the X.")
+  expect player.press("y").text().contains("You say that")
+  expect player.press("\ry").text().contains("Solved! It was {name}")
+}
+
+test "a wrong accusation is final" {
+  var player = Player()
+  player.point_out(player.culprit().track[photo_tick].at, player.game.mystery.lake.home)
+  expect player.press("\ry").text().contains("didn't speed where you said")
+  player.point_out_truth()
+  expect player.press("\ry").text().contains("didn't speed where you said")
+}
+
+test "a key that can't do anything says why" {
+  var player = Player()
+  expect player.press("\r").text().contains("First name a boat")
+  player.game.look_at(player.culprit().track[photo_tick].at)
+  expect player.press("b\r").text().contains("First mark where it sped")
+  player.game.look_at(point(600.0, 330.0))
+  expect player.press("b").text().contains("There's no boat")
+  expect player.press("x").text().contains("No boat sped on dry land")
+  expect player.press("r").text().contains("The ring needs a crest")
+  expect player.game.suspect == player.game.mystery.culprit and player.game.mark is none
 }
