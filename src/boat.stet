@@ -4,7 +4,8 @@ import ./geometry { Point, direction, distance }
 import ./water { Crest, Fix, Side }
 
 // Time is counted in ticks from the start of the voyages, and ends when the picture is taken.
-pub const tick_seconds = 0.5
+pub const ticks_per_second = 2
+pub const tick_seconds = 1.0 / F64(ticks_per_second)
 pub const photo_tick = 320
 pub type Tick = Int where 0 <= it <= photo_tick
 

@@ -35,6 +35,14 @@ pub fn Camera.new(target: Point, zoom: Zoom, columns: Size, rows: Size) -> Camer
   }
 }
 
+// The closest zoom that shows an area of this width and height, with a margin, on any screen.
+pub fn zoom_to_fit(size: Point) -> Zoom {
+  share = 1.15 * max(size.x / (2.0 * half_width), size.y / (2.0 * half_height))
+  var zoom: Zoom = 0
+  while zoom < max_zoom and share * F64(2 << zoom) <= 1.0 { zoom += 1 }
+  zoom
+}
+
 fn cell_size(meters_per_dot: F64) -> Point {
   point(F64(dots_across), F64(dots_down)) * meters_per_dot
 }

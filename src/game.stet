@@ -1,6 +1,6 @@
 // The state of a game, and what the player can do to it. This module knows nothing about the
 // screen.
-import ./boat { photo_tick }
+import ./boat { ShownTick, photo_tick, ticks_per_second, wake_ticks }
 import ./camera { Zoom, max_zoom }
 import ./deal { Level, deal }
 import ./geometry { Point, point }
@@ -19,6 +19,9 @@ pub table Refusal | message: Str {
   no_mark         | "First mark where it sped: put the cursor there and press x."
 }
 
+// The replay starts this many ticks before the wave was made.
+const lead_in = 30
+
 pub type Game {
   pub readonly number: Int,
   pub readonly level: Level,
@@ -29,6 +32,11 @@ pub type Game {
   pub readonly suspect: Size? = none,
   pub readonly mark: Point? = none,
   pub readonly phase: Phase = :studying,
+  // The moment that's on the screen. Only the replay leaves the one in the picture.
+  pub readonly now: ShownTick = photo_tick,
+  pub readonly is_playing: Bool = false,
+  // Whether the water is shown with nothing drawn over it but the cursor.
+  pub readonly is_bare: Bool = false,
   // Why the last key did nothing. It's shown until the cursor moves or another key works.
   pub readonly refusal: Refusal? = none,
 }
@@ -57,6 +65,7 @@ pub fn Game.go_home(edit self) { @look_at(@mystery.lake.home) }
 // Takes the ring off, or else puts it on the tallest crest under the cursor.
 pub fn Game.toggle_ring(edit self, reach: F64) {
   @refusal = none
+  @is_bare = false
   if @ring.take() is not none { return }
 
   crests = measure.crests_at(@mystery.lake, @cursor, reach, photo_tick)
@@ -72,7 +81,7 @@ pub fn Game.wind_back(edit self, seconds: i8) {
 }
 
 pub fn Game.boat_at_cursor(self, reach: F64) -> Size? {
-  measure.boat_at(@mystery.lake, @cursor, reach, photo_tick)
+  measure.boat_at(@mystery.lake, @cursor, reach, @now)
 }
 
 pub fn Game.name_suspect(edit self, reach: F64) {
@@ -107,5 +116,48 @@ pub fn Game.confirm(edit self) {
   if @phase is :confirming and @suspect is some(suspect) and @mark is some(mark) {
     @phase = :closed(judge(@mystery.value, suspect, mark))
     @ring = none
+    @is_bare = false
+    @frame_story()
+    @play_or_pause()
   }
+}
+
+pub fn Game.toggle_bare(edit self) { @is_bare = not @is_bare }
+
+// The moment at which the replay starts.
+fn Game.opening(self) -> ShownTick { max(@mystery.wave.made - lead_in, wake_ticks) }
+
+// Zooms in as far as shows the home, and the culprit all through the replay.
+fn Game.frame_story(edit self) {
+  var low = @mystery.lake.home, high = low
+  for fix in @mystery.lake.boats[@mystery.culprit].track[@opening()..] {
+    (low, high) = (low.min(fix.at), high.max(fix.at))
+  }
+
+  @look_at((low + high) / 2.0)
+  @zoom = camera.zoom_to_fit(high - low)
+}
+
+// At the end of the replay, this starts it again.
+pub fn Game.play_or_pause(edit self) {
+  if @phase is not :closed(_) { return }
+
+  if @now == photo_tick { @now = @opening() }
+  @is_playing = not @is_playing
+}
+
+// Moves a replay that's playing on by one frame. It stops by itself on the picture.
+pub fn Game.advance(edit self) {
+  if not @is_playing { return }
+
+  @now += 1
+  @is_playing = @now < photo_tick
+}
+
+// Pauses the replay, and moves it back or forward as far as it goes.
+pub fn Game.rewind(edit self, seconds: i8) {
+  if @phase is not :closed(_) { return }
+
+  @now = (@now - Int(seconds) * ticks_per_second).clamp(wake_ticks, photo_tick)
+  @is_playing = false
 }

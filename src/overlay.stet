@@ -1,39 +1,76 @@
-// What's drawn over the picture: the cursor, the player's instruments and marks, and the boats'
-// names.
-import ./boat { hull_length, photo_tick }
+// What's drawn over the picture: the cursor, the player's instruments and marks, the boats' names,
+// and once the case is closed, the truth.
+import ./boat { ShownTick, hull_length, wake_ticks }
 import ./camera { whole }
 import ./game { Game }
+import ./geometry { Point, distance }
+import ./mystery { Mystery }
 import ./names { name_of }
-import ./picture { Picture, dotted }
+import ./picture { Picture, Stroke, dotted, hull_color }
 import ./scenery { rgb }
+import ./water { Side }
 
 // Any further out, the names would crowd the lake.
 const naming_zoom = 2
 
 const cursor_color = rgb(255, 240, 90)
-pub const ring_color = rgb(120, 255, 140)
+const ring_color = rgb(120, 255, 140)
 const accused_color = rgb(255, 110, 220)
+const guilty_wake_color = rgb(255, 225, 130)
+const speeding_color = rgb(255, 70, 60)
 const name_color = rgb(190, 135, 80)
 const scale_color = rgb(220, 220, 220)
 
 pub fn draw(edit picture: Picture, game: Game) {
-  if game.ring is some(ring) {
-    picture.draw_circle(ring.center(), ring.radius(), ring_color)
-    picture.draw_line(ring.center(), ring.crest.at, ring_color, dotted)
+  if not game.is_bare {
+    if game.phase is :closed(_) { draw_truth(edit picture, game.mystery.value, game.now) }
+    if game.ring is some(ring) { draw_ring(edit picture, ring.center(), ring.crest.at) }
+    draw_accusation(edit picture, game)
+    draw_scale(edit picture)
   }
 
-  boats = game.mystery.lake.boats
+  picture.bracket(game.cursor, '[', ']', cursor_color)
+  if not game.is_bare { draw_names(edit picture, game) }
+}
+
+fn draw_ring(edit picture: Picture, center: Point, rim: Point) {
+  picture.draw_circle(center, distance(center, rim), ring_color)
+  picture.draw_line(center, rim, ring_color, dotted)
+}
+
+// The culprit's wake and path, and the one ripple that will reach the home.
+fn draw_truth(edit picture: Picture, mystery: Mystery, now: ShownTick) {
+  boat = mystery.lake.boats[mystery.culprit]
+  for side in Side.all { picture.tint(boat.arm(side, now), guilty_wake_color) }
+
+  wave = mystery.wave
+  if now > wave.made {
+    draw_ring(edit picture, boat.track[wave.made].at, boat.crest(wave.side, wave.made, now).at)
+  }
+
+  for tick in now - wake_ticks..now {
+    (from, to) = (boat.track[tick].at, boat.track[tick + 1].at)
+    if boat.is_speeding(tick) {
+      picture.draw_line(from, to, speeding_color, Stroke { width: 2 })
+    } else {
+      picture.draw_line(from, to, hull_color, Stroke { spacing: 3 })
+    }
+  }
+}
+
+fn draw_accusation(edit picture: Picture, game: Game) {
   if game.mark is some(mark) { picture.put_glyph(mark, 'X', accused_color) }
   if game.suspect is some(suspect) {
-    picture.bracket(boats[suspect].track[photo_tick].at, '»', '«', accused_color)
+    picture.bracket(game.mystery.lake.boats[suspect].track[game.now].at, '»', '«', accused_color)
   }
+}
 
-  draw_scale(edit picture)
-  picture.bracket(game.cursor, '[', ']', cursor_color)
-  if game.zoom >= naming_zoom {
-    for number, boat in boats {
-      color = if game.suspect == number { accused_color } else { name_color }
-      picture.label(boat.track[photo_tick].at, hull_length / 2.0, name_of(number), color)
+fn draw_names(edit picture: Picture, game: Game) {
+  for number, boat in game.mystery.lake.boats {
+    is_suspect = game.suspect == number
+    if is_suspect or game.zoom >= naming_zoom {
+      color = if is_suspect { accused_color } else { name_color }
+      picture.label(boat.track[game.now].at, hull_length / 2.0, name_of(number), color)
     }
   }
 }

@@ -37,7 +37,9 @@ pub type Picture { pub readonly camera: Camera, cells: List<Cell> }
 pub fn Picture.new(lake: Lake, now: ShownTick, camera: Camera) -> Picture {
   var picture = Picture { camera, cells: ground_cells(lake, camera) }
   for boat in lake.boats {
-    for side in Side.all { picture.draw_arm(boat.arm(side, now)) }
+    for side in Side.all {
+      each_crest_dot(boat.arm(side, now), camera, (x, y, height) => picture.put_crest(x, y, height))
+    }
   }
 
   picture.light_crests()
@@ -88,19 +90,20 @@ fn each_dot(from: Point, to: Point, stroke: Stroke, plot: fn(Int, Int)) {
   }
 }
 
-fn Picture.draw_arm(edit self, arm: [Crest]) {
+// Calls `plot` with each dot of a crest, and the crest's height there.
+fn each_crest_dot(arm: [Crest], camera: Camera, plot: fn(Int, Int, F64)) {
   for age in 1..arm.size {
     height = (arm[age - 1].height + arm[age].height) / 2.0
     if height < visible_height { continue }
 
-    (from, to) = (@camera.dot_of(arm[age - 1].at), @camera.dot_of(arm[age].at))
+    (from, to) = (camera.dot_of(arm[age - 1].at), camera.dot_of(arm[age].at))
     stroke = if height < solid_height {
       dotted
     } else {
-      Stroke { width: crest_width(height, @camera) }
+      Stroke { width: crest_width(height, camera) }
     }
 
-    each_dot(from, to, stroke, (x, y) => @put_crest(x, y, height))
+    each_dot(from, to, stroke, (x, y) => plot(x, y, height))
   }
 }
 
@@ -232,6 +235,15 @@ pub fn Picture.draw_line(
   stroke: Stroke = Stroke {},
 ) {
   each_dot(@camera.dot_of(from), @camera.dot_of(to), stroke, (x, y) => @put_dot(x, y, color))
+}
+
+// Changes the color of a crest that's already drawn, and none of its dots.
+pub fn Picture.tint(edit self, arm: [Crest], color: Rgb) {
+  each_crest_dot(arm, copy @camera, (x, y, _) => {
+    if @locate(x, y) is some((index, bit)) and (@cells[index].dots & bit) != 0 {
+      @cells[index].color = color
+    }
+  })
 }
 
 pub fn Picture.draw_circle(edit self, center: Point, radius: F64, color: Rgb) {

@@ -1,5 +1,5 @@
 // The lines of text above and below the picture.
-import ./boat { photo_tick }
+import ./boat { photo_tick, speed_limit, tick_seconds }
 import ./camera { Camera, whole }
 import ./game { Game }
 import ./geometry { distance }
@@ -28,13 +28,13 @@ pub fn reading(game: Game, camera: Camera) -> Text {
   }
 
   if game.boat_at_cursor(camera.reach()) is some(boat) and not lake.is_on_deck(game.cursor) {
-    fix = lake.boats[boat].track[photo_tick]
+    fix = lake.boats[boat].track[game.now]
     return "{place}: {name_of(boat)}, doing {in_km_per_hour(fix.speed)} {arrow(fix.heading)}"
   }
 
   if not lake.shore.is_water(game.cursor) { return "{place}: dry land" }
 
-  crests = measure.crests_at(lake, game.cursor, camera.reach(), photo_tick)
+  crests = measure.crests_at(lake, game.cursor, camera.reach(), game.now)
   if crests.is_empty() { return "{place}: calm water" }
 
   readings = crests.first_items(max_readings)
@@ -71,4 +71,25 @@ pub fn outcome(game: Game, verdict: Verdict) -> Text {
     :wrong_boat => "You found the place, but not the boat. It was {culprit}."
     :wrong_both => "Wrong boat, wrong place. It was {culprit}."
   }
+}
+
+// What's happening at this moment of the replay.
+pub fn narration(game: Game) -> Text {
+  (wave, name) = (game.mystery.wave, name_of(game.mystery.culprit))
+  boat = game.mystery.lake.boats[game.mystery.culprit]
+  if game.now == photo_tick {
+    top_speed = in_km_per_hour(boat.track[wave.made].speed)
+    return "This is your picture. The wave that {name} made at {top_speed} hits your home."
+  }
+
+  doing = "{name} is doing {in_km_per_hour(boat.track[game.now].speed)}"
+  story: Text = if boat.is_speeding(game.now) {
+    "{doing}! The limit is {rounded(speed_limit * 3.6)}."
+  } else if game.now > wave.made {
+    "{doing} again, but its wave rolls on."
+  } else {
+    "{doing}."
+  }
+
+  "{(F64(photo_tick - game.now) * tick_seconds).to_fixed(1)} s earlier: {story}"
 }

@@ -1,7 +1,6 @@
 // What the screen shows, and what each key does.
 import extra/term_ui as ui
 import extra/tui { Frame, Key, Style }
-import ./boat { photo_tick }
 import ./camera { Camera }
 import ./game { Game }
 import ./geometry { Point, point }
@@ -11,6 +10,9 @@ import ./status
 
 // How many rows of the screen aren't the picture.
 const text_rows = 4
+
+// The replay shows a tick this often, which is five times as fast as life.
+const replay_frame = 100ms
 
 // How many cells the cursor moves with Shift.
 const stride = 5.0
@@ -29,7 +31,8 @@ pub fn show(edit game: Game) {
     camera = Camera(game.cursor, game.zoom, columns, max(rows - text_rows, 0))
     ui.label(" Whose Wake Was That · {status.title(game)}", style: Style { bold: true })
     ui.canvas((edit frame) => draw_lake(edit frame, game, camera))
-    ui.label(" {status.reading(game, camera)}")
+    is_closed = game.phase is :closed(_)
+    ui.label(" {if is_closed { status.narration(game) } else { status.reading(game, camera) }}")
     show_message(game)
     match game.phase {
       :studying => study(edit game, camera)
@@ -105,8 +108,18 @@ fn ask(edit game: Game) {
 }
 
 fn review(edit game: Game, camera: Camera) {
-  list_keys([("←↑↓→", "move"), ("+ -", "zoom"), ("q", "quit")])
+  list_keys([
+    ("Space", if game.is_playing { "pause" } else { "play" }),
+    (", .", "step"),
+    ("t", "bare water"),
+    ("q", "quit"),
+  ])
   look_around(edit game, camera)
+  if is_typed(' ') { game.play_or_pause() }
+  if game.is_playing and ui.every("replay", replay_frame) { game.advance() }
+  for (key, seconds) in winds {
+    if is_typed(key) { game.rewind(seconds) }
+  }
 }
 
 fn is_typed(letter: Char) -> Bool { ui.is_pressed(:char(letter)) }
@@ -123,6 +136,7 @@ fn look_around(edit game: Game, camera: Camera) {
   if is_typed('+') or is_typed('=') { game.zoom_in() }
   if is_typed('-') { game.zoom_out() }
   if is_typed('g') { game.go_home() }
+  if is_typed('t') { game.toggle_bare() }
 }
 
 // The keys that turn time back, and by how many seconds.
@@ -136,7 +150,7 @@ fn use_ring(edit game: Game, camera: Camera) {
 }
 
 fn draw_lake(edit frame: Frame, game: Game, camera: Camera) {
-  var picture = Picture(game.mystery.lake, photo_tick, camera)
+  var picture = Picture(game.mystery.lake, game.now, camera)
   overlay.draw(edit picture, game)
   picture.paint(edit frame)
 }

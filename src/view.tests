@@ -1,5 +1,5 @@
 // A Session runs the view with no terminal.
-import ./boat { Boat }
+import ./boat { Boat, photo_tick }
 import ./names { name_of }
 
 type Player { game: Game, session: ui.Session }
@@ -21,6 +21,31 @@ fn Player.point_out(edit self, boat: Point, place: Point) {
 fn Player.point_out_truth(edit self) {
   track = @culprit().track
   @point_out(track[photo_tick].at, track[@game.mystery.wave.made].at)
+}
+
+// Lets the replay run until it stops by itself, and returns how many frames that took.
+fn Player.watch(edit self) -> Int {
+  var frames = 0
+  while @game.is_playing {
+    @session.advance(replay_frame)
+    _ = @press("")
+    frames += 1
+  }
+
+  frames
+}
+
+// Every cell of the picture with its colors, from the home at each zoom, with no marks over it.
+fn Player.bare_pictures(edit self) -> List<List<List<tui.Run>>> {
+  _ = @press("tg-----")
+  var pictures = List<List<List<tui.Run>>>()
+  for _ in 0..=camera.max_zoom {
+    pictures.push(copy @press("").runs()[1..21])
+    _ = @press("+")
+  }
+
+  _ = @press("t")
+  pictures
 }
 
 // Types these keys, and returns the screen.
@@ -89,4 +114,37 @@ test "a key that can't do anything says why" {
   expect player.press("x").text().contains("No boat sped on dry land")
   expect player.press("r").text().contains("The ring needs a crest")
   expect player.game.suspect == player.game.mystery.culprit and player.game.mark is none
+}
+
+test "the replay ends on the picture that was studied, cell for cell" {
+  var player = Player { ..Player(), game: Game(each(1, 2), each(:calm, :regatta)) }
+  studied = player.bare_pictures()
+  player.point_out_truth()
+  _ = player.press("\ry")
+  expect player.bare_pictures() != studied
+
+  ticks_left = photo_tick - player.game.now
+  expect player.watch() == ticks_left and ticks_left > 60
+  expect player.press("").text().contains("This is your picture.")
+  expect player.bare_pictures() == studied
+}
+
+test "the replay shows the culprit speeding, and can be paused, stepped and played again" {
+  var player = Player()
+  player.point_out_truth()
+  expect player.press("\ry").text().contains("Space pause")
+  expect player.press(" ").text().contains("Space play")
+  expect player.press(">>>").text().contains("km/h! The limit is 15.")
+  expect player.press(">>").text().contains("again, but its wave rolls on.")
+  expect player.press("<".repeat(20)).text().contains("70.0 s earlier")
+  expect player.press(">".repeat(20)).text().contains("This is your picture.")
+  expect player.press(",").text().contains("1.0 s earlier")
+  expect player.press(". ").text().contains("Space pause") and player.watch() > 60
+}
+
+test "time stands still until the case is closed" {
+  var player = Player()
+  before = player.press("")
+  player.session.advance(10s)
+  expect player.press(" ,<").runs() == before.runs()
 }
