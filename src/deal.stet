@@ -18,6 +18,10 @@ pub table Level | boats: Size | age: Int | speeders: Size | crossers: Size {
   regatta       | 48          | 110      | 10             | 12
 }
 
+pub fn Level.harder(self) -> Level {
+  if self is :calm { :busy } else { :regatta }
+}
+
 // What a boat is on the lake for, apart from the culprit.
 type Role =
   | passer     // its small wave is at the home too

@@ -23,8 +23,10 @@ pub table Refusal | message: Str {
 const lead_in = 30
 
 pub type Game {
-  pub readonly number: Int,
+  pub readonly number: u32,
   pub readonly level: Level,
+  // How the earlier cases of this sitting went.
+  pub readonly earlier: List<Verdict> = [],
   pub readonly mystery: Frozen<Mystery>,
   pub readonly cursor: Point,
   pub readonly zoom: Zoom = 0,
@@ -41,7 +43,7 @@ pub type Game {
   pub readonly refusal: Refusal? = none,
 }
 
-pub fn Game.new(number: Int, level: Level) -> Game {
+pub fn Game.new(number: u32, level: Level) -> Game {
   mystery = deal(number, level)
   Game { number, level, cursor: mystery.lake.home, mystery: Frozen.of(mystery) }
 }
@@ -160,4 +162,16 @@ pub fn Game.rewind(edit self, seconds: i8) {
 
   @now = (@now - Int(seconds) * ticks_per_second).clamp(wake_ticks, photo_tick)
   @is_playing = false
+}
+
+// The verdicts of this sitting, oldest first.
+pub fn Game.verdicts(self) -> List<Verdict> {
+  if @phase is :closed(verdict) { @earlier + [verdict] } else { @earlier }
+}
+
+// The case after this one, which is a level harder if this one was solved. After the last case
+// number comes 0.
+pub fn Game.next(self) -> Game {
+  level = if @phase is :closed(:solved) { @level.harder() } else { @level }
+  Game { ..Game(@number +% 1, level), earlier: @verdicts() }
 }

@@ -1,7 +1,6 @@
 // What's drawn over the picture: the cursor, the player's instruments and marks, the boats' names,
 // and once the case is closed, the truth.
 import ./boat { ShownTick, hull_length, wake_ticks }
-import ./camera { whole }
 import ./game { Game }
 import ./geometry { Point, distance }
 import ./mystery { Mystery }
@@ -19,17 +18,15 @@ const accused_color = rgb(255, 110, 220)
 const guilty_wake_color = rgb(255, 225, 130)
 const speeding_color = rgb(255, 70, 60)
 const name_color = rgb(190, 135, 80)
-const scale_color = rgb(220, 220, 220)
 
 pub fn draw(edit picture: Picture, game: Game) {
   if not game.is_bare {
     if game.phase is :closed(_) { draw_truth(edit picture, game.mystery.value, game.now) }
     if game.ring is some(ring) { draw_ring(edit picture, ring.center(), ring.crest.at) }
     draw_accusation(edit picture, game)
-    draw_scale(edit picture)
   }
 
-  picture.bracket(game.cursor, '[', ']', cursor_color)
+  if not game.is_playing { picture.bracket(game.cursor, '[', ']', cursor_color) }
   if not game.is_bare { draw_names(edit picture, game) }
 }
 
@@ -73,12 +70,4 @@ fn draw_names(edit picture: Picture, game: Game) {
       picture.label(boat.track[game.now].at, hull_length / 2.0, name_of(number), color)
     }
   }
-}
-
-// A bar of a round length, in the bottom left corner.
-fn draw_scale(edit picture: Picture) {
-  cell = picture.camera.cell_size().x
-  meters = [200, 100, 50, 20, 10, 5, 2].first_where(length => F64(length) <= 16.0 * cell) else 1
-  cells = whole(F64(meters) / cell + 0.5)
-  picture.put_text(1, picture.camera.rows - 1, "{"━".repeat(cells)} {meters} m", scale_color)
 }

@@ -196,7 +196,7 @@ pub fn Picture.put_glyph(edit self, at: Point, glyph: Char, color: Rgb) {
   @put_cell(column, row, glyph, color)
 }
 
-pub fn Picture.put_text(edit self, column: Int, row: Int, text: Str, color: Rgb) {
+fn Picture.put_text(edit self, column: Int, row: Int, text: Str, color: Rgb) {
   for offset, glyph in text.char_list() { @put_cell(column + offset, row, glyph, color) }
 }
 

@@ -16,7 +16,19 @@ fn rounded(number: F64) -> Int { whole(number + 0.5) }
 
 fn in_km_per_hour(speed: F64) -> Text { "{rounded(speed * 3.6)} km/h" }
 
-pub fn title(game: Game) -> Text { "Case {game.number} · {game.level.name} · ×{1 << game.zoom}" }
+pub fn title(game: Game) -> Text {
+  case = "Case {game.number} · {game.level.name}"
+  verdicts = game.verdicts()
+  if verdicts.is_empty() { return "Whose Wake Was That · {case}" }
+  "{case} · {verdicts.count(verdict => verdict is :solved)} of {verdicts.size} solved"
+}
+
+// The zoom, and a bar of a round length.
+pub fn scale(game: Game, camera: Camera) -> Text {
+  cell = camera.cell_size().x
+  meters = [200, 100, 50, 20, 10, 5, 2].first_where(length => F64(length) <= 16.0 * cell) else 1
+  "×{1 << game.zoom}  {"━".repeat(rounded(F64(meters) / cell))} {meters} m"
+}
 
 // What's under the cursor.
 pub fn reading(game: Game, camera: Camera) -> Text {

@@ -29,7 +29,12 @@ const moves: [(Key, Char, Char, Point); 4] = [
 pub fn show(edit game: Game) {
   ui.with_size((columns, rows) => {
     camera = Camera(game.cursor, game.zoom, columns, max(rows - text_rows, 0))
-    ui.label(" Whose Wake Was That · {status.title(game)}", style: Style { bold: true })
+    ui.row(padding: (1, 0), () => {
+      ui.label(status.title(game), style: Style { bold: true })
+      ui.spacer()
+      ui.label(status.scale(game, camera))
+    })
+
     ui.canvas((edit frame) => draw_lake(edit frame, game, camera))
     is_closed = game.phase is :closed(_)
     ui.label(" {if is_closed { status.narration(game) } else { status.reading(game, camera) }}")
@@ -112,6 +117,7 @@ fn review(edit game: Game, camera: Camera) {
     ("Space", if game.is_playing { "pause" } else { "play" }),
     (", .", "step"),
     ("t", "bare water"),
+    ("n", "next case"),
     ("q", "quit"),
   ])
   look_around(edit game, camera)
@@ -120,6 +126,8 @@ fn review(edit game: Game, camera: Camera) {
   for (key, seconds) in winds {
     if is_typed(key) { game.rewind(seconds) }
   }
+
+  if is_typed('n') { game = game.next() }
 }
 
 fn is_typed(letter: Char) -> Bool { ui.is_pressed(:char(letter)) }

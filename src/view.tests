@@ -148,3 +148,15 @@ test "time stands still until the case is closed" {
   player.session.advance(10s)
   expect player.press(" ,<").runs() == before.runs()
 }
+
+test "solving a case leads to a harder one, and failing to another as hard" {
+  var player = Player()
+  expect player.press("n").text().contains("Case 1 · calm")
+  player.point_out_truth()
+  expect player.press("\ry").text().contains("Case 1 · calm · 1 of 1 solved")
+  expect player.press("n").text().contains("Case 2 · busy · 1 of 1 solved")
+  expect player.game.mystery.lake == Game(2, :busy).mystery.lake and player.game.suspect is none
+
+  player.point_out(player.culprit().track[photo_tick].at, player.game.mystery.lake.home)
+  expect player.press("\ryn").text().contains("Case 3 · busy · 1 of 2 solved")
+}
