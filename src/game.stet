@@ -171,7 +171,7 @@ pub fn Game.verdicts(self) -> List<Verdict> {
 
 // The case after this one, which is a level harder if this one was solved. After the last case
 // number comes 0.
-pub fn Game.next(self) -> Game {
+pub fn Game.next(take self) -> Game {
   level = if @phase is :closed(:solved) { @level.harder() } else { @level }
   Game { ..Game(@number +% 1, level), earlier: @verdicts() }
 }

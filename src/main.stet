@@ -8,7 +8,7 @@ import terminal
 import extra/term_ui as ui
 import ./deal { Level }
 import ./game { Game }
-import ./view
+import ./view { App }
 
 // Find the boat whose wake spilled your soup.
 data Options {
@@ -25,10 +25,10 @@ const random_cases = 99_999
 const time_to_stop = 5s
 
 // Takes over the terminal, runs the view until it ends, and then puts the terminal back.
-fn run_on_screen(edit game: Game) -> ui.Ending {
+fn run_on_screen(edit app: App) -> ui.Ending {
   (ending, received) = terminal.full_screen(time_to_stop, screen => with ScreenIo = screen.io() {
     ui.run(
-      edit game,
+      edit app,
       ui.Options { uses_mouse: false, uses_alt: false },
       (edit draft, edit provider) => with ui.View = edit provider { view.show(edit draft) },
     )
@@ -41,8 +41,9 @@ fn run_on_screen(edit game: Game) -> ui.Ending {
 
 fn main() -> u8 {
   options = cli.read<Options>("wake") catch e { return cli.report(e) }
-  var game = Game(options.case else u32(1 + Random.below(random_cases)), options.level)
-  ending = run_on_screen(edit game) catch e {
+  number = options.case else u32(1 + Random.below(random_cases))
+  var app = App { game: Game(number, options.level) }
+  ending = run_on_screen(edit app) catch e {
     return io.report(1, "wake: can't use the terminal: {e}")
   }
 

@@ -1,6 +1,7 @@
 // What the screen shows, and what each key does.
 import extra/term_ui as ui
 import extra/tui { Frame, Key, Style }
+import ./briefing
 import ./camera { Camera }
 import ./game { Game }
 import ./geometry { Point, point }
@@ -25,8 +26,24 @@ const moves: [(Key, Char, Char, Point); 4] = [
   (:right, 'l', 'L', point(1.0, 0.0)),
 ]
 
+pub data App { game: Game, is_reading_briefing: Bool = true }
+
 // This runs again after every key or timer, so it changes the game only inside a handler.
-pub fn show(edit game: Game) {
+pub fn show(edit app: App) {
+  if app.is_reading_briefing {
+    briefing.show()
+    if is_typed(' ') or is_typed('?') or ui.is_pressed(:enter) or ui.is_pressed(:escape) {
+      app.is_reading_briefing = false
+    }
+  } else {
+    show_game(edit app.game)
+    if is_typed('?') { app.is_reading_briefing = true }
+  }
+
+  if is_typed('q') { ui.quit() }
+}
+
+fn show_game(edit game: Game) {
   ui.with_size((columns, rows) => {
     camera = Camera(game.cursor, game.zoom, columns, max(rows - text_rows, 0))
     ui.row(padding: (1, 0), () => {
@@ -45,8 +62,6 @@ pub fn show(edit game: Game) {
       :closed(_) => review(edit game, camera)
     }
   })
-
-  if is_typed('q') { ui.quit() }
 }
 
 fn show_message(game: Game) {
@@ -70,7 +85,7 @@ fn list_keys(keys: [(Str, Str)]) {
   ui.row(gap: 2, padding: (1, 0), () => {
     for (key, action) in keys {
       ui.row(gap: 1, () => {
-        ui.label(key, style: Style { color: :cyan, bold: true })
+        ui.label(key, style: briefing.key_style)
         ui.label(action)
       })
     }
@@ -86,6 +101,7 @@ fn study(edit game: Game, camera: Camera) {
       ("b", "boat"),
       ("x", "place"),
       ("Enter", "accuse"),
+      ("?", "help"),
       ("q", "quit"),
     ])
   } else {
@@ -95,6 +111,7 @@ fn study(edit game: Game, camera: Camera) {
       ("r", "ring off"),
       ("+ -", "zoom"),
       ("x", "place"),
+      ("?", "help"),
       ("q", "quit"),
     ])
   }

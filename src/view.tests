@@ -1,32 +1,34 @@
 // A Session runs the view with no terminal.
 import ./boat { Boat, photo_tick }
 import ./names { name_of }
+import ./deal { Level }
 
-type Player { game: Game, session: ui.Session }
+type Player { app: App, session: ui.Session }
 
-fn Player.new() -> Player {
-  Player { game: Game(1, :calm), session: ui.Session.new((80, 24)) }
+fn Player.new(number: u32 = 1, level: Level = :calm) -> Player {
+  app = App { game: Game(number, level), is_reading_briefing: false }
+  Player { app, session: ui.Session.new((80, 24)) }
 }
 
-fn Player.culprit(self) -> Boat { @game.mystery.lake.boats[@game.mystery.culprit] }
+fn Player.culprit(self) -> Boat { @app.game.mystery.lake.boats[@app.game.mystery.culprit] }
 
 // Names the boat at one point, and marks another.
 fn Player.point_out(edit self, boat: Point, place: Point) {
-  @game.look_at(boat)
+  @app.game.look_at(boat)
   _ = @press("b")
-  @game.look_at(place)
+  @app.game.look_at(place)
   _ = @press("x")
 }
 
 fn Player.point_out_truth(edit self) {
   track = @culprit().track
-  @point_out(track[photo_tick].at, track[@game.mystery.wave.made].at)
+  @point_out(track[photo_tick].at, track[@app.game.mystery.wave.made].at)
 }
 
 // Lets the replay run until it stops by itself, and returns how many frames that took.
 fn Player.watch(edit self) -> Int {
   var frames = 0
-  while @game.is_playing {
+  while @app.game.is_playing {
     @session.advance(replay_frame)
     _ = @press("")
     frames += 1
@@ -51,8 +53,8 @@ fn Player.bare_pictures(edit self) -> List<List<List<tui.Run>>> {
 // Types these keys, and returns the screen.
 fn Player.press(edit self, keys: Str) -> Frame {
   @session.send_keys(keys)
-  edit game = @game
-  @session.render((edit provider) => with ui.View = edit provider { show(edit game) })
+  edit app = @app
+  @session.render((edit provider) => with ui.View = edit provider { show(edit app) })
 }
 
 test "the screen shows the shore, the cursor on the home and the keys" {
@@ -70,25 +72,25 @@ test "zooming stops at both ends" {
 test "arrows and letters move the cursor, but never out of the picture" {
   var player = Player()
   _ = player.press("")
-  start = player.game.cursor
+  start = player.app.game.cursor
   _ = player.press("\x1b[Cj")
-  expect player.game.cursor.x > start.x and player.game.cursor.y > start.y
+  expect player.app.game.cursor.x > start.x and player.app.game.cursor.y > start.y
   _ = player.press("H".repeat(30) + "\x1b[1;2A".repeat(30))
-  expect player.game.cursor == point(-600.0, -330.0)
+  expect player.app.game.cursor == point(-600.0, -330.0)
 }
 
 test "the ring goes on the wave at the home, and the cursor follows it back" {
   var player = Player()
-  home = player.game.cursor
+  home = player.app.game.cursor
   expect player.press("").text().contains("At your home: crests of ")
   expect player.press("r<<<,,.").text().contains("If the crest is 16 s old, it came 24 m")
-  expect geometry.distance(player.game.cursor, home).is_near(24.0, 0.1)
-  expect not player.press("rg").text().contains("If the crest") and player.game.cursor == home
+  expect geometry.distance(player.app.game.cursor, home).is_near(24.0, 0.1)
+  expect not player.press("rg").text().contains("If the crest") and player.app.game.cursor == home
 }
 
 test "the right boat and place solve the case, once the accusation is confirmed" {
   var player = Player()
-  name = name_of(player.game.mystery.culprit)
+  name = name_of(player.app.game.mystery.culprit)
   player.point_out_truth()
   expect player.press("\r").text().contains("Accuse {name} of speeding at the X?")
   expect player.press("n").text().contains("You say that {name} sped at the X.")
@@ -98,7 +100,7 @@ test "the right boat and place solve the case, once the accusation is confirmed"
 
 test "a wrong accusation is final" {
   var player = Player()
-  player.point_out(player.culprit().track[photo_tick].at, player.game.mystery.lake.home)
+  player.point_out(player.culprit().track[photo_tick].at, player.app.game.mystery.lake.home)
   expect player.press("\ry").text().contains("didn't speed where you said")
   player.point_out_truth()
   expect player.press("\ry").text().contains("didn't speed where you said")
@@ -107,23 +109,23 @@ test "a wrong accusation is final" {
 test "a key that can't do anything says why" {
   var player = Player()
   expect player.press("\r").text().contains("First name a boat")
-  player.game.look_at(player.culprit().track[photo_tick].at)
+  player.app.game.look_at(player.culprit().track[photo_tick].at)
   expect player.press("b\r").text().contains("First mark where it sped")
-  player.game.look_at(point(600.0, 330.0))
+  player.app.game.look_at(point(600.0, 330.0))
   expect player.press("b").text().contains("There's no boat")
   expect player.press("x").text().contains("No boat sped on dry land")
   expect player.press("r").text().contains("The ring needs a crest")
-  expect player.game.suspect == player.game.mystery.culprit and player.game.mark is none
+  expect player.app.game.suspect == player.app.game.mystery.culprit and player.app.game.mark is none
 }
 
 test "the replay ends on the picture that was studied, cell for cell" {
-  var player = Player { ..Player(), game: Game(each(1, 2), each(:calm, :regatta)) }
+  var player = Player(each(1, 2), each(:calm, :regatta))
   studied = player.bare_pictures()
   player.point_out_truth()
   _ = player.press("\ry")
   expect player.bare_pictures() != studied
 
-  ticks_left = photo_tick - player.game.now
+  ticks_left = photo_tick - player.app.game.now
   expect player.watch() == ticks_left and ticks_left > 60
   expect player.press("").text().contains("This is your picture.")
   expect player.bare_pictures() == studied
@@ -155,8 +157,19 @@ test "solving a case leads to a harder one, and failing to another as hard" {
   player.point_out_truth()
   expect player.press("\ry").text().contains("Case 1 · calm · 1 of 1 solved")
   expect player.press("n").text().contains("Case 2 · busy · 1 of 1 solved")
-  expect player.game.mystery.lake == Game(2, :busy).mystery.lake and player.game.suspect is none
+  expect player.app.game.mystery.lake == Game(2, :busy).mystery.lake
+    and player.app.game.suspect is none
 
-  player.point_out(player.culprit().track[photo_tick].at, player.game.mystery.lake.home)
+  player.point_out(player.culprit().track[photo_tick].at, player.app.game.mystery.lake.home)
   expect player.press("\ryn").text().contains("Case 3 · busy · 1 of 2 solved")
+}
+
+test "the briefing fits a small screen, and its keys don't reach the game" {
+  var player = Player()
+  before = player.press("")
+  page = player.press("?").text()
+  expect page.contains("spilled the soup")
+    and page.contains("Press Space")
+    and not page.contains("…")
+  expect player.press("+lrx ").runs() == before.runs()
 }
