@@ -1,4 +1,5 @@
 // The aerial picture, as a grid of cells. The study and the replay are both drawn by `Picture.new`.
+import colors { ColorSupport }
 import math { tau }
 import extra/tui { Frame, Style }
 import ./boat { ShownTick, hull_length, hull_width }
@@ -170,7 +171,9 @@ fn Picture.draw_home(edit self, home: Point) {
     (whole(deck_reach / @camera.cell_size().x), whole(deck_reach / @camera.cell_size().y))
   for row in middle_row - down..=middle_row + down {
     for column in middle_column - across..=middle_column + across {
-      if @index(column, row) is some(index) { @cells[index].background = deck_color }
+      if @index(column, row) is some(index) {
+        @cells[index] = Cell { ..@cells[index], background: deck_color, is_water: false }
+      }
     }
   }
 
@@ -258,16 +261,26 @@ pub fn Picture.bracket(edit self, at: Point, open: Char, close: Char, color: Rgb
   @put_cell(column + 1, row, close, color)
 }
 
-pub fn Picture.paint(self, edit frame: Frame) {
+pub fn Picture.paint(self, edit frame: Frame, palette: ColorSupport) {
   for index, cell in @cells {
     braille = Char.of(0x2800 + u32(cell.dots)) else panic("every braille pattern is a character")
     glyph = if cell.dots == 0 { cell.glyph } else { braille }
     style = Style {
       color: cell.color.color(),
-      background: cell.background.color(),
+      background: cell.backdrop(palette),
       bold: cell.is_symbol,
     }
 
     frame.put(index % @camera.columns, index / @camera.columns, "{glyph}", style)
+  }
+}
+
+// With fewer colors the water is flat. Its nearest shades would be gray among 256, and among 16
+// they'd be the same as a crest's.
+fn Cell.backdrop(self, palette: ColorSupport) -> tui.Color {
+  match palette {
+    :ansi256 if @is_water => :numbered(17)
+    :ansi16 if @is_water => :black
+    else => @background.color()
   }
 }

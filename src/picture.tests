@@ -55,10 +55,24 @@ test "the dots are the boat's crests: nothing else, and nothing missing" {
 test "a boat is an arrow from far away, and a hull close up" {
   lake = lake_with_speeder(-1.0)
   var far = Frame.new((80, 20)), near = Frame.new((80, 20))
-  Picture(lake, photo_tick, Camera(point(0.0, 0.0), 0, 80, 20)).paint(edit far)
-  Picture(lake, photo_tick, Camera(point(0.0, 0.0), 5, 80, 20)).paint(edit near)
+  Picture(lake, photo_tick, Camera(point(0.0, 0.0), 0, 80, 20)).paint(edit far, :true_color)
+  Picture(lake, photo_tick, Camera(point(0.0, 0.0), 5, 80, 20)).paint(edit near, :true_color)
   expect far.text().contains("→") and not near.text().contains("→")
   expect near.text().contains("⣿⣿⣿⣿⣿⣿")
 }
 
 expect arrow(point(1.0, -1.0)) == '↗' and arrow(point(-1.0, 0.01)) == '←'
+
+test "with 16 colors, no crest is the color of the water under it" {
+  lake = lake_with_speeder(0.0)
+  var frame = Frame.new((80, 20)), terminal = tui.Pane.new(80, 1, 0)
+  Picture(lake, photo_tick, Camera(point(0.0, 0.0), 0, 80, 20)).paint(edit frame, :ansi16)
+  for row in frame.runs() {
+    _ = terminal.push("\r{tui.format_runs(row, :ansi16)}")
+    for run in terminal.frame(0).runs()[0] {
+      if run.text.chars.any(glyph => glyph is '⠁'..='⣿') {
+        expect run.style.color != run.style.background
+      }
+    }
+  }
+}

@@ -23,9 +23,9 @@ fn channel(level: F64) -> u8 { u8(level.to_int_clamped(0, 255)) }
 const deep_water = rgb(6, 26, 48)
 const shallows = rgb(16, 66, 84)
 const sand = rgb(150, 138, 98)
-const meadow = rgb(52, 84, 44)
-const forest = rgb(20, 48, 30)
-pub const treetops = rgb(74, 116, 62)
+const meadow = rgb(36, 98, 30)
+const forest = rgb(10, 68, 20)
+pub const treetops = rgb(70, 140, 56)
 
 // What one cell shows where nothing floats. Land has a glyph, so that it shows without colors too.
 pub data Ground { color: Rgb, glyph: Char, is_water: Bool }

@@ -1,4 +1,5 @@
 // What the screen shows, and what each key does.
+import colors { ColorSupport }
 import extra/term_ui as ui
 import extra/tui { Frame, Key, Style }
 import ./briefing
@@ -29,21 +30,21 @@ const moves: [(Key, Char, Char, Point); 4] = [
 pub data App { game: Game, is_reading_briefing: Bool = true }
 
 // This runs again after every key or timer, so it changes the game only inside a handler.
-pub fn show(edit app: App) {
+pub fn show(edit app: App, palette: ColorSupport) {
   if app.is_reading_briefing {
     briefing.show()
     if is_typed(' ') or is_typed('?') or ui.is_pressed(:enter) or ui.is_pressed(:escape) {
       app.is_reading_briefing = false
     }
   } else {
-    show_game(edit app.game)
+    show_game(edit app.game, palette)
     if is_typed('?') { app.is_reading_briefing = true }
   }
 
   if is_typed('q') { ui.quit() }
 }
 
-fn show_game(edit game: Game) {
+fn show_game(edit game: Game, palette: ColorSupport) {
   ui.with_size((columns, rows) => {
     camera = Camera(game.cursor, game.zoom, columns, max(rows - text_rows, 0))
     ui.row(padding: (1, 0), () => {
@@ -52,7 +53,7 @@ fn show_game(edit game: Game) {
       ui.label(status.scale(game, camera))
     })
 
-    ui.canvas((edit frame) => draw_lake(edit frame, game, camera))
+    ui.canvas((edit frame) => draw_lake(edit frame, game, camera, palette))
     is_closed = game.phase is :closed(_)
     ui.label(" {if is_closed { status.narration(game) } else { status.reading(game, camera) }}")
     show_message(game)
@@ -174,8 +175,8 @@ fn use_ring(edit game: Game, camera: Camera) {
   }
 }
 
-fn draw_lake(edit frame: Frame, game: Game, camera: Camera) {
+fn draw_lake(edit frame: Frame, game: Game, camera: Camera, palette: ColorSupport) {
   var picture = Picture(game.mystery.lake, game.now, camera)
   overlay.draw(edit picture, game)
-  picture.paint(edit frame)
+  picture.paint(edit frame, palette)
 }

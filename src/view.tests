@@ -54,7 +54,7 @@ fn Player.bare_pictures(edit self) -> List<List<List<tui.Run>>> {
 fn Player.press(edit self, keys: Str) -> Frame {
   @session.send_keys(keys)
   edit app = @app
-  @session.render((edit provider) => with ui.View = edit provider { show(edit app) })
+  @session.render((edit provider) => with ui.View = edit provider { show(edit app, :true_color) })
 }
 
 test "the screen shows the shore, the cursor on the home and the keys" {
