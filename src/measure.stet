@@ -1,9 +1,9 @@
 // The player's instruments. They only tell what could be read off the picture, and never whose a
 // crest is or how old.
-import ./boat { ShownTick, hull_length }
+import ./boat { ShownTick, Wave, hull_length }
 import ./geometry { Point, distance }
 import ./lake { Lake, deck_reach }
-import ./water { Crest, Side, ripple_speed, visible_height }
+import ./water { Crest, ripple_speed, visible_height }
 
 // The crests that pass within `reach` of `at`, tallest first. On the home, it's just those under
 // its deck, so that a near miss isn't taken for the wave that hit.
@@ -15,15 +15,25 @@ pub fn crests_at(lake: Lake, at: Point, reach: F64, now: ShownTick) -> List<Cres
       wave.crest.height >= visible_height and lake.shore.is_water(wave.crest.at)
     })
 
-    for side in Side.all {
-      on_side = waves.filter(wave => wave.side == side)
-      if on_side.min_by(wave => distance(wave.crest.at, middle)) is some(nearest) {
-        crests.push(nearest.crest)
-      }
+    for pass in passes(waves) {
+      nearest = pass.min_by(crest => distance(crest.at, middle)) else panic("a pass isn't empty")
+      crests.push(nearest)
     }
   }
 
   crests.sorted_by(crest => -crest.height)
+}
+
+// Groups the pieces of a wake into unbroken stretches. A crest that has folded can pass one spot
+// twice.
+fn passes(waves: [Wave]) -> List<List<Crest>> {
+  var groups = List<List<Crest>>()
+  for at, wave in waves {
+    is_joined = at > 0 and waves[at - 1].side == wave.side and waves[at - 1].made - wave.made <= 2
+    if is_joined { groups[groups.size - 1].push(wave.crest) } else { groups.push([wave.crest]) }
+  }
+
+  groups
 }
 
 // The nearest boat, if it's about under the cursor. The cursor needn't be exactly on it.

@@ -1,6 +1,7 @@
-import ./boat { photo_tick }
+import ./boat { Boat, Plan, Turn, photo_tick }
 import ./deal { Level, deal }
 import ./geometry { point }
+import ./water { Side }
 
 test "at the true age, the ring on the home's wave shows where the culprit was and how fast" {
   mystery = deal(each(1..=5), each(Level.all))
@@ -39,4 +40,13 @@ test "the ring stops at both ends" {
   expect ring.age == 0
   ring.wind_back(120)
   expect ring.age == 89 and ring.center() == point(-133.5, 0.0) and ring.speed().is_finite()
+}
+
+test "where a folded crest crosses itself, both parts are read" {
+  swerve = Turn { start: 230, ticks: 30, angle: 1.5 }
+  boat = Boat(Plan { heading: 0.0, cruise: 4.0, turns: [swerve] }, point(-450.0, -100.0))
+  lake = Lake { ..deal(1, :calm).lake, boats: [boat] }
+  inside = boat.arm(:starboard, photo_tick)
+  expect inside[..55].all(crest => crests_at(lake, crest.at, 2.0, photo_tick).size >= 1)
+  expect inside[..60].any(crest => crests_at(lake, crest.at, 2.0, photo_tick).size == 2)
 }

@@ -1,3 +1,4 @@
+import math { pi }
 import random
 import ./boat { Burst, Plan, Turn }
 import ./geometry { point }
@@ -26,7 +27,7 @@ const speeder = reaching(home, speeding(0.0))
 
 test "the culprit is the boat whose tall wave is at the home, not one whose wave is weak or nearby" {
   weak = reaching(home, cruising(1.5))
-  nearby = reaching(point(-15.0, 0.0), speeding(1.5))
+  nearby = reaching(point(15.0, 0.0), speeding(1.5))
   mystery = mystery_of([weak, speeder, nearby])
   expect mystery.culprit == 1 and mystery.wave.side is :starboard
   expect (mystery.wave.made - 240).abs() <= 2 and mystery.wave.crest.height.is_near(33.3, 0.7)
@@ -51,7 +52,8 @@ test "no boat may be speeding in the picture" {
 }
 
 test "a wake may cross the trail, but not run along it, and a boat may not sit on it" {
-  on_trail = speeder.crest(:starboard, 280, photo_tick).at
+  // The second point is past the home, where a player who sets off the wrong way would go.
+  on_trail = speeder.crest(:starboard, each(280, 200), photo_tick).at
   expect mystery_of([speeder, reaching(on_trail, cruising(1.2))]) succeeds
   expect mystery_of([speeder, reaching(on_trail, cruising(0.1))]) fails :trail_lost
 
@@ -67,4 +69,17 @@ test "a trail may not fold, fade or run ashore" {
 
   near_shore = point(400.0, 0.0)
   expect mystery_of([reaching(near_shore, speeding(0.0))], at: near_shore) fails :trail_lost
+}
+
+test "no other boat's crest may pass for the twin" {
+  twin = speeder.crest(:port_side, 240, photo_tick)
+  impostor = speeding(pi + 0.3)
+  expect mystery_of([
+    speeder,
+    reaching(twin.at + twin.direction * 60.0 + point(150.0, 0.0), impostor),
+  ]) succeeds
+  expect mystery_of([
+    speeder,
+    reaching(twin.at + twin.direction * 60.0, impostor),
+  ]) fails :trail_lost
 }

@@ -1,0 +1,117 @@
+// A detective who has only what the player has: the dots on a screen of 80 by 24, and the
+// instruments. If it solves the cases, the trail can be followed and the briefing's method works.
+import extra/tui { Frame }
+import ./boat { photo_tick }
+import ./camera { Camera }
+import ./deal { Level }
+import ./game { Game }
+import ./geometry { Point, distance }
+import ./lake { Lake }
+import ./measure
+import ./picture { Picture }
+import ./water { Crest, ripple_speed }
+
+// In meters.
+const stride = 4.0
+const reach = 2.0
+
+fn crests_at(lake: Lake, at: Point) -> List<Crest> {
+  measure.crests_at(lake, at, reach, photo_tick)
+}
+
+// Walks along a crest, to the left or the right of the way that it's traveling, until it ends. At a
+// crossing it keeps to the crest that's most like the one that it's on.
+fn follow(lake: Lake, start: Crest, hand: F64) -> List<Point> {
+  var crest = start, path: List<Point> = [start.at]
+  loop {
+    ahead = crest.at + crest.direction.perpendicular() * (hand * stride)
+    next =
+      crests_at(lake, ahead).min_by(other => distance(other.direction, crest.direction)) else break
+    if distance(next.direction, crest.direction) > 0.2 or distance(next.at, crest.at) < 1.0 {
+      break
+    }
+
+    crest = next
+    path.push(crest.at)
+  }
+
+  path
+}
+
+// The path from the home to a boat. A wake opens out behind its boat, so only one way leads there.
+fn find_trail(lake: Lake) -> List<Point> {
+  start = crests_at(lake, lake.home)[0]
+  paths = [-1.0, 1.0].map(hand => follow(lake, start, hand)).filter(path => {
+    (tip, before) = (path[path.size - 1], path[max(path.size - 2, 0)])
+    lake.boats.any(boat => {
+      fix = boat.track[photo_tick]
+      distance(fix.at, tip) < 5.0 and (tip - before).normalize_or_zero().dot(fix.heading) > 0.8
+    })
+  })
+
+  paths.max_by(path => path.size) else panic("the trail was lost")
+}
+
+// Whether the ring touches a crest that's as tall as its own, and is moving straight out from it.
+fn touches_twin(game: Game) -> Bool {
+  ring = game.ring else panic("the ring is off")
+
+  // The two crests of a wake part by this much less than a half turn.
+  angle = 2.0 * min(ripple_speed / ring.speed(), 1.0).asin()
+  for turn in [-angle, angle] {
+    outward = -ring.crest.direction.rotate(geometry.direction(turn))
+    is_touching = crests_at(game.mystery.lake, ring.center() + outward * ring.radius())
+      .any(crest => {
+        crest.height.is_near(ring.crest.height, 0.7) and distance(crest.direction, outward) < 0.05
+      })
+
+    if is_touching { return true }
+  }
+
+  false
+}
+
+fn expect_drawn(lake: Lake, trail: [Point]) {
+  for stretch in trail.chunks(15) {
+    camera = Camera(stretch[0], 2, 80, 20)
+    var frame = Frame.new((80, 20))
+    Picture(lake, photo_tick, camera).paint(edit frame, :true_color)
+    rows = frame.text().lines().map(line => line.pad_end(80).char_list())
+    for at in stretch {
+      // A line that only clips a cell's corner has its dots in the next one.
+      (column, row) = camera.cell_of(at)
+      near = [
+        (column, row),
+        (column - 1, row),
+        (column + 1, row),
+        (column, row - 1),
+        (column, row + 1),
+      ]
+      expect near.any(((x, y)) => rows[y][x] != ' ')
+    }
+  }
+}
+
+fn solve(number: u32, level: Level) {
+  var game = Game(number, level)
+  trail = find_trail(game.mystery.lake)
+  expect_drawn(game.mystery.lake, trail)
+  game.toggle_ring(reach)
+  game.wind_back(15)
+  while not touches_twin(game) {
+    expect game.ring is some(ring) and ring.age < 89
+    game.wind_back(1)
+  }
+
+  game.mark_place()
+  game.look_at(trail[trail.size - 1])
+  game.name_suspect(reach)
+  game.accuse()
+  game.confirm()
+  expect game.phase is :closed(:solved)
+}
+
+test "a case can be solved from the picture" (number: u32, level: Level) {
+  set_time_limit(120s)
+  solve(number, level)
+}
