@@ -37,7 +37,8 @@ pub type Game {
   // The moment that's on the screen. Only the replay leaves the one in the picture.
   pub readonly now: ShownTick = photo_tick,
   pub readonly is_playing: Bool = false,
-  // Whether the water is shown with nothing drawn over it but the cursor.
+  // Whether the water is shown with nothing drawn over it but the cursor. Any key that changes
+  // what would be drawn turns this off.
   pub readonly is_bare: Bool = false,
   // Why the last key did nothing. It's shown until the cursor moves or another key works.
   pub readonly refusal: Refusal? = none,
@@ -79,6 +80,7 @@ pub fn Game.wind_back(edit self, seconds: i8) {
   var ring = @ring else return
   ring.wind_back(seconds)
   @look_at(ring.center())
+  @is_bare = false
   @ring = ring
 }
 
@@ -89,6 +91,7 @@ pub fn Game.boat_at_cursor(self, reach: F64) -> Size? {
 pub fn Game.name_suspect(edit self, reach: F64) {
   if @phase is not :studying { return }
 
+  @is_bare = false
   boat = @boat_at_cursor(reach)
   @refusal = if boat is none { :no_boat } else { none }
   @suspect = boat else @suspect
@@ -97,6 +100,7 @@ pub fn Game.name_suspect(edit self, reach: F64) {
 pub fn Game.mark_place(edit self) {
   if @phase is not :studying { return }
 
+  @is_bare = false
   is_water = @mystery.lake.shore.is_water(@cursor)
   @refusal = if is_water { none } else { :not_water }
   if is_water { @mark = @cursor }
@@ -106,6 +110,7 @@ pub fn Game.mark_place(edit self) {
 pub fn Game.accuse(edit self) {
   if @phase is not :studying { return }
 
+  @is_bare = false
   @refusal = if @suspect is none { :no_suspect } else if @mark is none { :no_mark } else { none }
   if @refusal is none { @phase = :confirming }
 }
@@ -118,7 +123,6 @@ pub fn Game.confirm(edit self) {
   if @phase is :confirming and @suspect is some(suspect) and @mark is some(mark) {
     @phase = :closed(judge(@mystery.value, suspect, mark))
     @ring = none
-    @is_bare = false
     @frame_story()
     @play_or_pause()
   }

@@ -173,3 +173,42 @@ test "the briefing fits a small screen, and its keys don't reach the game" {
     and not page.contains("…")
   expect player.press("+lrx ").runs() == before.runs()
 }
+
+test "a mark that's made on bare water is shown" {
+  var player = Player()
+  expect player.press("++LLtx").text().contains("[X]")
+  expect not player.press("t").text().contains("[X]")
+}
+
+const every_key = "hjklHJKL+-gtr,.<>bx\ryn ?"
+
+type Side = Int where 0 <= it <= 100
+type Step = key(u8) | resize(Side, Side) | wait | point_out_truth | accuse
+
+test "any keys, on a screen of any size, leave a game that can be drawn" (steps: List<Step>) {
+  set_time_limit(120s)
+  var player = Player()
+  for step in steps.first_items(30) {
+    match step {
+      :key(choice) => _ = player.press("{Char(every_key[choice % every_key.size])}")
+      :resize(columns, rows) => player.session.resize((columns, rows / 3))
+      :wait => player.session.advance(replay_frame)
+      :point_out_truth => player.point_out_truth()
+      :accuse => _ = player.press("\ry")
+    }
+  }
+
+  player.session.resize((80, 24))
+  screen = player.press("").text()
+  expect screen.contains("Press Space") or screen.contains("Case ")
+}
+
+test "a tiny screen is drawn and played on" {
+  var player = Player()
+  player.session.resize((each(0, 1, 2, 7), each(0, 1, 4, 5, 6)))
+  _ = player.press("lj+++++r<<Kx-----Hb")
+  player.point_out_truth()
+  _ = player.press("\ry")
+  player.session.resize((80, 24))
+  expect player.press("").text().contains("Solved!")
+}
