@@ -43,6 +43,20 @@ pub type Game {
   // Why the last key did nothing. It's shown until the cursor moves or another key works.
   pub readonly refusal: Refusal? = none,
 }
+  // Until the case is closed, time stands still.
+  claim if @phase is not :closed(_) { @now == photo_tick and not @is_playing }
+  claim if @is_playing { @now < photo_tick }
+  // The verdict is the one on the boat and the place that the player chose.
+  claim if @phase is :closed(verdict) {
+    @suspect is some(suspect)
+      and @mark is some(mark)
+      and verdict == judge(@mystery.value, suspect, mark)
+  }
+  // The replay is of the lake that was studied, and there's only one try.
+  claim every method { identical(@mystery, old @mystery) }
+  claim every method {
+    if old @phase is :closed(_) { @phase == old @phase }
+  }
 
 pub fn Game.new(number: u32, level: Level) -> Game {
   mystery = deal(number, level)
@@ -154,6 +168,8 @@ pub fn Game.play_or_pause(edit self) {
 
 // Moves a replay that's playing on by one frame. It stops by itself on the picture.
 pub fn Game.advance(edit self) {
+  claim if old @is_playing { @now == old @now + 1 and @is_playing == (@now != photo_tick) }
+
   if not @is_playing { return }
 
   @now += 1

@@ -1,9 +1,10 @@
 // What makes a lake a fair mystery. Nothing here knows how lakes are made up, and a Mystery can
 // only come from `Mystery.of`, which finds the culprit from the water itself.
-import ./boat { Boat, ShownTick, Wave, photo_tick }
+import ./boat { Boat, ShownTick, Wave, photo_tick, speed_limit }
 import ./geometry { Point }
 import ./lake { Lake, deck_reach }
 import ./trail { Trail }
+import ./water
 
 // A crest this tall spills the soup. In centimeters.
 pub const spill_height = 20.0
@@ -21,22 +22,41 @@ pub fn spills_soup(home: Point, boat: Boat) -> Bool {
   height_at(home, boat, photo_tick) >= spill_height
 }
 
+// A boat that keeps to the limit never makes a ripple that could spill the soup.
+pub proof fn lawful_ripples_are_harmless(speed: F64, age: F64) {
+  require 0.0 <= speed <= speed_limit, 0.0 <= age <= 1000.0
+  claim water.height(speed, age) < spill_height
+}
+
 pub type Unfair = nobody_spilled | several_spilled | others_add_up | caught_speeding | trail_lost
 
 // `culprit` is a position in the lake's boats, and `wave` is the one that spilled the soup.
 pub type Mystery { pub readonly lake: Lake, pub readonly culprit: Size, pub readonly wave: Wave }
+  // The culprit's wave spills the soup, and no other boat's does.
+  claim @culprit < @lake.boats.size
+  claim every number, boat in @lake.boats { spills_soup(@lake.home, boat) == (number == @culprit) }
+  // Every boat is behaving in the picture.
+  claim every boat in @lake.boats { boat.track[photo_tick].speed <= speed_limit }
+  claim can_follow(@lake, @culprit, @wave)
 
 pub fn Mystery.of(take lake: Lake) -> Mystery {
   culprit = sole_culprit(lake.boats.map(boat => spills_soup(lake.home, boat)))
   wave = wave_at(lake.home, lake.boats[culprit], photo_tick) else panic("the culprit made a wave")
   if height_of_others(lake, culprit) >= spill_height { fail Unfair.others_add_up }
-  if lake.boats.any(boat => boat.is_speeding(photo_tick)) { fail Unfair.caught_speeding }
+  if not lake.boats.all(boat => boat.track[photo_tick].speed <= speed_limit) {
+    fail Unfair.caught_speeding
+  }
+
   if not can_follow(lake, culprit, wave) { fail Unfair.trail_lost }
 
   Mystery { lake, culprit, wave }
 }
 
 fn sole_culprit(spilled: [Bool]) -> Size {
+  claim if succeeds {
+    result < spilled.size and every number, did in spilled { did == (number == result) }
+  }
+
   culprit = spilled.find(true) else fail Unfair.nobody_spilled
   if spilled[culprit + 1..].has(true) { fail Unfair.several_spilled }
   culprit
