@@ -12,11 +12,11 @@ import ./view { App }
 
 // Find the boat whose wake spilled your soup.
 data Options {
-  case: u32?,            // play this case, which is the same lake every time
+  case: u32?,            // a number, which gives the same lake every time
   level: Level = :calm,  // how crowded the lake is
 }
 
-Options is cli.Cli { case as "--case NUMBER", level as "--level" }
+Options is cli.Cli { case as "CASE", level as "--level" }
 
 // A case that's chosen at random has a number that's easy to pass on.
 const random_cases = 99_999

@@ -1,11 +1,21 @@
-// Types into the built program, PROGRAM, on a terminal of its own, and checks what it draws.
-//
-// Keep this to starting, a key or two and quitting. Test whole screens with a ui.Session.
+// Plays a whole case in the built program, PROGRAM, on a terminal of its own.
 import exec
 import net
 import settings
 import tasks
 import extra/tui
+
+// The keys that solve case 5, and what each group of them brings onto the screen.
+const solution: [(Str, Str); 8] = [
+  ("", "spilled the soup"),
+  (" ", "At your home"),
+  ("++r<<<<<<<,", "If the crest is 36 s old"),
+  ("xrg", "Now name the boat"),
+  ("KKKkHHHhhhb", "You say that Teal sped at the X"),
+  ("\ry", "Solved! It was Teal"),
+  (">>>>>>>>> ", "This is your picture"),
+  ("n", "Case 6 · busy · 1 of 1 solved"),
+]
 
 // Plays the program's output on `screen`, which is a terminal emulator, until that shows `text`.
 fn wait_for(terminal: net.Conn, edit screen: tui.Pane, text: Str) {
@@ -25,15 +35,14 @@ fn main() {
     input_permit: exec.any_input(),
   }
 
-  // To pass arguments, write "{program} ARG" in place of `program`.
-  :started(child) = exec.start(program, options) else panic("it didn't start")
+  :started(child) = exec.start("{program} 5", options) else panic("it didn't start")
   terminal = Exec.stream(child, :input) else panic("it has no terminal")
   var screen = tui.Pane.new(80, 24, 0)
-  wait_for(terminal, edit screen, "spilled the soup")
-  terminal.add(" ".bytes)
-  wait_for(terminal, edit screen, "×1")
-  terminal.add("+".bytes)
-  wait_for(terminal, edit screen, "×2")
+  for (keys, shown) in solution {
+    terminal.add(keys.bytes)
+    wait_for(terminal, edit screen, shown)
+  }
+
   terminal.add("q".bytes)
 
   // Read to the end, since it can't end while the terminal's buffer is full.
