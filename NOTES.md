@@ -11,3 +11,13 @@
 4. In the picture every boat is behaving, and nothing but the water gives the culprit away.
 5. If I name the right boat and the right place I win, and otherwise I don't. I get one try.
 6. The replay ends on exactly the picture that I studied.
+
+## Other rules
+- The speed limit is 15 km/h, and it takes a crest of 20 cm within 3.5 m of the middle of the home to spill the soup.
+- A ripple's height goes by the square of its boat's speed, and falls steadily to nothing over 90 seconds. A crest is drawn broken below 2 cm, and not at all below 0.8 cm.
+- Crests end at the shore, and don't bounce off it, the home or other boats.
+- The levels have 24, 36 and 48 boats. A harder one also has more speeders, more wakes across the trail and an older wave.
+- No other boat's wave spills the soup earlier in the replay.
+- `n` goes to the next case number, a level harder if the last was solved. The score lasts until the program ends, and nothing is saved.
+- The replay starts 15 seconds before the wave was made, at five times life speed, and can be wound back to 70 seconds before the picture.
+- A boat's name is written beside it from ×4, where that covers no crest. It's always shown under the picture when the cursor is on the boat, unless the cursor is on the home too.
