@@ -29,7 +29,7 @@ A boat trails two crests, which spread at 1.5 m/s and fade. A turn bends them, a
 
 ## How sure it is
 **Proved:**
-- You win if and only if you chose the culprit and marked a place within 15 m of where it was over the speed limit. The verdict on a case never changes.
+- The verdict is a win if and only if you chose the culprit and marked a place within 15 m of where it was over the speed limit. The verdict on a case never changes. Measuring that distance, and putting the verdict into words, are only tested.
 - Until the verdict, the game stays at the moment of the picture. The replay is of the same lake, and left to play, it goes a step at a time and stops on that same moment.
 - A boat that keeps to the limit never makes a ripple that's tall enough to spill the soup.
 

@@ -91,7 +91,7 @@ pub fn narration(game: Game) -> Text {
   boat = game.mystery.lake.boats[game.mystery.culprit]
   if game.now == photo_tick {
     top_speed = in_km_per_hour(boat.track[wave.made].speed)
-    return "This is your picture. The wave that {name} made at {top_speed} hits your home."
+    return "This is your picture. The wave {name} made at {top_speed} hits your home."
   }
 
   doing = "{name} is doing {in_km_per_hour(boat.track[game.now].speed)}"

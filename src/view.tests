@@ -212,3 +212,12 @@ test "a tiny screen is drawn and played on" {
   player.session.resize((80, 24))
   expect player.press("").text().contains("Solved!")
 }
+
+test "the longest name fits every line of a small screen" {
+  var player = Player(53, :regatta)
+  expect name_of(player.app.game.mystery.culprit).size == 12
+  player.point_out_truth()
+  for keys in ["", "\r", "y", ">>>", ">>", ">".repeat(20)] {
+    expect not player.press(keys).text().contains("…")
+  }
+}
