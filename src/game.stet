@@ -46,6 +46,11 @@ pub type Game {
   // Until the case is closed, time stands still.
   claim if @phase is not :closed(_) { @now == photo_tick and not @is_playing }
   claim if @is_playing { @now < photo_tick }
+  // Once the player accuses, the boat and the place stay as they were chosen.
+  claim if @phase is :confirming { @suspect is not none and @mark is not none }
+  claim every method {
+    if @phase is not :studying { @suspect == old @suspect and identical(@mark, old @mark) }
+  }
   // The verdict is the one on the boat and the place that the player chose.
   claim if @phase is :closed(verdict) {
     @suspect is some(suspect)
@@ -103,6 +108,10 @@ pub fn Game.boat_at_cursor(self, reach: F64) -> Size? {
 }
 
 pub fn Game.name_suspect(edit self, reach: F64) {
+  claim if @phase is :studying and (old self).boat_at_cursor(reach) is some(named) {
+    @suspect == named
+  }
+
   if @phase is not :studying { return }
 
   @is_bare = false
@@ -112,6 +121,10 @@ pub fn Game.name_suspect(edit self, reach: F64) {
 }
 
 pub fn Game.mark_place(edit self) {
+  claim if @phase is :studying and @mystery.lake.shore.is_water(@cursor) {
+    @mark is some(mark) and identical(mark, old @cursor)
+  }
+
   if @phase is not :studying { return }
 
   @is_bare = false
@@ -122,6 +135,10 @@ pub fn Game.mark_place(edit self) {
 
 // There's only one try, so an accusation has to be confirmed.
 pub fn Game.accuse(edit self) {
+  claim if old @phase is :studying {
+    @phase == if @suspect is none or @mark is none { :studying } else { :confirming }
+  }
+
   if @phase is not :studying { return }
 
   @is_bare = false
@@ -134,6 +151,8 @@ pub fn Game.withdraw(edit self) {
 }
 
 pub fn Game.confirm(edit self) {
+  claim (@phase is :closed(_)) == (old @phase is not :studying)
+
   if @phase is :confirming and @suspect is some(suspect) and @mark is some(mark) {
     @phase = :closed(judge(@mystery.value, suspect, mark))
     @ring = none

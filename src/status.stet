@@ -76,6 +76,8 @@ pub fn question(game: Game) -> Text {
 }
 
 pub fn outcome(game: Game, verdict: Verdict) -> Text {
+  claim result.starts_with("Solved!") == (verdict is :solved)
+
   culprit = name_of(game.mystery.culprit)
   match verdict {
     :solved => "Solved! It was {culprit}, right where you said. They owe you soup."

@@ -25,3 +25,14 @@ test "only the culprit, at the place where it sped, solves the case" {
     expect judge(mystery, (culprit + 1) % lake.boats.size, guess) is :wrong_both
   }
 }
+
+test "catching another boat where it really sped doesn't solve the case" {
+  mystery = deal(1, each(Level.all))
+  for suspect, boat in mystery.lake.boats {
+    if suspect == mystery.culprit or not boat.has_sped() { continue }
+
+    fastest = boat.track.max_by(fix => fix.speed) else panic("a track isn't empty")
+    expect judge(mystery, suspect, fastest.at) is :wrong_both
+    expect judge(mystery, mystery.culprit, fastest.at) is :wrong_place
+  }
+}

@@ -98,6 +98,43 @@ test "the right boat and place solve the case, once the accusation is confirmed"
   expect player.press("\ry").text().contains("Solved! It was {name}")
 }
 
+test "each verdict has its own words, and only a win is green, scores and leads to a harder case" {
+  (is_right_boat, is_right_place, words) = each(
+    (true, true, "Solved! It was Teal, right where you said. They owe you soup."),
+    (true, false, "It was Teal, but it didn't speed where you said. It gets off."),
+    (false, true, "You found the place, but not the boat. It was Teal."),
+    (false, false, "Wrong boat, wrong place. It was Teal."),
+  )
+  var player = Player(5)
+  mystery = player.app.game.mystery
+  (boat, name) = if is_right_boat {
+    (player.culprit(), "Teal")
+  } else {
+    (mystery.lake.boats[0], "Heron")
+  }
+
+  place = if is_right_place {
+    player.culprit().track[mystery.wave.made].at
+  } else {
+    mystery.lake.home
+  }
+
+  player.point_out(boat.track[photo_tick].at, place)
+  expect player.press("\r").text().contains("Accuse {name} of speeding at the X?")
+
+  is_win = is_right_boat and is_right_place
+  for keys in ["y", ">".repeat(20)] {
+    screen = player.press(keys)
+    expect screen.text().lines()[22].trim() == words
+    expect screen.runs()[22][0].style.color == if is_win { :green } else { :red }
+    expect screen.text().contains("Solved!") == is_win
+    expect screen.text().contains("Case 5 · calm · {if is_win { 1 } else { 0 }} of 1 solved")
+  }
+
+  next = if is_win { "Case 6 · busy · 1 of 1 solved" } else { "Case 6 · calm · 0 of 1 solved" }
+  expect player.press("n").text().contains(next)
+}
+
 test "a wrong accusation is final" {
   var player = Player()
   player.point_out(player.culprit().track[photo_tick].at, player.app.game.mystery.lake.home)
