@@ -109,6 +109,18 @@ pub fn Boat.waves_near(self, target: Point, reach: F64, now: ShownTick) -> List<
   waves
 }
 
+// Groups the pieces of a wake into unbroken stretches. A crest that has folded can pass one spot
+// twice.
+pub fn passes(waves: [Wave]) -> List<List<Crest>> {
+  var groups = List<List<Crest>>()
+  for at, wave in waves {
+    is_joined = at > 0 and waves[at - 1].side == wave.side and waves[at - 1].made - wave.made <= 2
+    if is_joined { groups[groups.size - 1].push(wave.crest) } else { groups.push([wave.crest]) }
+  }
+
+  groups
+}
+
 pub fn Boat.is_speeding(self, tick: Tick) -> Bool { @track[tick].speed > speed_limit }
 
 pub fn Boat.has_sped(self) -> Bool { @track.any(fix => fix.speed > speed_limit) }

@@ -1,6 +1,6 @@
 // The player's instruments. They only tell what could be read off the picture, and never whose a
 // crest is or how old.
-import ./boat { ShownTick, Wave, hull_length }
+import ./boat { ShownTick, hull_length, passes }
 import ./geometry { Point, distance }
 import ./lake { Lake, deck_reach }
 import ./water { Crest, ripple_speed, visible_height }
@@ -22,18 +22,6 @@ pub fn crests_at(lake: Lake, at: Point, reach: F64, now: ShownTick) -> List<Cres
   }
 
   crests.sorted_by(crest => -crest.height)
-}
-
-// Groups the pieces of a wake into unbroken stretches. A crest that has folded can pass one spot
-// twice.
-fn passes(waves: [Wave]) -> List<List<Crest>> {
-  var groups = List<List<Crest>>()
-  for at, wave in waves {
-    is_joined = at > 0 and waves[at - 1].side == wave.side and waves[at - 1].made - wave.made <= 2
-    if is_joined { groups[groups.size - 1].push(wave.crest) } else { groups.push([wave.crest]) }
-  }
-
-  groups
 }
 
 // The nearest boat, if it's about under the cursor. The cursor needn't be exactly on it.

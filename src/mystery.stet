@@ -1,6 +1,6 @@
 // What makes a lake a fair mystery. Nothing here knows how lakes are made up, and a Mystery can
 // only come from `Mystery.of`, which finds the culprit from the water itself.
-import ./boat { Boat, ShownTick, Wave, photo_tick, speed_limit }
+import ./boat { Boat, ShownTick, Wave, passes, photo_tick, speed_limit }
 import ./geometry { Point }
 import ./lake { Lake, deck_reach }
 import ./trail { Trail }
@@ -20,6 +20,13 @@ pub fn height_at(home: Point, boat: Boat, now: ShownTick) -> F64 {
 
 pub fn spills_soup(home: Point, boat: Boat) -> Bool {
   height_at(home, boat, photo_tick) >= spill_height
+}
+
+// All of a boat's crests that are under the deck in the picture, added up. A wake that has folded
+// may have several there.
+fn combined_height(home: Point, boat: Boat) -> F64 {
+  passes(boat.waves_near(home, deck_reach, photo_tick))
+    .sum(pass => pass.map(crest => crest.height).max() else panic("a pass isn't empty"))
 }
 
 // A boat that keeps to the limit never makes a ripple that could spill the soup.
@@ -65,7 +72,7 @@ fn sole_culprit(spilled: [Bool]) -> Size {
 fn height_of_others(lake: Lake, culprit: Size) -> F64 {
   var total = 0.0
   for number, boat in lake.boats {
-    if number != culprit { total += height_at(lake.home, boat, photo_tick) }
+    if number != culprit { total += combined_height(lake.home, boat) }
   }
 
   total

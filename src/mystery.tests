@@ -45,6 +45,17 @@ test "two tall waves make no mystery, and nor do low ones that add up to a tall 
   expect mystery_of(low + [speeder]) fails :others_add_up
 }
 
+fn swerving(angle: F64) -> Boat {
+  turn = Turn { start: 230, ticks: 20, angle }
+  reaching(home, Plan { ..speeding(1.5, speed: 7.0), turns: [turn] })
+}
+
+test "where another boat's wake has folded over the home, each of its crests counts" {
+  // Each has a crest of 16 cm at the home, and the sharper turn folds one of 9 cm over it.
+  expect mystery_of([speeder, swerving(0.8)]) succeeds
+  expect mystery_of([speeder, swerving(1.2)]) fails :others_add_up
+}
+
 test "no boat may be speeding in the picture" {
   late =
     Boat(Plan { ..cruising(0.0), burst: Burst { peak: 315, speed: 9.0 } }, point(-600.0, 200.0))
