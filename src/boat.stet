@@ -80,26 +80,77 @@ pub fn Boat.shifted(self, offset: Point) -> Boat {
 // The point of a crest that the boat made at one tick, as it is at a later one.
 pub fn Boat.crest(self, side: Side, made: Tick, now: Tick) -> Crest {
   require made <= now
+  claim identical(result, @track[made].crest(side, F64(now - made) * 0.5))
 
   @track[made].crest(side, F64(now - made) * tick_seconds)
 }
 
+pub spec fn Boat.is_lawful(self) -> Bool {
+  every fix in @track { fix.speed <= 15.0 / 3.6 }
+}
+
+pub spec fn is_low(wave: Wave) -> Bool { not (wave.crest.height >= 11.0) }
+
 // One side of the wake, from the boat to where it has faded away. An index is an age in ticks.
 pub fn Boat.arm(self, side: Side, now: ShownTick) -> List<Crest> {
+  claim result.size == wake_ticks + 1
+  claim every age, crest in result { identical(crest, @crest(side, now - age, now)) }
+  claim if @is_lawful() {
+    every crest in result { 0.0 <= crest.height <= 10.5 }
+  }
+
   List.filled_by(wake_ticks + 1, age => @crest(side, now - age, now))
 }
 
 // A point of a crest, and the nearest tick to when it was made.
 pub data Wave { crest: Crest, side: Side, made: Tick }
 
+// Whether a wave is on the piece of crest that this boat made in the half second before its tick,
+// or in the half second after.
+pub spec fn Boat.has_made(self, wave: Wave, target: Point, now: Tick) -> Bool {
+  @is_on_piece(wave, wave.made - 1, target, now) or @is_on_piece(wave, wave.made, target, now)
+}
+
+spec fn Boat.is_on_piece(self, wave: Wave, start: Int, target: Point, now: Tick) -> Bool {
+  0 <= start < now
+    and identical(
+      wave.crest,
+      @crest(wave.side, start + 1, now).nearest_toward(@crest(wave.side, start, now), target),
+    )
+}
+
 // For each piece of the wake that comes within `reach` of `target`, its nearest point.
 pub fn Boat.waves_near(self, target: Point, reach: F64, now: ShownTick) -> List<Wave> {
+  claim every wave in result {
+    @has_made(wave, target, now) and distance(wave.crest.at, target) <= reach
+  }
+
+  claim if @is_lawful() {
+    every wave in result { is_low(wave) }
+  }
+
   var waves = List<Wave>()
   for side in Side.all {
+    invariant if @is_lawful() {
+      every wave in waves { is_low(wave) }
+    }
+
+    invariant every wave in waves {
+      @has_made(wave, target, now) and distance(wave.crest.at, target) <= reach
+    }
+
     arm = @arm(side, now)
     for age in 0..wake_ticks {
+      invariant if @is_lawful() {
+        every wave in waves { is_low(wave) }
+      }
+
+      invariant every wave in waves {
+        @has_made(wave, target, now) and distance(wave.crest.at, target) <= reach
+      }
+
       crest = arm[age].nearest_toward(arm[age + 1], target)
-      if distance(crest.at, target) > reach { continue }
+      if not (distance(crest.at, target) <= reach) { continue }
 
       is_older = distance(crest.at, arm[age + 1].at) < distance(crest.at, arm[age].at)
       waves.push(Wave { crest, side, made: now - if is_older { age + 1 } else { age } })

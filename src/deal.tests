@@ -1,19 +1,26 @@
 import ./geometry { distance }
 
-// How tall a boat's waves are at the home, worked out from its track alone. A crest is there when a
-// ripple has got further past the home than those from just before and after it, or less far.
-fn plain_height(boat: Boat, home: Point, now: Int) -> F64 {
+data PlainWave { made: Int, height: F64 }
+
+// A boat's waves at the home, worked out from its track alone. A crest is there when a ripple has
+// got further past the home than those from just before and after it, or less far.
+fn plain_waves(boat: Boat, home: Point, now: Int) -> List<PlainWave> {
   past =
     List.filled_by(now + 1, tick => 0.75 * F64(now - tick) - distance(boat.track[tick].at, home))
-  var tallest = 0.0
-  for tick in max(now - 179, 1)..now {
-    is_turning_point = (past[tick] - past[tick - 1]) * (past[tick + 1] - past[tick]) <= 0.0
-    if is_turning_point and past[tick].abs() <= 3.0 {
-      tallest = max(tallest, 0.6 * boat.track[tick].speed.powi(2) * F64(180 - now + tick) / 180.0)
+  var waves = List<PlainWave>()
+  for made in max(now - 179, 1)..now {
+    is_turning_point = (past[made] - past[made - 1]) * (past[made + 1] - past[made]) <= 0.0
+    if is_turning_point and past[made].abs() <= 3.0 {
+      height = 0.6 * boat.track[made].speed.powi(2) * F64(180 - now + made) / 180.0
+      waves.push(PlainWave { made, height })
     }
   }
 
-  tallest
+  waves
+}
+
+fn plain_height(boat: Boat, home: Point, now: Int) -> F64 {
+  plain_waves(boat, home, now).map(wave => wave.height).max() else 0.0
 }
 
 test "one boat spilled the soup, by speeding, and now they all behave" (number: u32, level: Level) {
@@ -30,6 +37,29 @@ test "one boat spilled the soup, by speeding, and now they all behave" (number: 
       for now in wake_ticks..=photo_tick by 4 { expect plain_height(boat, lake.home, now) < 20.0 }
     }
   }
+}
+
+test "the case's wave is the one at the home, and all the others there add up to no spill" (
+  number: u32,
+  level: Level,
+) {
+  set_time_limit(120s)
+  mystery = deal(number, level)
+  var others = 0.0
+  for index, boat in mystery.lake.boats {
+    waves = plain_waves(boat, mystery.lake.home, photo_tick)
+    if index != mystery.culprit {
+      others += waves.sum(wave => wave.height)
+      continue
+    }
+
+    // The deck is 7 m wide, so the tallest point under it may be two ticks from its middle.
+    tallest = waves.max_by(wave => wave.height) else panic("the culprit has no wave at the home")
+    expect (tallest.made - mystery.wave.made).abs() <= 2
+    expect tallest.height.is_near(mystery.wave.crest.height, 1.0)
+  }
+
+  expect others < 20.0
 }
 
 test "no boat runs aground, or into the home or another boat" {

@@ -1,7 +1,7 @@
 // What makes a lake a fair mystery. Nothing here knows how lakes are made up, and a Mystery can
 // only come from `Mystery.of`, which finds the culprit from the water itself.
 import ./boat { Boat, ShownTick, Wave, passes, photo_tick, speed_limit }
-import ./geometry { Point }
+import ./geometry { Point, distance }
 import ./lake { Lake, deck_reach }
 import ./trail { Trail }
 import ./water
@@ -11,6 +11,10 @@ pub const spill_height = 20.0
 
 // The tallest of a boat's waves that's under the home's deck.
 pub fn wave_at(home: Point, boat: Boat, now: ShownTick) -> Wave? {
+  claim if result is some(wave) {
+    boat.has_made(wave, home, now) and distance(wave.crest.at, home) <= 3.5
+  }
+
   boat.waves_near(home, deck_reach, now).max_by(wave => wave.crest.height)
 }
 
@@ -19,6 +23,11 @@ pub fn height_at(home: Point, boat: Boat, now: ShownTick) -> F64 {
 }
 
 pub fn spills_soup(home: Point, boat: Boat) -> Bool {
+  claim result == (wave_at(home, boat, photo_tick) is some(wave) and wave.crest.height >= 20.0)
+
+  // A boat that kept to the limit is never to blame, wherever it went.
+  claim if boat.is_lawful() { not result }
+
   height_at(home, boat, photo_tick) >= spill_height
 }
 
@@ -35,21 +44,37 @@ pub proof fn lawful_ripples_are_harmless(speed: F64, age: F64) {
   claim water.height(speed, age) < spill_height
 }
 
-pub type Unfair = nobody_spilled | several_spilled | others_add_up | caught_speeding | trail_lost
+pub type Unfair =
+  | nobody_spilled
+  | several_spilled
+  | not_speeding
+  | others_add_up
+  | caught_speeding
+  | trail_lost
 
 // `culprit` is a position in the lake's boats, and `wave` is the one that spilled the soup.
 pub type Mystery { pub readonly lake: Lake, pub readonly culprit: Size, pub readonly wave: Wave }
   // The culprit's wave spills the soup, and no other boat's does.
   claim @culprit < @lake.boats.size
   claim every number, boat in @lake.boats { spills_soup(@lake.home, boat) == (number == @culprit) }
+  // `wave` is that wave: the culprit made it, it's under the deck and it's tall enough.
+  claim wave_at(@lake.home, @lake.boats[@culprit], photo_tick) is some(wave)
+    and identical(wave, @wave)
+  claim @lake.boats[@culprit].has_made(@wave, @lake.home, photo_tick)
+  claim distance(@wave.crest.at, @lake.home) <= 3.5 and @wave.crest.height >= 20.0
+  // The culprit was speeding when it made it.
+  claim @lake.boats[@culprit].track[@wave.made].speed > 15.0 / 3.6
+  // The other boats' waves wouldn't spill the soup even all together.
+  claim innocent_total(@lake, @culprit, @lake.boats.size) < 20.0
   // Every boat is behaving in the picture.
-  claim every boat in @lake.boats { boat.track[photo_tick].speed <= speed_limit }
+  claim every boat in @lake.boats { boat.track[photo_tick].speed <= 15.0 / 3.6 }
   claim can_follow(@lake, @culprit, @wave)
 
 pub fn Mystery.of(take lake: Lake) -> Mystery {
   culprit = sole_culprit(lake.boats.map(boat => spills_soup(lake.home, boat)))
   wave = wave_at(lake.home, lake.boats[culprit], photo_tick) else panic("the culprit made a wave")
-  if height_of_others(lake, culprit) >= spill_height { fail Unfair.others_add_up }
+  if not lake.boats[culprit].is_speeding(wave.made) { fail Unfair.not_speeding }
+  if not (height_of_others(lake, culprit) < spill_height) { fail Unfair.others_add_up }
   if not lake.boats.all(boat => boat.track[photo_tick].speed <= speed_limit) {
     fail Unfair.caught_speeding
   }
@@ -69,9 +94,20 @@ fn sole_culprit(spilled: [Bool]) -> Size {
   culprit
 }
 
+// The crests under the deck, added up for the first `count` boats apart from the culprit.
+spec fn innocent_total(lake: Lake, culprit: Int, count: Int) -> F64 {
+  boat = lake.boats.get(count - 1) else return 0.0
+  earlier = innocent_total(lake, culprit, count - 1)
+  if count - 1 == culprit { earlier } else { earlier + combined_height(lake.home, boat) }
+}
+
 fn height_of_others(lake: Lake, culprit: Size) -> F64 {
+  claim identical(result, innocent_total(lake, culprit, lake.boats.size))
+
   var total = 0.0
   for number, boat in lake.boats {
+    invariant identical(total, innocent_total(lake, culprit, number))
+
     if number != culprit { total += combined_height(lake.home, boat) }
   }
 

@@ -56,6 +56,18 @@ test "where another boat's wake has folded over the home, each of its crests cou
   expect mystery_of([speeder, swerving(1.2)]) fails :others_add_up
 }
 
+test "a boat's wave at the home is the tallest of its crests there" {
+  expect height_at(home, swerving(1.2), photo_tick).is_near(16.3, 0.2)
+}
+
+test "the culprit has to be speeding at the moment that the replay gives for its wave" {
+  // It drops from 49 to 14 km/h in a tick, so that piece of crest is tall even near its slow end.
+  rocket = Boat(speeding(0.0, speed: 400.0), home)
+  slow = rocket.crest(:starboard, 253, photo_tick)
+  fast = rocket.crest(:starboard, 252, photo_tick)
+  expect mystery_of([rocket], at: slow.at.mix(fast.at, 0.4)) fails :not_speeding
+}
+
 test "no boat may be speeding in the picture" {
   late =
     Boat(Plan { ..cruising(0.0), burst: Burst { peak: 315, speed: 9.0 } }, point(-600.0, 200.0))

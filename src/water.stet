@@ -45,6 +45,11 @@ pub fn speed_to_make(crest_height: F64, age: F64) -> F64 {
 pub fn Fix.crest(self, side: Side, age: F64) -> Crest {
   require @speed > ripple_speed
 
+  // It has come from where the boat was at 1.5 m/s, and its height is from the speed it had there.
+  claim identical(result.at, @at + result.direction * (1.5 * age))
+  claim identical(result.height, 0.6 * @speed * @speed * max(1.0 - age / 90.0, 0.0))
+  claim if 0.0 <= age <= 90.0 and @speed <= 15.0 / 3.6 { 0.0 <= result.height <= 10.5 }
+
   // The faster the boat, the more squarely its crests move away from its path.
   ahead = ripple_speed / @speed
   aside = side.turn * (1.0 - ahead * ahead).sqrt()
@@ -54,6 +59,9 @@ pub fn Fix.crest(self, side: Side, age: F64) -> Crest {
 
 // The point that's nearest to `target` on the piece of crest from here to `next`.
 pub fn Crest.nearest_toward(self, next: Crest, target: Point) -> Crest {
+  // Between two of a lawful boat's crests there's no tall one.
+  claim if 0.0 <= @height <= 10.5 and 0.0 <= next.height <= 10.5 { not (result.height >= 11.0) }
+
   piece = next.at - @at
   if piece.length_squared() == 0.0 { return self }
 
