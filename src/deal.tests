@@ -28,10 +28,10 @@ test "one boat spilled the soup, by speeding, and now they all behave" (number: 
   mystery = deal(number, level)
   lake = mystery.lake
   expect lake.boats.size == level.boats
-  expect lake.boats[mystery.culprit].track[mystery.wave.made].speed * 3.6 > 30.0
+  expect lake.boats[mystery.culprit()].track[mystery.wave().made].speed * 3.6 > 30.0
   for index, boat in lake.boats {
     expect boat.track[photo_tick].speed * 3.6 <= 15.0
-    if index == mystery.culprit {
+    if index == mystery.culprit() {
       expect plain_height(boat, lake.home, photo_tick) >= 20.0
     } else {
       for now in wake_ticks..=photo_tick by 4 { expect plain_height(boat, lake.home, now) < 20.0 }
@@ -48,15 +48,15 @@ test "the case's wave is the one at the home, and all the others there add up to
   var others = 0.0
   for index, boat in mystery.lake.boats {
     waves = plain_waves(boat, mystery.lake.home, photo_tick)
-    if index != mystery.culprit {
+    if index != mystery.culprit() {
       others += waves.sum(wave => wave.height)
       continue
     }
 
     // The deck is 7 m wide, so the tallest point under it may be two ticks from its middle.
     tallest = waves.max_by(wave => wave.height) else panic("the culprit has no wave at the home")
-    expect (tallest.made - mystery.wave.made).abs() <= 2
-    expect tallest.height.is_near(mystery.wave.crest.height, 1.0)
+    expect (tallest.made - mystery.wave().made).abs() <= 2
+    expect tallest.height.is_near(mystery.wave().crest.height, 1.0)
   }
 
   expect others < 20.0
@@ -84,8 +84,8 @@ test "guessing doesn't work" {
     mystery = deal(number, :calm)
     lake = mystery.lake
     nearest = lake.boats.find_min_by(boat => distance(boat.track[photo_tick].at, lake.home))
-    if nearest == mystery.culprit { times_nearest += 1 }
-    culprits.add(mystery.culprit)
+    if nearest == mystery.culprit() { times_nearest += 1 }
+    culprits.add(mystery.culprit())
     expect lake.boats.count(boat => boat.has_sped()) == 4
   }
 

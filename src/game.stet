@@ -5,7 +5,7 @@ import ./camera { Zoom, max_zoom }
 import ./deal { Level, deal }
 import ./geometry { Point, point }
 import ./measure { Ring }
-import ./mystery { Mystery }
+import ./mystery { Mystery, is_answer_unseen }
 import ./shore { half_height, half_width }
 import ./verdict { Verdict, judge }
 
@@ -64,7 +64,14 @@ pub type Game {
   }
 
 pub fn Game.new(number: u32, level: Level) -> Game {
-  mystery = deal(number, level)
+  claim Mystery.culprit never called and Mystery.wave never called
+
+  Game.of(deal(number, level), number, level)
+}
+
+pub fn Game.of(take mystery: Mystery, number: u32, level: Level) -> Game {
+  claim is_answer_unseen()
+
   Game { number, level, cursor: mystery.lake.home, mystery: Frozen.of(mystery) }
 }
 
@@ -164,12 +171,12 @@ pub fn Game.confirm(edit self) {
 pub fn Game.toggle_bare(edit self) { @is_bare = not @is_bare }
 
 // The moment at which the replay starts.
-fn Game.opening(self) -> ShownTick { max(@mystery.wave.made - lead_in, wake_ticks) }
+fn Game.opening(self) -> ShownTick { max(@mystery.wave().made - lead_in, wake_ticks) }
 
 // Zooms in as far as shows the home, and the culprit all through the replay.
 fn Game.frame_story(edit self) {
   var low = @mystery.lake.home, high = low
-  for fix in @mystery.lake.boats[@mystery.culprit].track[@opening()..] {
+  for fix in @mystery.lake.boats[@mystery.culprit()].track[@opening()..] {
     (low, high) = (low.min(fix.at), high.max(fix.at))
   }
 
@@ -211,6 +218,8 @@ pub fn Game.verdicts(self) -> List<Verdict> {
 // The case after this one, which is a level harder if this one was solved. After the last case
 // number comes 0.
 pub fn Game.next(take self) -> Game {
+  claim Mystery.culprit never called and Mystery.wave never called
+
   level = if @phase is :closed(:solved) { @level.harder() } else { @level }
   Game { ..Game(@number +% 1, level), earlier: @verdicts() }
 }

@@ -13,7 +13,7 @@ test "at the true age, the ring on the home's wave shows where the culprit was a
 
   // The reading is of the point that's nearest the middle of the deck, which may not be the
   // tallest.
-  boat = lake.boats[mystery.culprit]
+  boat = lake.boats[mystery.culprit()]
   waves = boat.waves_near(lake.home, 0.01, photo_tick)
   made = waves.max_by(wave => wave.crest.height)?.made else panic("no crest is at the home")
   ring = Ring { crest: crests[0], age: (photo_tick - made) / 2 }
@@ -21,7 +21,7 @@ test "at the true age, the ring on the home's wave shows where the culprit was a
   expect distance(ring.center(), fix.at) < 1.0 and ring.speed().is_near(fix.speed, 0.1)
 
   // There it touches the twin, and 5 seconds short of that it doesn't.
-  other_side: Side = if mystery.wave.side is :starboard { :port_side } else { :starboard }
+  other_side: Side = if mystery.wave().side is :starboard { :port_side } else { :starboard }
   twin = boat.arm(other_side, photo_tick)
   short = Ring { ..ring, age: ring.age - 5 }
   expect twin.any(crest => distance(crest.at, ring.center()).is_near(ring.radius(), 2.0))

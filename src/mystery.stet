@@ -53,7 +53,7 @@ pub type Unfair =
   | trail_lost
 
 // `culprit` is a position in the lake's boats, and `wave` is the one that spilled the soup.
-pub type Mystery { pub readonly lake: Lake, pub readonly culprit: Size, pub readonly wave: Wave }
+pub type Mystery { pub readonly lake: Lake, culprit: Size, wave: Wave }
   // The culprit's wave spills the soup, and no other boat's does.
   claim @culprit < @lake.boats.size
   claim every number, boat in @lake.boats { spills_soup(@lake.home, boat) == (number == @culprit) }
@@ -82,6 +82,20 @@ pub fn Mystery.of(take lake: Lake) -> Mystery {
   if not can_follow(lake, culprit, wave) { fail Unfair.trail_lost }
 
   Mystery { lake, culprit, wave }
+}
+
+// The answer is only given out by these two calls, so that a claim can say when it's looked at.
+pub fn Mystery.culprit(self) -> Size { @culprit }
+
+pub fn Mystery.wave(self) -> Wave { @wave }
+
+// Nothing has asked for the answer, worked it out again, or asked whether a boat has sped.
+pub spec fn is_answer_unseen() -> Bool {
+  Mystery.culprit never called
+    and Mystery.wave never called
+    and wave_at never called
+    and Boat.has_sped never called
+    and Boat.is_speeding never called
 }
 
 fn sole_culprit(spilled: [Bool]) -> Size {

@@ -37,10 +37,10 @@ fn draw_ring(edit picture: Picture, center: Point, rim: Point) {
 
 // The culprit's wake and path, and the one ripple that will reach the home.
 fn draw_truth(edit picture: Picture, mystery: Mystery, now: ShownTick) {
-  boat = mystery.lake.boats[mystery.culprit]
+  boat = mystery.lake.boats[mystery.culprit()]
   for side in Side.all { picture.tint(boat.arm(side, now), guilty_wake_color) }
 
-  wave = mystery.wave
+  wave = mystery.wave()
   if now > wave.made {
     draw_ring(edit picture, boat.track[wave.made].at, boat.crest(wave.side, wave.made, now).at)
   }

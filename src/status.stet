@@ -78,7 +78,7 @@ pub fn question(game: Game) -> Text {
 pub fn outcome(game: Game, verdict: Verdict) -> Text {
   claim result.starts_with("Solved!") == (verdict is :solved)
 
-  culprit = name_of(game.mystery.culprit)
+  culprit = name_of(game.mystery.culprit())
   match verdict {
     :solved => "Solved! It was {culprit}, right where you said. They owe you soup."
     :wrong_place => "It was {culprit}, but it didn't speed where you said. It gets off."
@@ -89,8 +89,8 @@ pub fn outcome(game: Game, verdict: Verdict) -> Text {
 
 // What's happening at this moment of the replay.
 pub fn narration(game: Game) -> Text {
-  (wave, name) = (game.mystery.wave, name_of(game.mystery.culprit))
-  boat = game.mystery.lake.boats[game.mystery.culprit]
+  (wave, name) = (game.mystery.wave(), name_of(game.mystery.culprit()))
+  boat = game.mystery.lake.boats[game.mystery.culprit()]
   if game.now == photo_tick {
     top_speed = in_km_per_hour(boat.track[wave.made].speed)
     return "This is your picture. The wave {name} made at {top_speed} hits your home."

@@ -18,15 +18,15 @@ claim every verdict: Verdict {
 }
 
 pub fn judge(mystery: Mystery, suspect: Size, mark: Point) -> Verdict {
-  claim result.is_right_boat == (suspect == mystery.culprit)
-  claim result.is_right_place == any fix in mystery.lake.boats[mystery.culprit].track {
+  claim result.is_right_boat == (suspect == mystery.culprit())
+  claim result.is_right_place == any fix in mystery.lake.boats[mystery.culprit()].track {
     fix.speed > 15.0 / 3.6 and distance(fix.at, mark) <= 15.0
   }
 
   // Nobody wins by accusing a boat whose wave didn't spill the soup.
   claim if result is :solved { spills_soup(mystery.lake.home, mystery.lake.boats[suspect]) }
 
-  match (suspect == mystery.culprit, sped_near(mystery.lake.boats[mystery.culprit], mark)) {
+  match (suspect == mystery.culprit(), sped_near(mystery.lake.boats[mystery.culprit()], mark)) {
     (true, true) => :solved
     (true, false) => :wrong_place
     (false, true) => :wrong_boat

@@ -6,6 +6,7 @@ import ./briefing
 import ./camera { Camera }
 import ./game { Game }
 import ./geometry { Point, point }
+import ./mystery { is_answer_unseen }
 import ./overlay
 import ./picture { Picture }
 import ./status
@@ -31,6 +32,11 @@ pub data App { game: Game, is_reading_briefing: Bool = true }
 
 // This runs again after every key or timer, so it changes the game only inside a handler.
 pub fn show(edit app: App, palette: ColorSupport) {
+  // Until the verdict, neither the screen nor what a key does can depend on the answer.
+  claim if old app.game.phase is not :closed(_) and app.game.phase is not :closed(_) {
+    is_answer_unseen()
+  }
+
   if app.is_reading_briefing {
     briefing.show()
     if is_typed(' ') or is_typed('?') or ui.is_pressed(:enter) or ui.is_pressed(:escape) {
@@ -94,6 +100,8 @@ fn list_keys(keys: [(Str, Str)]) {
 }
 
 fn study(edit game: Game, camera: Camera) {
+  claim is_answer_unseen()
+
   if game.ring is none {
     list_keys([
       ("←↑↓→", "move"),
@@ -176,6 +184,8 @@ fn use_ring(edit game: Game, camera: Camera) {
 }
 
 fn draw_lake(edit frame: Frame, game: Game, camera: Camera, palette: ColorSupport) {
+  claim if game.phase is not :closed(_) { is_answer_unseen() }
+
   var picture = Picture(game.mystery.lake, game.now, camera)
   overlay.draw(edit picture, game)
   picture.paint(edit frame, palette)

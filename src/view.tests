@@ -10,7 +10,7 @@ fn Player.new(number: u32 = 1, level: Level = :calm) -> Player {
   Player { app, session: ui.Session.new((80, 24)) }
 }
 
-fn Player.culprit(self) -> Boat { @app.game.mystery.lake.boats[@app.game.mystery.culprit] }
+fn Player.culprit(self) -> Boat { @app.game.mystery.lake.boats[@app.game.mystery.culprit()] }
 
 // Names the boat at one point, and marks another.
 fn Player.point_out(edit self, boat: Point, place: Point) {
@@ -22,7 +22,7 @@ fn Player.point_out(edit self, boat: Point, place: Point) {
 
 fn Player.point_out_truth(edit self) {
   track = @culprit().track
-  @point_out(track[photo_tick].at, track[@app.game.mystery.wave.made].at)
+  @point_out(track[photo_tick].at, track[@app.game.mystery.wave().made].at)
 }
 
 // Lets the replay run until it stops by itself, and returns how many frames that took.
@@ -90,7 +90,7 @@ test "the ring goes on the wave at the home, and the cursor follows it back" {
 
 test "the right boat and place solve the case, once the accusation is confirmed" {
   var player = Player()
-  name = name_of(player.app.game.mystery.culprit)
+  name = name_of(player.app.game.mystery.culprit())
   player.point_out_truth()
   expect player.press("\r").text().contains("Accuse {name} of speeding at the X?")
   expect player.press("n").text().contains("You say that {name} sped at the X.")
@@ -114,7 +114,7 @@ test "each verdict has its own words, and only a win is green, scores and leads 
   }
 
   place = if is_right_place {
-    player.culprit().track[mystery.wave.made].at
+    player.culprit().track[mystery.wave().made].at
   } else {
     mystery.lake.home
   }
@@ -152,7 +152,8 @@ test "a key that can't do anything says why" {
   expect player.press("b").text().contains("There's no boat")
   expect player.press("x").text().contains("No boat sped on dry land")
   expect player.press("r").text().contains("The ring needs a crest")
-  expect player.app.game.suspect == player.app.game.mystery.culprit and player.app.game.mark is none
+  expect player.app.game.suspect == player.app.game.mystery.culprit()
+    and player.app.game.mark is none
 }
 
 test "the replay ends on the picture that was studied, cell for cell" {
@@ -252,7 +253,7 @@ test "a tiny screen is drawn and played on" {
 
 test "the longest name fits every line of a small screen" {
   var player = Player(53, :regatta)
-  expect name_of(player.app.game.mystery.culprit).size == 12
+  expect name_of(player.app.game.mystery.culprit()).size == 12
   player.point_out_truth()
   for keys in ["", "\r", "y", ">>>", ">>", ">".repeat(20)] {
     expect not player.press(keys).text().contains("…")

@@ -1,0 +1,106 @@
+// Plays the same keys on two lakes whose boats are alike in the picture, but have different pasts
+// and a different culprit. The claim on `view.show` rules out a look at the answer. This also
+// catches a clue that's taken straight from a boat's track.
+import random
+import extra/term_ui as ui
+import extra/tui { Frame }
+import ./boat { Boat, Burst, Plan, photo_tick }
+import ./camera { Camera }
+import ./game { Game }
+import ./geometry { Point, distance, point }
+import ./lake { Lake }
+import ./mystery { Mystery }
+import ./screen { cells_of }
+import ./shore { Shore }
+import ./view { App }
+import ./water { Side }
+
+const home = point(-70.0, -40.0)
+const burst = Burst { peak: 240, speed: 10.0 }
+
+// A burst is over by this many ticks before the picture, so newer crests are the same on both
+// lakes.
+const calm_ticks = 66
+
+// A boat whose tall wave is at `target`, or else one that has got to the same place lawfully.
+fn voyage(heading: F64, target: Point, has_sped: Bool) -> Boat {
+  plan = Plan { heading, cruise: 4.0 }
+  (lawful, fast) = (Boat(plan, target), Boat(Plan { ..plan, burst }, target))
+  speeder = fast.shifted(target - fast.crest(:starboard, burst.peak, photo_tick).at)
+  if has_sped { return speeder }
+  lawful.shifted(speeder.track[photo_tick].at - lawful.track[photo_tick].at)
+}
+
+type World { app: App, session: ui.Session }
+
+fn World.new(culprit: Size) -> World {
+  var rng = random.new(1)
+  boats: List<Boat> = [
+    voyage(0.0, home, culprit == 0),
+    voyage(1.2, home, culprit == 1),
+    voyage(-0.3, point(-200.0, 160.0), culprit == 0),
+  ]
+  mystery = Mystery.of(Lake { shore: Shore.random(edit rng), home, boats })
+  expect mystery.culprit() == culprit
+  app = App { game: Game.of(mystery, 1, :calm), is_reading_briefing: false }
+  World { app, session: ui.Session.new((80, 24)) }
+}
+
+fn World.press(edit self, keys: Str) -> Frame {
+  @session.send_keys(keys)
+  edit app = @app
+  @session.render((edit provider) => with ui.View = edit provider {
+    view.show(edit app, :true_color)
+  })
+}
+
+fn World.old_crests(self) -> List<Point> {
+  @app.game.mystery.lake.boats.flat_map(boat => {
+    Side.all.flat_map(side => boat.arm(side, photo_tick)[calm_ticks..].map(crest => crest.at))
+  })
+}
+
+// The two screens may differ only in the water at the older crests, and in the gauge's reading of
+// it.
+fn expect_alike(edit first: World, edit second: World, keys: Str) {
+  (left, right) = (cells_of(first.press(keys)), cells_of(second.press(keys)))
+  game = first.app.game
+  camera = Camera(game.cursor, game.zoom, 80, 20)
+  crests = first.old_crests() + second.old_crests()
+
+  // Points of a crest are up to 7 m apart, and a tall one is wide.
+  reach = 5.0 + 1.5 * camera.reach()
+  expect left[0] == right[0] and left[22..] == right[22..]
+  expect left[21] == right[21] or crests.any(crest => distance(crest, game.cursor) < reach)
+  for row in 0..20 {
+    for column in 0..80 {
+      pair = [left[row + 1][column], right[row + 1][column]]
+      if pair[0] == pair[1] { continue }
+
+      // A crest's foam shows behind a symbol, such as the cursor.
+      is_same_symbol = pair[0].glyph == pair[1].glyph and pair[0].style.color == pair[1].style.color
+      expect is_same_symbol or pair.all(cell => cell.glyph == ' ' or cell.has_dots())
+      expect crests.any(crest => distance(crest, camera.middle_of(column, row)) < reach)
+    }
+  }
+}
+
+test "until the verdict, only the water tells a culprit from a boat that never sped" {
+  set_time_limit(120s)
+  var first = World(0), second = World(1)
+  suspect = each(0..3)
+  expect_alike(edit first, edit second, "+".repeat(each(0..=camera.max_zoom)))
+
+  // The mark goes where the suspect sped on one lake, and didn't on the other.
+  track =
+    copy (if suspect == 1 { second } else { first }).app.game.mystery.lake.boats[suspect].track
+  for (tick, keys) in [(burst.peak, "x"), (photo_tick, "btt??\rn\r")] {
+    first.app.game.look_at(track[tick].at)
+    second.app.game.look_at(track[tick].at)
+    expect_alike(edit first, edit second, "")
+    for key in keys.chars { expect_alike(edit first, edit second, "{key}") }
+  }
+
+  expect first.press("y").text().contains("Solved!") == (suspect == 0)
+  expect second.press("y").text().contains("Solved!") == (suspect == 1)
+}
