@@ -2,7 +2,6 @@
 // and a different culprit. The claim on `view.show` rules out a look at the answer. This also
 // catches a clue that's taken straight from a boat's track.
 import random
-import extra/term_ui as ui
 import extra/tui { Frame }
 import ./boat { Boat, Burst, Plan, photo_tick }
 import ./camera { Camera }
@@ -31,7 +30,7 @@ fn voyage(heading: F64, target: Point, has_sped: Bool) -> Boat {
   lawful.shifted(speeder.track[photo_tick].at - lawful.track[photo_tick].at)
 }
 
-type World { app: App, session: ui.Session }
+type World { app: App }
 
 fn World.new(culprit: Size) -> World {
   var rng = random.new(1)
@@ -42,17 +41,10 @@ fn World.new(culprit: Size) -> World {
   ]
   mystery = Mystery.of(Lake { shore: Shore.random(edit rng), home, boats })
   expect mystery.culprit() == culprit
-  app = App { game: Game.of(mystery, 1, :calm), is_reading_briefing: false }
-  World { app, session: ui.Session.new((80, 24)) }
+  World { app: screen.past_briefing(Game.of(mystery, 1, :calm)) }
 }
 
-fn World.press(edit self, keys: Str) -> Frame {
-  @session.send_keys(keys)
-  edit app = @app
-  @session.render((edit provider) => with ui.View = edit provider {
-    view.show(edit app, :true_color)
-  })
-}
+fn World.press(edit self, keys: Str) -> Frame { screen.press(edit @app, keys) }
 
 fn World.old_crests(self) -> List<Point> {
   @app.game.mystery.lake.boats.flat_map(boat => {

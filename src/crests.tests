@@ -1,0 +1,205 @@
+// Compares what the game shows of a dealt lake with a plain model of its crests, which shares no
+// code with the wakes or their drawing.
+import ./boat { photo_tick }
+import ./camera { Camera, max_zoom, whole }
+import ./deal { Level }
+import ./game { Game }
+import ./geometry { Point, direction, distance, point }
+import ./lake { Lake }
+import ./screen { Cell, lit_cell, past_briefing, picture_of, press }
+import ./view { App }
+
+// The stretch of a crest that was made in one tick.
+data Piece { from: Point, to: Point, height: F64 }
+
+fn plain_pieces(lake: Lake, now: Int) -> List<Piece> {
+  var pieces = List<Piece>()
+  for boat in lake.boats {
+    for side in [-1.0, 1.0] {
+      ends = List.filled_by(181, age => {
+        fix = boat.track[now - age]
+        angle = fix.heading.y.atan2(fix.heading.x) + side * (1.5 / fix.speed).acos()
+        height = 0.6 * fix.speed.powi(2) * F64(180 - age) / 180.0
+        (fix.at + direction(angle) * (0.75 * F64(age)), height)
+      })
+
+      for age in 0..180 {
+        ((from, newer), (to, older)) = (ends[age], ends[age + 1])
+        pieces.push(Piece { from, to, height: (newer + older) / 2.0 })
+      }
+    }
+  }
+
+  pieces.filter(piece => piece.height >= 0.8)
+}
+
+fn Piece.distance_to(self, at: Point) -> F64 {
+  along = @to - @from
+  if (at - @from).dot(along) <= 0.0 { return distance(at, @from) }
+  if (at - @to).dot(along) >= 0.0 { return distance(at, @to) }
+  along.cross(at - @from).abs() / along.length()
+}
+
+// The picture on the screen, and which part of the lake it's of.
+data Shot { cells: List<List<Cell>>, camera: Camera }
+
+fn shoot(edit app: App) -> Shot {
+  cells = picture_of(press(edit app, ""))
+  Shot { cells, camera: Camera(app.game.cursor, app.game.zoom, 80, 20) }
+}
+
+// In dots from the top left corner.
+fn Shot.place(self, at: Point) -> Point {
+  at / @camera.meters_per_dot - point(F64(2 * @camera.first_column), F64(4 * @camera.first_row))
+}
+
+// The pieces that are on the screen or near it, with their ends in dots.
+fn Shot.in_view(self, pieces: [Piece]) -> List<Piece> {
+  pieces
+    .map(piece => Piece { ..piece, from: @place(piece.from), to: @place(piece.to) })
+    .filter(piece => piece.distance_to(point(80.0, 40.0)) < 100.0)
+}
+
+// The dots whose middles are within `reach` of a piece, whether or not they're on the screen.
+fn Piece.dots_within(self, reach: F64) -> List<(Int, Int)> {
+  (low, high) = (@from.min(@to) - point(reach, reach), @from.max(@to) + point(reach, reach))
+  var dots = List<(Int, Int)>()
+  for y in whole(low.y)..=whole(high.y) {
+    for x in whole(low.x)..=whole(high.x) {
+      if @distance_to(point(F64(x), F64(y)) + 0.5) <= reach { dots.push((x, y)) }
+    }
+  }
+
+  dots
+}
+
+// Each lit dot is on a hull or a crest, and is only as pale as a crest in its cell is tall.
+fn expect_nothing_else(shot: Shot, game: Game, pieces: [Piece]) {
+  scale = shot.camera.meters_per_dot
+  var on_crest = Set<(Int, Int)>(), tallest = Map<(Int, Int), F64>()
+  for piece in pieces {
+    // A crest is 7 cm wide for each of its height, rounded up to whole dots.
+    width = max((0.07 * piece.height / scale).ceil(), if piece.height < 15.0 { 1.0 } else { 2.0 })
+    for (x, y) in piece.dots_within(width / 2.0 + 0.01) {
+      on_crest.add((x, y))
+      edit height = tallest.get_or_insert((x.floor_div(2), y.floor_div(4)), 0.0)
+      height = max(height, piece.height)
+    }
+  }
+
+  hulls = game.mystery.lake.boats.map(boat => shot.place(boat.track[game.now].at))
+  for y in 0..80 {
+    for x in 0..160 {
+      cell = lit_cell(shot.cells, x, y) else continue
+      if cell.style.color == :rgb(255, 170, 80) {
+        middle = point(F64(x), F64(y)) + 0.5
+        expect on_crest.has((x, y)) or hulls.any(hull => distance(hull, middle) * scale < 4.8)
+      } else {
+        expect on_crest.has((x, y))
+        height = tallest.get((x / 2, y / 4)) else panic("a crest is in this cell")
+        expect cell.paleness()
+          <= if height <= 8.0 { 110 } else if height < 21.9 { 254 } else { 255 }
+      }
+    }
+  }
+}
+
+// A crest can only be hidden by the edge of the screen, the land, the home, a boat or the cursor.
+fn hidden_cells(shot: Shot, game: Game) -> Set<(Int, Int)> {
+  lake = game.mystery.lake
+  (across, down) = shot.camera.cell_of(game.cursor)
+  var hidden = Set.of([(across - 1, down), (across + 1, down), shot.camera.cell_of(lake.home)])
+  hidden.extend(lake.boats.map(boat => shot.camera.cell_of(boat.track[game.now].at)))
+  for row in 0..20 {
+    for column in 0..80 {
+      if lake.shore.is_water(shot.camera.middle_of(column, row)) { continue }
+
+      expect not shot.cells[row][column].has_dots()
+      hidden.add((column, row))
+    }
+  }
+
+  hidden
+}
+
+fn Piece.is_steep(self) -> Bool { (@to.y - @from.y).abs() > (@to.x - @from.x).abs() }
+
+// The points at which a crest bends through a diagonal.
+fn diagonal_bends(pieces: [Piece]) -> List<Point> {
+  var bends = List<Point>()
+  for at in 1..pieces.size {
+    (newer, older) = (pieces[at - 1], pieces[at])
+    if newer.to == older.from and newer.is_steep() != older.is_steep() { bends.push(newer.to) }
+  }
+
+  bends
+}
+
+// All along each crest there are lit dots, which are white where it's tall.
+fn expect_nothing_missing(shot: Shot, game: Game, pieces: [Piece]) {
+  hidden = hidden_cells(shot, game)
+  bends = diagonal_bends(pieces)
+  var checked = 0
+  for piece in pieces {
+    steps = 1 + whole(distance(piece.from, piece.to))
+    for step in 0..steps {
+      at = piece.from.mix(piece.to, (F64(step) + 0.5) / F64(steps))
+
+      // A line may stop a diagonal step short, and a broken one has only every other dot. At a bend
+      // it goes from stepping by columns to stepping by rows, and can fall short in both.
+      gap = if piece.height < 2.0 { 2.84 } else { 1.42 }
+      is_at_bend = bends.any(bend => distance(bend, at) < gap)
+      near = Piece { ..piece, from: at, to: at }.dots_within(
+        0.5 + if is_at_bend { 2.0 * gap } else { gap }
+      )
+      if near.any(((x, y)) => not (0 <= x < 160 and 0 <= y < 80) or hidden.has((x / 2, y / 4))) {
+        continue
+      }
+
+      lit = near.filter_map(((x, y)) => lit_cell(shot.cells, x, y))
+      expect not lit.is_empty()
+      if piece.height >= 30.0 { expect lit.any(cell => cell.paleness() == 255) }
+      checked += 1
+    }
+  }
+
+  expect checked > 20
+}
+
+// Looks at the crest that's nearest the home, the culprit and the tallest crest, at every zoom.
+fn expect_true_to_life(edit app: App) {
+  (lake, now) = (app.game.mystery.lake, app.game.now)
+  pieces = plain_pieces(lake, now)
+  boat = lake.boats[app.game.mystery.culprit()]
+  tallest = pieces.filter(piece => lake.shore.is_water(piece.from)).max_by(piece => piece.height)
+    else panic("there are crests")
+  nearest = pieces.min_by(piece => piece.distance_to(lake.home)) else panic("there are crests")
+  for target in [nearest.from, boat.track[now].at, tallest.from] {
+    app.game.look_at(target)
+    for _ in 0..max_zoom { app.game.zoom_out() }
+    for _ in 0..=max_zoom {
+      shot = shoot(edit app)
+      in_view = shot.in_view(pieces)
+      expect_nothing_else(shot, app.game, in_view)
+      expect_nothing_missing(shot, app.game, in_view)
+      app.game.zoom_in()
+    }
+  }
+}
+
+test "at every zoom, a dealt lake's dots are its boats' crests" (number: u32, level: Level) {
+  set_time_limit(120s)
+  var app = past_briefing(Game(number, level))
+  _ = press(edit app, "t")
+  expect_true_to_life(edit app)
+}
+
+test "in the replay, the dots are the crests as they were then" {
+  set_time_limit(120s)
+  var app = past_briefing(Game(3, each(Level.all)))
+  app.game.look_at(app.game.mystery.lake.boats[0].track[photo_tick].at)
+  (presses, now) = each((0, 320), (5, 270), (14, 180))
+  _ = press(edit app, "bx\ryt" + ">".repeat(14) + "<".repeat(presses))
+  expect app.game.phase is :closed(_) and app.game.now == now
+  expect_true_to_life(edit app)
+}
