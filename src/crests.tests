@@ -6,11 +6,12 @@ import ./deal { Level }
 import ./game { Game }
 import ./geometry { Point, direction, distance, point }
 import ./lake { Lake }
-import ./screen { Cell, lit_cell, past_briefing, picture_of, press }
+import ./screen { Cell, Reading, gauge_of, lit_cell, past_briefing, picture_of, press, readings_in }
 import ./view { App }
 
-// The stretch of a crest that was made in one tick.
-data Piece { from: Point, to: Point, height: F64 }
+// The stretch of a crest that was made in one tick. Its height and direction are those at its
+// middle, and the height changes by `rise` from end to end.
+data Piece { from: Point, to: Point, height: F64, rise: F64, direction: Point }
 
 fn plain_pieces(lake: Lake, now: Int) -> List<Piece> {
   var pieces = List<Piece>()
@@ -20,12 +21,18 @@ fn plain_pieces(lake: Lake, now: Int) -> List<Piece> {
         fix = boat.track[now - age]
         angle = fix.heading.y.atan2(fix.heading.x) + side * (1.5 / fix.speed).acos()
         height = 0.6 * fix.speed.powi(2) * F64(180 - age) / 180.0
-        (fix.at + direction(angle) * (0.75 * F64(age)), height)
+        (fix.at + direction(angle) * (0.75 * F64(age)), height, direction(angle))
       })
 
       for age in 0..180 {
-        ((from, newer), (to, older)) = (ends[age], ends[age + 1])
-        pieces.push(Piece { from, to, height: (newer + older) / 2.0 })
+        ((from, newer, first), (to, older, last)) = (ends[age], ends[age + 1])
+        pieces.push(Piece {
+          from,
+          to,
+          height: (newer + older) / 2.0,
+          rise: (newer - older).abs(),
+          direction: (first + last).normalize_or_zero(),
+        })
       }
     }
   }
@@ -202,4 +209,48 @@ test "in the replay, the dots are the crests as they were then" {
   _ = press(edit app, "bx\ryt" + ">".repeat(14) + "<".repeat(presses))
   expect app.game.phase is :closed(_) and app.game.now == now
   expect_true_to_life(edit app)
+}
+
+// An arrow is within 22.5 degrees of a crest's direction, which turns a little along a piece.
+fn Piece.reads_as(self, reading: Reading) -> Bool {
+  reading.height.is_near(@height, @rise / 2.0 + 0.051)
+    and reading.direction.dot(@direction) > 25.0.to_radians().cos()
+}
+
+test "the gauge reads only real crests, and finds the one in the cursor's cell" {
+  set_time_limit(120s)
+  var app = past_briefing(Game(4, each(Level.all)))
+  _ = press(edit app, "+".repeat(each(0..=max_zoom)))
+  lake = app.game.mystery.lake
+  pieces = plain_pieces(lake, photo_tick)
+  var checked = 0
+  for index in 0..pieces.size by 251 {
+    piece = pieces[index]
+    if piece.height < 2.0 or lake.shore.clearance(piece.from) < 50.0 { continue }
+
+    // The cursor moves by whole cells from the home, so it may be anywhere in its cell.
+    camera = Camera(piece.from, app.game.zoom, 80, 20)
+    (column, row) = camera.cell_of(piece.from)
+    middle = camera.middle_of(column, row)
+    in_reach =
+      pieces.filter(other => other.distance_to(middle) <= camera.cell_size().length() / 2.0)
+    for corner in [point(-0.49, -0.49), point(0.49, -0.49), point(0.49, 0.49)] {
+      app.game.look_at(middle + corner * camera.cell_size())
+      gauge = gauge_of(press(edit app, ""))
+      if gauge.starts_with("At your home") or gauge.contains("km/h") { continue }
+
+      // A crest that's fading out is read a little further than its last whole piece.
+      readings = readings_in(gauge).filter(reading => reading.height > 0.9)
+      expect not readings.is_empty()
+      expect readings.all(reading => in_reach.any(other => other.reads_as(reading)))
+
+      // The ring goes on the first crest that's listed.
+      _ = press(edit app, "r")
+      expect app.game.ring is some(ring) and ring.crest.height.is_near(readings[0].height, 0.051)
+      _ = press(edit app, "r")
+      checked += 1
+    }
+  }
+
+  expect checked > 10
 }

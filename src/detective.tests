@@ -16,7 +16,7 @@ const stride = 4.0
 const reach = 2.0
 
 fn crests_at(lake: Lake, at: Point) -> List<Crest> {
-  measure.crests_at(lake, at, reach, photo_tick)
+  measure.crests_near(lake, at, reach, photo_tick)
 }
 
 // Walks along a crest, to the left or the right of the way that it's traveling, until it ends. At a
@@ -96,7 +96,7 @@ fn solve(number: u32, level: Level) {
   var game = Game(number, level)
   trail = find_trail(game.mystery.lake)
   expect_drawn(game.mystery.lake, trail)
-  game.toggle_ring(reach)
+  game.toggle_ring(Camera(game.cursor, 3, 80, 20))
   game.wind_back(15)
   while not touches_twin(game) {
     expect game.ring is some(ring) and ring.age < 89

@@ -1,7 +1,7 @@
 // The state of a game, and what the player can do to it. This module knows nothing about the
 // screen.
 import ./boat { ShownTick, photo_tick, ticks_per_second, wake_ticks }
-import ./camera { Zoom, max_zoom }
+import ./camera { Camera, Zoom, max_zoom }
 import ./deal { Level, deal }
 import ./geometry { Point, point }
 import ./measure { Ring }
@@ -92,12 +92,12 @@ pub fn Game.zoom_out(edit self) {
 pub fn Game.go_home(edit self) { @look_at(@mystery.lake.home) }
 
 // Takes the ring off, or else puts it on the tallest crest under the cursor.
-pub fn Game.toggle_ring(edit self, reach: F64) {
+pub fn Game.toggle_ring(edit self, camera: Camera) {
   @refusal = none
   @is_bare = false
   if @ring.take() is not none { return }
 
-  crests = measure.crests_at(@mystery.lake, @cursor, reach, photo_tick)
+  crests = measure.crests_at(@mystery.lake, @cursor, camera, photo_tick)
   if crests.first() is some(crest) { @ring = Ring { crest } } else { @refusal = :no_crest }
 }
 

@@ -1,14 +1,23 @@
 // The player's instruments. They only tell what could be read off the picture, and never whose a
 // crest is or how old.
 import ./boat { ShownTick, hull_length, passes }
+import ./camera { Camera }
 import ./geometry { Point, distance }
 import ./lake { Lake, deck_reach }
 import ./water { Crest, ripple_speed, visible_height }
 
-// The crests that pass within `reach` of `at`, tallest first. On the home, it's just those under
-// its deck, so that a near miss isn't taken for the wave that hit.
-pub fn crests_at(lake: Lake, at: Point, reach: F64, now: ShownTick) -> List<Crest> {
-  (middle, radius) = if lake.is_on_deck(at) { (lake.home, deck_reach) } else { (at, reach) }
+// The crests in the cursor's cell, tallest first. The player can't see where in the cell the cursor
+// is, so this measures from the middle. On the home, it's just those under its deck, so that a near
+// miss isn't taken for the wave that hit.
+pub fn crests_at(lake: Lake, cursor: Point, camera: Camera, now: ShownTick) -> List<Crest> {
+  if lake.is_on_deck(cursor) { return crests_near(lake, lake.home, deck_reach, now) }
+
+  (column, row) = camera.cell_of(cursor)
+  crests_near(lake, camera.middle_of(column, row), camera.reach(), now)
+}
+
+// The crests that pass within `radius` of `middle`, tallest first.
+pub fn crests_near(lake: Lake, middle: Point, radius: F64, now: ShownTick) -> List<Crest> {
   var crests = List<Crest>()
   for boat in lake.boats {
     waves = boat.waves_near(middle, radius, now).filter(wave => {

@@ -8,7 +8,12 @@ test "at the true age, the ring on the home's wave shows where the culprit was a
   lake = mystery.lake
 
   // However far out the player has zoomed, the reading on the home is of the waves under it.
-  crests = crests_at(lake, lake.home, each(0.5, 40.0), photo_tick)
+  crests = crests_at(
+    lake,
+    lake.home,
+    each(Camera(lake.home, 5, 100, 25), Camera(lake.home, 0, 40, 10)),
+    photo_tick,
+  )
   expect crests[0].height >= 20.0 and crests[1..].all(crest => crest.height < 20.0)
 
   // The reading is of the point that's nearest the middle of the deck, which may not be the
@@ -31,7 +36,7 @@ test "at the true age, the ring on the home's wave shows where the culprit was a
 }
 
 test "there are no crests on land" {
-  expect crests_at(deal(1, :regatta).lake, point(599.0, 329.0), 60.0, photo_tick).is_empty()
+  expect crests_near(deal(1, :regatta).lake, point(599.0, 329.0), 60.0, photo_tick).is_empty()
 }
 
 test "the ring stops at both ends" {
@@ -47,6 +52,6 @@ test "where a folded crest crosses itself, both parts are read" {
   boat = Boat(Plan { heading: 0.0, cruise: 4.0, turns: [swerve] }, point(-450.0, -100.0))
   lake = Lake { ..deal(1, :calm).lake, boats: [boat] }
   inside = boat.arm(:starboard, photo_tick)
-  expect inside[..55].all(crest => crests_at(lake, crest.at, 2.0, photo_tick).size >= 1)
-  expect inside[..60].any(crest => crests_at(lake, crest.at, 2.0, photo_tick).size == 2)
+  expect inside[..55].all(crest => crests_near(lake, crest.at, 2.0, photo_tick).size >= 1)
+  expect inside[..60].any(crest => crests_near(lake, crest.at, 2.0, photo_tick).size == 2)
 }

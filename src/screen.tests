@@ -1,7 +1,9 @@
 // Reads a drawn screen back, for the tests that should go only by what a player sees.
+import math { tau }
 import extra/term_ui as ui
 import extra/tui { Frame, Style }
 import ./game { Game }
+import ./geometry { Point, direction }
 import ./view { App }
 
 // Types these keys on a screen of 80 by 24, and returns what it then shows.
@@ -45,4 +47,28 @@ pub fn lit_cell(picture: [List<Cell>], x: Int, y: Int) -> Cell? {
 // How much red is in the color of a cell's dots. A crest has 255 when it's white.
 pub fn Cell.paleness(self) -> Int {
   if @style.color is :rgb(red, _, _) { red } else { 0 }
+}
+
+// The line under the picture, which says what's at the cursor.
+pub fn gauge_of(frame: Frame) -> Text { frame.text().lines()[21].trim() }
+
+// The unit vector of one of the eight arrows.
+pub fn direction_of(arrow: Str) -> Point {
+  eighths =
+    ["→", "↘", "↓", "↙", "←", "↖", "↑", "↗"].find(arrow) else panic("{arrow} isn't an arrow")
+  direction(F64(eighths) * tau / 8.0)
+}
+
+pub data Reading { height: F64, direction: Point }
+
+// The crests in a line such as "At your home: crests of 31.0 cm ↗, 4.2 cm ←".
+pub fn readings_in(gauge: Str) -> List<Reading> {
+  (_, some(listed)) = gauge.trim_suffix(" and more").cut_text(" of ") else return []
+  listed.split_text(", ").map(entry => {
+    (height, some(arrow)) = entry.cut_text(" cm ") else panic("{entry} isn't a reading")
+    Reading {
+      height: height.to_float() else panic("{height} isn't a height"),
+      direction: direction_of(arrow),
+    }
+  })
 }

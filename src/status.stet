@@ -46,7 +46,7 @@ pub fn reading(game: Game, camera: Camera) -> Text {
 
   if not lake.shore.is_water(game.cursor) { return "{place}: dry land" }
 
-  crests = measure.crests_at(lake, game.cursor, camera.reach(), game.now)
+  crests = measure.crests_at(lake, game.cursor, camera, game.now)
   if crests.is_empty() { return "{place}: calm water" }
 
   readings = crests.first_items(max_readings)

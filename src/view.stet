@@ -177,7 +177,7 @@ fn look_around(edit game: Game, camera: Camera) {
 const winds: [(Char, i8); 4] = [(',', 1), ('.', -1), ('<', 5), ('>', -5)]
 
 fn use_ring(edit game: Game, camera: Camera) {
-  if is_typed('r') { game.toggle_ring(camera.reach()) }
+  if is_typed('r') { game.toggle_ring(camera) }
   for (key, seconds) in winds {
     if is_typed(key) { game.wind_back(seconds) }
   }
