@@ -1,14 +1,14 @@
-// A detective who has only what the player has: the dots on a screen of 80 by 24, and the
-// instruments. If it solves the cases, the trail can be followed and the briefing's method works.
-import extra/tui { Frame }
+// A surveyor who can read the exact height and direction of a crest at any point, which is more
+// than the player can. If it solves the cases, the water holds the answer.
 import ./boat { photo_tick }
-import ./camera { Camera }
+import ./camera { Camera, whole }
 import ./deal { Level }
 import ./game { Game }
 import ./geometry { Point, distance }
 import ./lake { Lake }
 import ./measure
-import ./picture { Picture }
+import ./mystery { Mystery }
+import ./screen { lit_cell, past_briefing, picture_of, press }
 import ./water { Crest, ripple_speed }
 
 // In meters.
@@ -71,31 +71,46 @@ fn touches_twin(game: Game) -> Bool {
   false
 }
 
-fn expect_drawn(lake: Lake, trail: [Point]) {
+// The trail has dots all along it when the culprit is alone on the lake, so they're its own, and
+// the player's screen has every one of them, among the other boats and their names.
+fn expect_drawn(game: Game, trail: [Point]) {
+  lake = game.mystery.lake
+  culprit = lake.boats[game.mystery.culprit()]
+  var crowded = past_briefing(game)
+  var alone =
+    past_briefing(Game.of(Mystery.of(Lake { ..lake, boats: [culprit] }), game.number, game.level))
+  _ = press(edit crowded, "++")
+  _ = press(edit alone, "++t")
   for stretch in trail.chunks(15) {
+    crowded.game.look_at(stretch[0])
+    alone.game.look_at(stretch[0])
+    (shown, own) = (picture_of(press(edit crowded, "")), picture_of(press(edit alone, "")))
     camera = Camera(stretch[0], 2, 80, 20)
-    var frame = Frame.new((80, 20))
-    Picture(lake, photo_tick, camera).paint(edit frame, :true_color)
-    rows = frame.text().lines().map(line => line.pad_end(80).char_list())
+    (column, row) = camera.cell_of(stretch[0])
+    symbols = [
+      (column - 1, row),
+      (column + 1, row),
+      camera.cell_of(lake.home),
+      camera.cell_of(culprit.track[photo_tick].at),
+    ]
     for at in stretch {
-      // A line that only clips a cell's corner has its dots in the next one.
-      (column, row) = camera.cell_of(at)
-      near = [
-        (column, row),
-        (column - 1, row),
-        (column + 1, row),
-        (column, row - 1),
-        (column, row + 1),
-      ]
-      expect near.any(((x, y)) => rows[y][x] != ' ')
+      near = dots_around(camera.dot_of(at))
+      lit = near.filter(((x, y)) => lit_cell(own, x, y) is not none)
+      expect not lit.is_empty() or near.any(((x, y)) => symbols.has((x / 2, y / 4)))
+      expect lit.all(((x, y)) => lit_cell(shown, x, y) is not none)
     }
   }
+}
+
+// A dot and its eight neighbors.
+fn dots_around(dot: Point) -> List<(Int, Int)> {
+  List.filled_by(9, index => (whole(dot.x) + index % 3 - 1, whole(dot.y) + index / 3 - 1))
 }
 
 fn solve(number: u32, level: Level) {
   var game = Game(number, level)
   trail = find_trail(game.mystery.lake)
-  expect_drawn(game.mystery.lake, trail)
+  expect_drawn(game, trail)
   game.toggle_ring(Camera(game.cursor, 3, 80, 20))
   game.wind_back(15)
   while not touches_twin(game) {
@@ -111,7 +126,7 @@ fn solve(number: u32, level: Level) {
   expect game.phase is :closed(:solved)
 }
 
-test "a case can be solved from the picture" (number: u32, level: Level) {
+test "a case can be solved from the water, and its trail is drawn" (number: u32, level: Level) {
   set_time_limit(120s)
   solve(number, level)
 }
