@@ -98,7 +98,7 @@ fn expect_nothing_else(shot: Shot, game: Game, pieces: [Piece]) {
   for y in 0..80 {
     for x in 0..160 {
       cell = lit_cell(shot.cells, x, y) else continue
-      if cell.style.color == :rgb(255, 170, 80) {
+      if cell.is_hull() {
         middle = point(F64(x), F64(y)) + 0.5
         expect on_crest.has((x, y)) or hulls.any(hull => distance(hull, middle) * scale < 4.8)
       } else {

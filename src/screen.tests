@@ -2,6 +2,7 @@
 import math { tau }
 import extra/term_ui as ui
 import extra/tui { Frame, Style }
+import ./deal { Level }
 import ./game { Game }
 import ./geometry { Point, direction }
 import ./view { App }
@@ -16,6 +17,15 @@ pub fn press(edit app: App, keys: Str) -> Frame {
 }
 
 pub fn past_briefing(take game: Game) -> App { App { game, is_reading_briefing: false } }
+
+// A game that can only be reached through its keys and its screen.
+pub type Seat { app: App }
+
+pub fn Seat.new(number: u32, level: Level) -> Seat {
+  Seat { app: past_briefing(Game(number, level)) }
+}
+
+pub fn Seat.press(edit self, keys: Str) -> Frame { press(edit @app, keys) }
 
 pub data Cell { glyph: Char, style: Style }
 
@@ -43,6 +53,8 @@ pub fn lit_cell(picture: [List<Cell>], x: Int, y: Int) -> Cell? {
   cell = picture[y / 4][x / 2]
   if cell.has_dots() and ((Int(cell.glyph) >> bit) & 1) == 1 { cell } else { none }
 }
+
+pub fn Cell.is_hull(self) -> Bool { @style.color == :rgb(255, 170, 80) }
 
 // How much red is in the color of a cell's dots. A crest has 255 when it's white.
 pub fn Cell.paleness(self) -> Int {
