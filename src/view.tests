@@ -182,6 +182,16 @@ test "the replay shows the culprit speeding, and can be paused, stepped and play
   expect player.press(". ").text().contains("Space pause") and player.watch() > 60
 }
 
+test "the replay's last line gives the speed at which the wave was made" {
+  var player = Player(5)
+  player.point_out_truth()
+
+  // In this case the wave is from the height of the burst.
+  top_speed = player.culprit().track.map(fix => fix.speed * 3.6).max() else panic("it has a track")
+  screen = player.press("\ry" + ">".repeat(20)).text()
+  expect screen.contains("The wave Teal made at {top_speed.round()} km/h hits your home.")
+}
+
 test "time stands still until the case is closed" {
   var player = Player()
   before = player.press("")

@@ -1,0 +1,27 @@
+import ./camera { max_zoom }
+import ./screen { direction_of }
+
+test "every boat in the picture reads as its own name, speed and heading, within the limit" {
+  var game = Game(5, :regatta)
+  for number, boat in copy game.mystery.lake.boats {
+    fix = boat.track[photo_tick]
+    game.look_at(fix.at)
+    line = reading(game, Camera(game.cursor, 3, 80, 20))
+    speed = (fix.speed * 3.6).round()
+    (_, some(heading)) =
+      line.cut_text(": {name_of(number)}, doing {speed} km/h ") else panic("it says {line}")
+    expect speed <= 15.0 and direction_of(heading).dot(fix.heading) > 0.92
+  }
+}
+
+test "the scale bar is as long as it says, to the nearest cell" {
+  var game = Game(1, :calm)
+  for _ in 0..=max_zoom {
+    camera = Camera(game.cursor, game.zoom, 80, 20)
+    text = scale(game, camera)
+    [_, bar, meters, "m"] = text.words().list() else panic("it says {text}")
+    length = F64(2 * bar.char_count()) * camera.meters_per_dot
+    expect meters.to_float() is some(said) and said.is_near(length, camera.meters_per_dot)
+    game.zoom_in()
+  }
+}
