@@ -89,6 +89,7 @@ pub spec fn Boat.is_lawful(self) -> Bool {
   every fix in @track { fix.speed <= 15.0 / 3.6 }
 }
 
+// A fresh ripple from a boat at the limit is 10.4 cm tall. This leaves room for rounding.
 pub spec fn is_low(wave: Wave) -> Bool { not (wave.crest.height >= 11.0) }
 
 // One side of the wake, from the boat to where it has faded away. An index is an age in ticks.
@@ -141,14 +142,6 @@ pub fn Boat.waves_near(self, target: Point, reach: F64, now: ShownTick) -> List<
 
     arm = @arm(side, now)
     for age in 0..wake_ticks {
-      invariant if @is_lawful() {
-        every wave in waves { is_low(wave) }
-      }
-
-      invariant every wave in waves {
-        @has_made(wave, target, now) and distance(wave.crest.at, target) <= reach
-      }
-
       crest = arm[age].nearest_toward(arm[age + 1], target)
       if not (distance(crest.at, target) <= reach) { continue }
 

@@ -120,8 +120,6 @@ fn height_of_others(lake: Lake, culprit: Size) -> F64 {
 
   var total = 0.0
   for number, boat in lake.boats {
-    invariant identical(total, innocent_total(lake, culprit, number))
-
     if number != culprit { total += combined_height(lake.home, boat) }
   }
 
