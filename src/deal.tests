@@ -1,4 +1,5 @@
 import ./geometry { distance }
+import ./measure
 
 data PlainWave { made: Int, height: F64 }
 
@@ -60,6 +61,13 @@ test "the case's wave is the one at the home, and all the others there add up to
   }
 
   expect others < 20.0
+}
+
+// One lake that's proposed for it has four innocent crests at the home, of 20.9 cm in all.
+test "regatta case 303 isn't dealt with a folded wake that adds up to a spill" {
+  lake = deal(303, :regatta).lake
+  crests = measure.crests_near(lake, lake.home, 3.5, photo_tick)
+  expect crests[1..].sum(crest => crest.height) < 20.0
 }
 
 test "no boat runs aground, or into the home or another boat" {
