@@ -2,7 +2,8 @@
 
 ## Open questions about the spec
 - How exactly must the player say "where it sped"? Here a mark counts if it's within 15 m of any point at which the culprit was over the speed limit. No boat speeds twice, so there's one such stretch.
-- Do crossing waves add up? Here they pass through each other unchanged. So that it can't matter, the other boats' waves at the home are too small to spill the soup even all together.
+- Do crossing waves add up? Here they pass through each other unchanged. So that it can't matter, the other boats' waves at the home are too small to spill the soup even all together, counting each crest of a wake that has folded.
+- How hard may a crossing be? Here another wake may cross the trail at 20 degrees or more, even with the same height and the same arrow on the gauge, so that only the dots tell them apart. Refusing such look-alikes would change the lake of about 1 calm case in 20, and 3 regatta cases in 10.
 
 ## Rules that must always hold
 1. Every crest that I see was made by a real boat, at the place and the speed that it really had.

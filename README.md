@@ -11,7 +11,7 @@ It needs a font with braille patterns, and looks best on a screen of 80 by 24 or
 ## How to play
 A boat trails two crests, which spread at 1.5 m/s and fade. A turn bends them, and a burst of speed leaves a tall white stretch in both. Several boats have sped, but only one's tall crest is at your home.
 
-- **Who?** Zoom in on your home, and follow its tall crest through the other wakes to the boat at its tip. The line under the picture gives the height and direction of each crest at the cursor, which tells crossing ones apart.
+- **Who?** Zoom in on your home, and follow its tall crest through the other wakes to the boat at its tip. The line under the picture gives the height and direction of each crest at the cursor, which tells most crossing ones apart. If two read alike, yours is the one that keeps straight on.
 - **Where?** Put the ring on that crest, and wind it back until it just touches the same wake's other tall crest. Its center is where the boat was.
 
 | Key | What it does |
@@ -28,16 +28,32 @@ A boat trails two crests, which spread at 1.5 m/s and fade. A turn bends them, a
 | `?`, `q` | Help, and quit |
 
 ## How sure it is
-**Proved:**
-- The verdict is a win if and only if you chose the culprit and marked a place within 15 m of where it was over the speed limit. The verdict on a case never changes. Measuring that distance, and putting the verdict into words, are only tested.
-- Until the verdict, the game stays at the moment of the picture. The replay is of the same lake, and left to play, it goes a step at a time and stops on that same moment.
-- A boat that keeps to the limit never makes a ripple that's tall enough to spill the soup.
+The numbers are those of the rules in NOTES.md.
 
-**Checked on every case before it's dealt,** with a proof that no case skips the check: exactly one boat's wave at the home is tall enough, no boat is speeding in the picture, and the trail from the home is solid, smooth and not merged with another wake. The code that measures those waves and trails is only tested.
+**1. Every crest is real.**
+- Proved: a wake has one point for each half second, worked out from the place and the speed that its boat had then.
+- Only tested: the direction in which a crest travels, the drawing and the gauge. On dealt lakes, at all six zooms and in the replay, the dots on a screen of 80 by 24 are compared with a separate model of the crests, for any that are extra or missing.
 
-**Only tested:**
-- Crests lie where the ripples from a boat's earlier positions meet, and the dots on the screen are those crests.
-- The replay's last frame, with the marks hidden, is the picture cell for cell.
-- A scripted detective that has only the player's instruments solves the cases that it's given.
-- The dealer finds a fair lake, in which boats keep clear of each other and the shore.
-- The keys, the screen and the text on it.
+**2. One boat spilled the soup, by speeding.**
+- Proved: a boat that always kept to the limit never spills the soup. A case's wave is on one of its culprit's crests, within 3.5 m of the middle of the home.
+- Checked on every case before it's dealt, with a proof that no case skips the check: that wave is at least 20 cm tall, and no other boat's is. The culprit was over the limit when it made it. The other boats' crests at the home come to less than 20 cm together.
+- Only tested: that the search finds all the crests at the home, and adds up one boat's correctly, and that no other boat spills the soup earlier in the replay.
+
+**3. The trail can be followed.**
+- Checked on every case, with a proof that no case skips the check: the trail is solid, smooth and not merged with another wake. The code that measures this is only tested.
+- Only tested: the trail's own dots are on the screen at ×4, and two scripts solve cases. The surveyor reads exact directions at any point, which a player can't, and is given generated cases. The detective has only the keys and a screen of 80 by 24 in full color, and is given 20 fixed cases. In one run on 1,200 others, it solved 1,196. The surveyor solves the other four.
+
+**4. Only the water gives the culprit away.**
+- Proved: from the deal until the verdict, nothing that draws the screen or handles a key reads the case's culprit or its wave, or calls the functions that find them.
+- Checked on every case, with a proof that no case skips the check: no boat is speeding in the picture.
+- Only tested: that no clue is taken straight from a boat's past. Two small lakes with different culprits have to give the same screens, apart from their crests. The culprit's name and its distance from the home are tested as clues too.
+
+**5. The right boat and place win, and there's one try.**
+- Proved: once you've named a boat and marked a place on the water, accusing and confirming gives a verdict on just those. It's a win if and only if you chose the culprit, and a place within 15 m of where it was over the limit. Only a win's message begins with "Solved!". The verdict on a case never changes.
+- Only tested: measuring that distance, the rest of each verdict's words, its color and the score, and that the marks and names on the screen are the ones that are judged.
+
+**6. The replay ends on the picture.**
+- Proved: until the verdict, the game stays at the moment of the picture. The replay is of the same lake, and left to play, it goes a step at a time and stops on that same moment.
+- Only tested: its last frame, with the marks hidden, is the picture cell for cell, and it picks out the culprit's wake and where it sped.
+
+The rest is only tested: which key does what, the other text, and that the dealer finds a fair lake, in which boats keep clear of each other and the shore.
