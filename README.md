@@ -49,7 +49,7 @@ The numbers are those of the rules in NOTES.md.
 - Only tested: that no clue is taken straight from a boat's past. Two small lakes with different culprits have to give the same screens, apart from their crests. The culprit's name and its distance from the home are tested as clues too.
 
 **5. The right boat and place win, and there's one try.**
-- Proved: once you've named a boat and marked a place on the water, accusing and confirming gives a verdict on just those. It's a win if and only if you chose the culprit, and a place within 15 m of where it was over the limit. Only a win's message begins with "Solved!". The verdict on a case never changes.
+- Proved: if a boat is named and a place is marked when you accuse, confirming gives a verdict on just those. It's a win if and only if you chose the culprit, and a place within 15 m of where it was over the limit. Only a win's message begins with "Solved!". The verdict on a case never changes.
 - Only tested: measuring that distance, the rest of each verdict's words, its color and the score, and that the marks and names on the screen are the ones that are judged.
 
 **6. The replay ends on the picture.**
