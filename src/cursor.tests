@@ -1,8 +1,14 @@
 // The cursor is a point on the lake, but the player only sees which cell it's in. So the line under
 // the picture and the keys have to go by what's between the brackets.
 import ./boat { photo_tick }
-import ./camera { Camera }
+import ./camera { Camera, max_zoom }
+import ./deal { Level }
 import ./game { Game }
+import ./geometry { Point, direction, distance }
+import ./lake { Lake }
+import ./measure { Ring }
+import ./names { name_of }
+import ./picture { arrow }
 import ./screen { Cell, gauge_of, past_briefing, picture_of, press, readings_in }
 import ./view { App }
 
@@ -37,4 +43,77 @@ test "a cell by the shore that shows a crest isn't called dry land" {
   expect between_brackets(edit app).has_dots()
   expect not readings_in(gauge).is_empty()
   expect press(edit app, "x").text().contains("[X]")
+}
+
+// What the line under the picture says is there, and what r, b and x each do. Only its distance
+// from the home is left out, which is measured to the cursor itself.
+data Response { is_home: Bool, gauge: Text, ring: Ring?, suspect: Size?, is_marked: Bool }
+
+fn response_at(take app: App, at: Point) -> Response {
+  app.game.look_at(at)
+  (place, some(gauge)) = gauge_of(press(edit app, "rbx")).cut_text(": ") else panic("it's blank")
+  Response {
+    is_home: place == "At your home",
+    gauge,
+    ring: app.game.ring,
+    suspect: app.game.suspect,
+    is_marked: app.game.mark is not none,
+  }
+}
+
+// Tries the cell that a point is in, from its middle and from two opposite corners.
+fn expect_as_shown(edit app: App, at: Point) {
+  app.game.look_at(at)
+  shown = between_brackets(edit app)
+  (lake, camera) = (app.game.mystery.lake, camera_of(app))
+  (column, row) = camera.cell_of(at)
+  middle = camera.middle_of(column, row)
+  response = response_at(app, middle)
+  for corner in [-0.49, 0.49] {
+    expect response_at(app, middle + camera.cell_size() * corner) == response
+  }
+
+  expect response.is_home == shown.is_deck()
+  if response.is_home {
+    expect response.ring is some(ring) and ring.crest.height >= 20.0
+  }
+
+  is_land = not shown.is_deck() and not lake.shore.is_water(middle)
+  expect response.is_marked == not is_land
+  if is_land { expect response.ring is none } else { expect response.gauge != "dry land" }
+
+  if shown.is_hull() and not shown.has_dots() {
+    suspect = response.suspect else panic("no boat was named")
+    fix = lake.boats[suspect].track[photo_tick]
+    expect camera.cell_of(fix.at) == (column, row) and arrow(fix.heading) == shown.glyph
+    expect response.gauge.starts_with("{name_of(suspect)}, ")
+  }
+}
+
+// A point on the water's edge, due north or south of `at`.
+fn shore_beyond(lake: Lake, at: Point) -> Point {
+  var edge = at
+  while lake.shore.is_water(edge) {
+    edge.y += if at.y < 0.0 { -1.0 } else { 1.0 }
+  }
+
+  edge
+}
+
+test "the gauge and the keys go by the cursor's cell, as it's shown" (number: u32, level: Level) {
+  set_time_limit(120s)
+  var app = past_briefing(Game(number, level))
+  lake = app.game.mystery.lake
+  boats = lake.boats.map(boat => boat.track[photo_tick].at)
+
+  // From far out, the boat that's most easily mistaken is the one with the nearest neighbor.
+  crowded = boats.min_by(at => boats.map(other => distance(other, at)).sorted()[1])
+    else panic("there are boats")
+  expect_as_shown(edit app, crowded)
+
+  _ = press(edit app, "+".repeat(Int(number) % (max_zoom + 1)))
+  edge_of_deck = lake.home + direction(F64(number)) * 3.5
+  for at in [lake.home, edge_of_deck, boats[0], shore_beyond(lake, boats[0])] {
+    expect_as_shown(edit app, at)
+  }
 }

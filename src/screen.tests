@@ -56,6 +56,8 @@ pub fn lit_cell(picture: [List<Cell>], x: Int, y: Int) -> Cell? {
 
 pub fn Cell.is_hull(self) -> Bool { @style.color == :rgb(255, 170, 80) }
 
+pub fn Cell.is_deck(self) -> Bool { @style.background == :rgb(170, 50, 50) }
+
 // How much red is in the color of a cell's dots. A crest has 255 when it's white.
 pub fn Cell.paleness(self) -> Int {
   if @style.color is :rgb(red, _, _) { red } else { 0 }
