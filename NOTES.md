@@ -16,7 +16,7 @@
 ## Other rules
 - The speed limit is 15 km/h, and it takes a crest of 20 cm within 3.5 m of the middle of the home to spill the soup.
 - A ripple's height goes by the square of its boat's speed, and falls steadily to nothing over 90 seconds. A crest is drawn broken below 2 cm, and not at all below 0.8 cm.
-- The line under the picture and the ring take the crests that pass through the cursor's cell, or just outside it. On the home they take only those under its deck.
+- The line under the picture and the keys `r`, `b` and `x` go by what the cursor's cell shows: the home, a boat, water or land. The line and the ring take the crests that pass through that cell, or just outside it. On the home they take only those under its deck.
 - Crests end at the shore, and don't bounce off it, the home or other boats.
 - The levels have 24, 36 and 48 boats. A harder one also has more speeders, more wakes across the trail and an older wave.
 - No other boat's wave spills the soup earlier in the replay.

@@ -79,3 +79,16 @@ pub fn Camera.middle_of(self, column: Int, row: Int) -> Point {
 pub fn Camera.dot_of(self, at: Point) -> Point {
   at / @meters_per_dot - point(F64(@first_column * dots_across), F64(@first_row * dots_down))
 }
+
+// One cell of the picture. The player can't see where in its cell the cursor is, so whatever reads
+// the lake for them is given this, and not the cursor.
+pub data Spot { camera: Camera, column: Int, row: Int }
+
+pub fn Camera.spot_of(self, at: Point) -> Spot {
+  (column, row) = @cell_of(at)
+  Spot { camera: self, column, row }
+}
+
+pub fn Spot.middle(self) -> Point { @camera.middle_of(@column, @row) }
+
+pub fn Spot.holds(self, at: Point) -> Bool { @camera.cell_of(at) == (@column, @row) }

@@ -97,7 +97,7 @@ pub fn Game.toggle_ring(edit self, camera: Camera) {
   @is_bare = false
   if @ring.take() is not none { return }
 
-  crests = measure.crests_at(@mystery.lake, @cursor, camera, photo_tick)
+  crests = measure.crests_at(@mystery.lake, camera.spot_of(@cursor), photo_tick)
   if crests.first() is some(crest) { @ring = Ring { crest } } else { @refusal = :no_crest }
 }
 
@@ -110,34 +110,33 @@ pub fn Game.wind_back(edit self, seconds: i8) {
   @ring = ring
 }
 
-pub fn Game.boat_at_cursor(self, reach: F64) -> Size? {
-  measure.boat_at(@mystery.lake, @cursor, reach, @now)
-}
-
-pub fn Game.name_suspect(edit self, reach: F64) {
-  claim if @phase is :studying and (old self).boat_at_cursor(reach) is some(named) {
+pub fn Game.name_suspect(edit self, camera: Camera) {
+  claim if @phase is :studying
+      and measure.boat_at(@mystery.lake, camera.spot_of(@cursor), @now) is some(named) {
     @suspect == named
   }
 
   if @phase is not :studying { return }
 
   @is_bare = false
-  boat = @boat_at_cursor(reach)
+  boat = measure.boat_at(@mystery.lake, camera.spot_of(@cursor), @now)
   @refusal = if boat is none { :no_boat } else { none }
   @suspect = boat else @suspect
 }
 
-pub fn Game.mark_place(edit self) {
-  claim if @phase is :studying and @mystery.lake.shore.is_water(@cursor) {
+// The mark is the cursor itself, and not its cell, so that the ring's center is as good at any
+// zoom.
+pub fn Game.mark_place(edit self, camera: Camera) {
+  claim if @phase is :studying and not @mystery.lake.is_land(camera.spot_of(@cursor)) {
     @mark is some(mark) and identical(mark, old @cursor)
   }
 
   if @phase is not :studying { return }
 
   @is_bare = false
-  is_water = @mystery.lake.shore.is_water(@cursor)
-  @refusal = if is_water { none } else { :not_water }
-  if is_water { @mark = @cursor }
+  is_land = @mystery.lake.is_land(camera.spot_of(@cursor))
+  @refusal = if is_land { :not_water } else { none }
+  if not is_land { @mark = @cursor }
 }
 
 // There's only one try, so an accusation has to be confirmed.

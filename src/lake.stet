@@ -1,6 +1,7 @@
 // Everything that's on the lake. It doesn't know who the culprit is, so nothing that's drawn or
 // measured from it can give that away.
 import ./boat { Boat, photo_tick }
+import ./camera { Spot }
 import ./geometry { Point, distance }
 import ./shore { Shore }
 
@@ -15,7 +16,14 @@ pub const deck_reach = 3.5
 
 pub data Lake { shore: Shore, home: Point, boats: List<Boat> = [] }
 
-pub fn Lake.is_on_deck(self, at: Point) -> Bool { distance(at, @home) <= deck_reach }
+// Whether a cell shows the home. One always does, however far out the camera is.
+pub fn Lake.is_deck(self, spot: Spot) -> Bool {
+  spot.holds(@home) or distance(spot.middle(), @home) <= deck_reach
+}
+
+pub fn Lake.is_land(self, spot: Spot) -> Bool {
+  not @is_deck(spot) and not @shore.is_water(spot.middle())
+}
 
 // Whether a boat could make this voyage without coming close to the shore, the home or another
 // boat.

@@ -1,19 +1,18 @@
 // The player's instruments. They only tell what could be read off the picture, and never whose a
 // crest is or how old.
 import ./boat { ShownTick, hull_length, passes }
-import ./camera { Camera }
+import ./camera { Spot }
 import ./geometry { Point, distance }
 import ./lake { Lake, deck_reach }
 import ./water { Crest, ripple_speed, visible_height }
 
-// The crests in the cursor's cell, tallest first. The player can't see where in the cell the cursor
-// is, so this measures from the middle. On the home, it's just those under its deck, so that a near
+// The crests in a cell, tallest first. On the home, it's just those under its deck, so that a near
 // miss isn't taken for the wave that hit.
-pub fn crests_at(lake: Lake, cursor: Point, camera: Camera, now: ShownTick) -> List<Crest> {
-  if lake.is_on_deck(cursor) { return crests_near(lake, lake.home, deck_reach, now) }
+pub fn crests_at(lake: Lake, spot: Spot, now: ShownTick) -> List<Crest> {
+  if lake.is_deck(spot) { return crests_near(lake, lake.home, deck_reach, now) }
+  if lake.is_land(spot) { return [] }
 
-  (column, row) = camera.cell_of(cursor)
-  crests_near(lake, camera.middle_of(column, row), camera.reach(), now)
+  crests_near(lake, spot.middle(), spot.camera.reach(), now)
 }
 
 // The crests that pass within `radius` of `middle`, tallest first.
@@ -33,14 +32,21 @@ pub fn crests_near(lake: Lake, middle: Point, radius: F64, now: ShownTick) -> Li
   crests.sorted_by(crest => -crest.height)
 }
 
-// The nearest boat, if it's about under the cursor. The cursor needn't be exactly on it.
-pub fn boat_at(lake: Lake, at: Point, reach: F64, now: ShownTick) -> Size? {
-  nearest = try lake.boats.find_min_by(boat => distance(boat.track[now].at, at))
-  if distance(lake.boats[nearest].track[now].at, at) <= 1.5 * reach + hull_length {
-    nearest
-  } else {
-    none
+// The boat that a cell shows, which of two is the one that's drawn last. The cursor needn't be
+// exactly on a boat, so failing that it's the nearest one that's close by.
+pub fn boat_at(lake: Lake, spot: Spot, now: ShownTick) -> Size? {
+  // If there's a boat in the cell, it's never one from another cell.
+  claim if lake.boats.any(boat => spot.holds(boat.track[now].at)) {
+    result is some(found) and spot.holds(lake.boats[found].track[now].at)
   }
+
+  if lake.boats.find_last_where(boat => spot.holds(boat.track[now].at)) is some(shown) {
+    return shown
+  }
+
+  nearest = try lake.boats.find_min_by(boat => distance(boat.track[now].at, spot.middle()))
+  gap = distance(lake.boats[nearest].track[now].at, spot.middle())
+  if gap <= 1.5 * spot.camera.reach() + hull_length { nearest } else { none }
 }
 
 // In seconds. A ripple that's any older has faded away.

@@ -1,4 +1,5 @@
 import ./boat { Boat, Plan, Turn, photo_tick }
+import ./camera { Camera }
 import ./deal { Level, deal }
 import ./geometry { point }
 import ./water { Side }
@@ -8,12 +9,8 @@ test "at the true age, the ring on the home's wave shows where the culprit was a
   lake = mystery.lake
 
   // However far out the player has zoomed, the reading on the home is of the waves under it.
-  crests = crests_at(
-    lake,
-    lake.home,
-    each(Camera(lake.home, 5, 100, 25), Camera(lake.home, 0, 40, 10)),
-    photo_tick,
-  )
+  camera = each(Camera(lake.home, 5, 100, 25), Camera(lake.home, 0, 40, 10))
+  crests = crests_at(lake, camera.spot_of(lake.home), photo_tick)
   expect crests[0].height >= 20.0 and crests[1..].all(crest => crest.height < 20.0)
 
   // The reading is of the point that's nearest the middle of the deck, which may not be the

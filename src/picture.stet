@@ -3,9 +3,9 @@ import colors { ColorSupport }
 import math { tau }
 import extra/tui { Frame, Style }
 import ./boat { ShownTick, hull_length, hull_width }
-import ./camera { Camera, dots_across, dots_down, whole }
+import ./camera { Camera, Spot, dots_across, dots_down, whole }
 import ./geometry { Point, direction, point }
-import ./lake { Lake, deck_reach }
+import ./lake { Lake }
 import ./scenery { Rgb, rgb }
 import ./water { Crest, Fix, Side, solid_height, visible_height }
 
@@ -45,7 +45,7 @@ pub fn Picture.new(lake: Lake, now: ShownTick, camera: Camera) -> Picture {
 
   picture.light_crests()
   for boat in lake.boats { picture.draw_boat(boat.track[now]) }
-  picture.draw_home(lake.home)
+  picture.draw_home(lake)
   picture
 }
 
@@ -165,19 +165,15 @@ pub fn arrow(direction: Point) -> Char {
   ['→', '↘', '↓', '↙', '←', '↖', '↑', '↗'][eighths.floor_mod(8)]
 }
 
-fn Picture.draw_home(edit self, home: Point) {
-  (middle_column, middle_row) = @camera.cell_of(home)
-  (across, down) =
-    (whole(deck_reach / @camera.cell_size().x), whole(deck_reach / @camera.cell_size().y))
-  for row in middle_row - down..=middle_row + down {
-    for column in middle_column - across..=middle_column + across {
-      if @index(column, row) is some(index) {
-        @cells[index] = Cell { ..@cells[index], background: deck_color, is_water: false }
-      }
+fn Picture.draw_home(edit self, lake: Lake) {
+  for index in 0..@cells.size {
+    spot = Spot { camera: @camera, column: index % @camera.columns, row: index / @camera.columns }
+    if lake.is_deck(spot) {
+      @cells[index] = Cell { ..@cells[index], background: deck_color, is_water: false }
     }
   }
 
-  @put_glyph(home, '⌂', tall_crest)
+  @put_glyph(lake.home, '⌂', tall_crest)
 }
 
 // A dot never covers a symbol, such as the home or a boat.

@@ -32,21 +32,21 @@ pub fn scale(game: Game, camera: Camera) -> Text {
 
 // What's under the cursor.
 pub fn reading(game: Game, camera: Camera) -> Text {
-  lake = game.mystery.lake
-  place: Text = if lake.is_on_deck(game.cursor) {
+  (lake, spot) = (game.mystery.lake, camera.spot_of(game.cursor))
+  place: Text = if lake.is_deck(spot) {
     "At your home"
   } else {
     "{rounded(distance(game.cursor, lake.home))} m from home"
   }
 
-  if game.boat_at_cursor(camera.reach()) is some(boat) and not lake.is_on_deck(game.cursor) {
+  if measure.boat_at(lake, spot, game.now) is some(boat) and not lake.is_deck(spot) {
     fix = lake.boats[boat].track[game.now]
     return "{place}: {name_of(boat)}, doing {in_km_per_hour(fix.speed)} {arrow(fix.heading)}"
   }
 
-  if not lake.shore.is_water(game.cursor) { return "{place}: dry land" }
+  if lake.is_land(spot) { return "{place}: dry land" }
 
-  crests = measure.crests_at(lake, game.cursor, camera, game.now)
+  crests = measure.crests_at(lake, spot, game.now)
   if crests.is_empty() { return "{place}: calm water" }
 
   readings = crests.first_items(max_readings)

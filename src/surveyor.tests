@@ -107,20 +107,22 @@ fn dots_around(dot: Point) -> List<(Int, Int)> {
   List.filled_by(9, index => (whole(dot.x) + index % 3 - 1, whole(dot.y) + index / 3 - 1))
 }
 
+fn camera_of(game: Game) -> Camera { Camera(game.cursor, 3, 80, 20) }
+
 fn solve(number: u32, level: Level) {
   var game = Game(number, level)
   trail = find_trail(game.mystery.lake)
   expect_drawn(game, trail)
-  game.toggle_ring(Camera(game.cursor, 3, 80, 20))
+  game.toggle_ring(camera_of(game))
   game.wind_back(15)
   while not touches_twin(game) {
     expect game.ring is some(ring) and ring.age < 89
     game.wind_back(1)
   }
 
-  game.mark_place()
+  game.mark_place(camera_of(game))
   game.look_at(trail[trail.size - 1])
-  game.name_suspect(reach)
+  game.name_suspect(camera_of(game))
   game.accuse()
   game.confirm()
   expect game.phase is :closed(:solved)

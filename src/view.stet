@@ -127,8 +127,8 @@ fn study(edit game: Game, camera: Camera) {
 
   look_around(edit game, camera)
   use_ring(edit game, camera)
-  if is_typed('b') { game.name_suspect(camera.reach()) }
-  if is_typed('x') { game.mark_place() }
+  if is_typed('b') { game.name_suspect(camera) }
+  if is_typed('x') { game.mark_place(camera) }
   if ui.is_pressed(:enter) { game.accuse() }
 }
 

@@ -255,6 +255,9 @@ test "a tiny screen is drawn and played on" {
   var player = Player()
   player.session.resize((each(0, 1, 2, 7), each(0, 1, 4, 5, 6)))
   _ = player.press("lj+++++r<<Kx-----Hb")
+
+  // From far out, one cell of such a screen holds most of the lake.
+  _ = player.press("+++++")
   player.point_out_truth()
   _ = player.press("\ry")
   player.session.resize((80, 24))
