@@ -1,5 +1,6 @@
 import ./camera { max_zoom }
-import ./screen { direction_of }
+import ./screen { direction_of, readings_in }
+import ./trail { Trail }
 
 test "every boat in the picture reads as its own name, speed and heading, within the limit" {
   var game = Game(5, :regatta)
@@ -24,4 +25,13 @@ test "the scale bar is as long as it says, to the nearest cell" {
     expect meters.to_float() is some(said) and said.is_near(length, camera.meters_per_dot)
     game.zoom_in()
   }
+}
+
+test "the other tall crest can be measured when a boat is beside it" {
+  var game = Game(5, :calm)
+  twin = Trail(game.mystery.lake.boats[game.mystery.culprit()], game.mystery.wave()).twin
+  game.look_at(twin.at)
+  line = reading(game, Camera(game.cursor, 2, 80, 20))
+  expect line.contains("Tadpole")
+  expect readings_in(line).first() is some(crest) and crest.height.is_near(twin.height, 1.0)
 }
