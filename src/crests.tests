@@ -223,9 +223,13 @@ test "the gauge reads only real crests, and finds the one in the cursor's cell" 
   _ = press(edit app, "+".repeat(each(0..=max_zoom)))
   lake = app.game.mystery.lake
   pieces = plain_pieces(lake, photo_tick)
+  samples = List.filled_by(pieces.size.ceil_div(251), index => pieces[251 * index])
+  beside_boats = lake.boats.first_items(4).filter_map(boat => {
+    pieces.min_by(piece => piece.distance_to(boat.track[photo_tick].at + point(6.0, 0.0)))
+  })
+
   var checked = 0
-  for index in 0..pieces.size by 251 {
-    piece = pieces[index]
+  for piece in samples + beside_boats {
     if piece.height < 2.0 or lake.shore.clearance(piece.from) < 50.0 { continue }
 
     // The cursor moves by whole cells from the home, so it may be anywhere in its cell.
@@ -237,7 +241,8 @@ test "the gauge reads only real crests, and finds the one in the cursor's cell" 
     for corner in [point(-0.49, -0.49), point(0.49, -0.49), point(0.49, 0.49)] {
       app.game.look_at(middle + corner * camera.cell_size())
       gauge = gauge_of(press(edit app, ""))
-      if gauge.starts_with("At your home") or gauge.contains("km/h") { continue }
+      expect not gauge.contains("…")
+      if gauge.starts_with("At your home") { continue }
 
       // A crest that's fading out is read a little further than its last whole piece.
       readings = readings_in(gauge).filter(reading => reading.height > 0.9)
