@@ -22,4 +22,4 @@
 - No other boat's wave spills the soup earlier in the replay.
 - `n` goes to the next case number, a level harder if the last was solved. The score lasts until the program ends, and nothing is saved.
 - The replay starts 15 seconds before the wave was made, at five times life speed, and can be wound back to 70 seconds before the picture.
-- A boat's name is written beside it from ×4, where that covers no crest. It's always shown under the picture when the cursor is on the boat, unless the cursor is on the home too.
+- A boat's name is written beside it from ×4, where that covers no crest. It's always shown under the picture when the cursor is on the boat, unless the cursor is on the home too. That line then has room for only the tallest crest.

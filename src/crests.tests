@@ -239,8 +239,9 @@ test "the gauge reads only real crests, and finds the one in the cursor's cell" 
     in_reach =
       pieces.filter(other => other.distance_to(middle) <= camera.cell_size().length() / 2.0)
     for corner in [point(-0.49, -0.49), point(0.49, -0.49), point(0.49, 0.49)] {
-      app.game.look_at(middle + corner * camera.cell_size())
-      gauge = gauge_of(press(edit app, ""))
+      var trial = copy app
+      trial.game.look_at(middle + corner * camera.cell_size())
+      gauge = gauge_of(press(edit trial, "r"))
       expect not gauge.contains("…")
       if gauge.starts_with("At your home") { continue }
 
@@ -250,9 +251,7 @@ test "the gauge reads only real crests, and finds the one in the cursor's cell" 
       expect readings.all(reading => in_reach.any(other => other.reads_as(reading)))
 
       // The ring goes on the first crest that's listed.
-      _ = press(edit app, "r")
-      expect app.game.ring is some(ring) and ring.crest.height.is_near(readings[0].height, 0.051)
-      _ = press(edit app, "r")
+      expect trial.game.ring is some(ring) and ring.crest.height.is_near(readings[0].height, 0.051)
       checked += 1
     }
   }

@@ -75,8 +75,8 @@ fn follow(edit seat: Seat, start: Line, hand: F64) -> Bool {
       )
       .min_by(crest => (crest.height / line.height).ln().abs())
 
-    // Beside a boat, or among many crests, the gauge has no room for this one.
-    is_busy = is_by_boat or sight.gauge.ends_with("and more")
+    // Among taller crests, the gauge may have no room for this one.
+    is_busy = sight.gauge.ends_with("and more")
     misses = if reading is not none or is_busy { 0 } else { misses + 1 }
 
     // If it has strayed from the crest, it looks further around.
@@ -99,23 +99,13 @@ fn number_after(frame: Frame, words: Str) -> F64 {
   rest.words().first()?.to_float() else panic("no number follows {words}")
 }
 
-// Whether the gauge gives about this reading for a line. If a boat is in the way, it tries further
-// along on each side.
+// Whether the gauge gives about this reading for a line.
 fn gauges_as(edit seat: Seat, line: Line, wanted: Reading) -> Bool {
-  var at = line.at
-  for slide in [0.0, 16.0, -32.0] {
-    (sight, reached) = walk(edit seat, at + line.along * slide)
-    at = reached
-    is_read = readings_in(sight.gauge).any(crest => {
-      crest.height.is_near(wanted.height, 0.15 * wanted.height)
-        and crest.direction.dot(wanted.direction) > 0.8
-    })
-
-    if is_read { return true }
-    if slide == 0.0 and not sight.gauge.contains("km/h") { break }
-  }
-
-  false
+  (sight, _) = walk(edit seat, line.at)
+  readings_in(sight.gauge).any(crest => {
+    crest.height.is_near(wanted.height, 0.15 * wanted.height)
+      and crest.direction.dot(wanted.direction) > 0.8
+  })
 }
 
 // Winds the ring back until it touches the wake's other tall crest, and leaves the cursor on its

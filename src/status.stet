@@ -8,9 +8,11 @@ import ./mystery { spill_height }
 import ./names { name_of }
 import ./picture { arrow }
 import ./verdict { Verdict }
+import ./water { Crest }
 
-// No more than this many crests fit on the line.
+// No more than this many crests fit on the line, alone or after a boat.
 const max_readings = 3
+const readings_by_boat = 1
 
 fn rounded(number: F64) -> Int { whole(number + 0.5) }
 
@@ -39,20 +41,23 @@ pub fn reading(game: Game, camera: Camera) -> Text {
     "{rounded(distance(game.cursor, lake.home))} m from home"
   }
 
+  crests = measure.crests_at(lake, spot, game.now)
   if measure.boat_at(lake, spot, game.now) is some(boat) and not lake.is_deck(spot) {
     fix = lake.boats[boat].track[game.now]
-    return "{place}: {name_of(boat)}, doing {in_km_per_hour(fix.speed)} {arrow(fix.heading)}"
+    line = "{place}: {name_of(boat)}, doing {in_km_per_hour(fix.speed)} {arrow(fix.heading)}"
+    return if crests.is_empty() { line } else { "{line}; {listed(crests, readings_by_boat)}" }
   }
 
   if lake.is_land(spot) { return "{place}: dry land" }
-
-  crests = measure.crests_at(lake, spot, game.now)
   if crests.is_empty() { return "{place}: calm water" }
+  "{place}: {listed(crests, max_readings)}"
+}
 
-  readings = crests.first_items(max_readings)
+fn listed(crests: [Crest], limit: Size) -> Text {
+  readings = crests.first_items(limit)
     .map(crest => { "{crest.height.to_fixed(1)} cm {arrow(crest.direction)}" })
-  more = if crests.size > max_readings { " and more" } else { "" }
-  "{place}: {if crests.size == 1 { "a crest" } else { "crests" }} of {readings.join(", ")}{more}"
+  more = if crests.size > limit { " and more" } else { "" }
+  "{if crests.size == 1 { "a crest" } else { "crests" }} of {readings.join(", ")}{more}"
 }
 
 pub fn ring_reading(ring: Ring) -> Text {

@@ -7,7 +7,7 @@ test "every boat in the picture reads as its own name, speed and heading, within
   for number, boat in copy game.mystery.lake.boats {
     fix = boat.track[photo_tick]
     game.look_at(fix.at)
-    line = reading(game, Camera(game.cursor, 3, 80, 20))
+    (line, _) = reading(game, Camera(game.cursor, 3, 80, 20)).cut_text("; ")
     speed = (fix.speed * 3.6).round()
     (_, some(heading)) =
       line.cut_text(": {name_of(number)}, doing {speed} km/h ") else panic("it says {line}")
