@@ -1,4 +1,5 @@
 import ./camera { max_zoom }
+import ./deal { Level }
 import ./screen { direction_of, readings_in }
 import ./trail { Trail }
 
@@ -34,4 +35,29 @@ test "the other tall crest can be measured when a boat is beside it" {
   line = reading(game, Camera(game.cursor, 2, 80, 20))
   expect line.contains("Tadpole")
   expect readings_in(line).first() is some(crest) and crest.height.is_near(twin.height, 1.0)
+}
+
+// What the replay says at each of its moments, from the first.
+fn narrations(number: u32, level: Level) -> List<Text> {
+  var game = Game(number, level)
+  game.look_at(game.mystery.lake.boats[0].track[photo_tick].at)
+  camera = Camera(game.cursor, 3, 80, 20)
+  game.name_suspect(camera)
+  game.mark_place(camera)
+  game.accuse()
+  game.confirm()
+  game.rewind(90)
+  game.play_or_pause()
+
+  var lines = List<Text>()
+  while game.is_playing {
+    lines.push(narration(game))
+    game.advance()
+  }
+
+  lines
+}
+
+test "the replay doesn't scold a boat for doing the limit" {
+  expect not narrations(3, :calm).any(line => line.contains("doing 15 km/h! The limit is 15."))
 }
