@@ -1,5 +1,6 @@
+import ./boat { wake_ticks }
 import ./camera { max_zoom }
-import ./deal { Level }
+import ./deal { Level, deal }
 import ./screen { direction_of, readings_in }
 import ./trail { Trail }
 
@@ -60,4 +61,17 @@ fn narrations(number: u32, level: Level) -> List<Text> {
 
 test "the replay doesn't scold a boat for doing the limit" {
   expect not narrations(3, :calm).any(line => line.contains("doing 15 km/h! The limit is 15."))
+}
+
+test "the replay scolds just when the speed that it gives is over the limit" (number: u32) {
+  set_time_limit(120s)
+  mystery = deal(number, :calm)
+  track = mystery.lake.boats[mystery.culprit()].track[wake_ticks..]
+  for index, line in narrations(number, :calm) {
+    (_, some(rest)) = line.cut_text(" is doing ") else panic("it says {line}")
+    said = rest.words().first()?.to_float() else panic("it says {line}")
+    speed = track[index].speed * 3.6
+    expect said.is_near(speed, 1.0)
+    expect (said > 15.0) == (speed > 15.0) and (said > 15.0) == line.ends_with("! The limit is 15.")
+  }
 }
