@@ -16,7 +16,13 @@ const readings_by_boat = 1
 
 fn rounded(number: F64) -> Int { whole(number + 0.5) }
 
-fn in_km_per_hour(speed: F64) -> Text { "{rounded(speed * 3.6)} km/h" }
+const shown_limit = rounded(speed_limit * 3.6)
+
+// A speed that's over the limit is never rounded down to it.
+fn in_km_per_hour(speed: F64) -> Text {
+  nearest = rounded(speed * 3.6)
+  "{if speed > speed_limit { max(nearest, shown_limit + 1) } else { nearest }} km/h"
+}
 
 pub fn title(game: Game) -> Text {
   case = "Case {game.number} · {game.level.name}"
@@ -103,7 +109,7 @@ pub fn narration(game: Game) -> Text {
 
   doing = "{name} is doing {in_km_per_hour(boat.track[game.now].speed)}"
   story: Text = if boat.is_speeding(game.now) {
-    "{doing}! The limit is {rounded(speed_limit * 3.6)}."
+    "{doing}! The limit is {shown_limit}."
   } else if game.now > wave.made {
     "{doing} again, but its wave rolls on."
   } else {
