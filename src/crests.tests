@@ -258,3 +258,19 @@ test "the gauge reads only real crests, and finds the one in the cursor's cell" 
 
   expect checked > 10
 }
+
+test "no other boat's tall crest is drawn across the deck" {
+  var app = past_briefing(each(Game(357, :calm), Game(101, :regatta)))
+  _ = press(edit app, "t+++++")
+  shot = shoot(edit app)
+  lake = app.game.mystery.lake
+  var others = copy lake.boats
+  _ = others.remove(app.game.mystery.culprit())
+  for piece in shot.in_view(plain_pieces(Lake { ..lake, boats: others }, photo_tick)) {
+    if piece.height < 20.0 { continue }
+
+    half_width = 0.07 * piece.height / shot.camera.meters_per_dot / 2.0
+    cells = piece.dots_within(half_width).filter_map(((x, y)) => lit_cell(shot.cells, x, y))
+    expect not cells.any(cell => cell.is_deck())
+  }
+}
