@@ -66,6 +66,11 @@ pub type Mystery { pub readonly lake: Lake, culprit: Size, wave: Wave }
   claim @lake.boats[@culprit].track[@wave.made].speed > 15.0 / 3.6
   // The other boats' waves wouldn't spill the soup even all together.
   claim innocent_total(@lake, @culprit, @lake.boats.size) < 20.0
+  // Nor is another boat's tall crest so near that it would be drawn on the deck.
+  claim every number, boat in @lake.boats {
+    number == @culprit
+      or not boat.waves_near(@lake.home, 6.0, photo_tick).any(wave => wave.crest.height >= 20.0)
+  }
   // Every boat is behaving in the picture.
   claim every boat in @lake.boats { boat.track[photo_tick].speed <= 15.0 / 3.6 }
   claim can_follow(@lake, @culprit, @wave)

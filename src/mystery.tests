@@ -1,7 +1,11 @@
 import math { pi }
 import random
+import extra/tui
 import ./boat { Burst, Plan, Turn }
+import ./camera { Camera }
 import ./geometry { point }
+import ./picture { Picture }
+import ./screen { cells_of }
 import ./shore { Shore }
 
 const home = point(0.0, 0.0)
@@ -43,6 +47,22 @@ test "two tall waves make no mystery, and nor do low ones that add up to a tall 
   expect mystery_of([speeder, reaching(home, speeding(1.5))]) fails :several_spilled
   low = [1.0, 2.0].map(heading => reaching(home, speeding(heading, speed: 6.5)))
   expect mystery_of(low + [speeder]) fails :others_add_up
+}
+
+test "a lake is only fair if a near miss is drawn clear of the deck" {
+  (heading, gap) = (each(0.9, 1.5, 2.2), 0.25 * F64(each(15..=28)))
+  plan = speeding(heading, speed: each(9.0, 11.5))
+  travel = Boat(plan, home).crest(:starboard, 240, photo_tick).direction
+  near_miss = reaching(home - travel * gap, plan)
+  mystery = mystery_of([speeder, near_miss]) catch _ {
+    expect gap < 6.5
+    return
+  }
+
+  var frame = tui.Frame.new((80, 20))
+  Picture(Lake { ..mystery.lake, boats: [near_miss] }, photo_tick, Camera(home, 5, 80, 20))
+    .paint(edit frame, :true_color)
+  expect cells_of(frame).all(row => not row.any(cell => cell.is_deck() and cell.has_dots()))
 }
 
 fn swerving(angle: F64) -> Boat {
