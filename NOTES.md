@@ -19,7 +19,7 @@
 - The line under the picture and the keys `r`, `b` and `x` go by what the cursor's cell shows: the home, a boat, water or land. The line and the ring take the crests that pass through that cell, or just outside it. On the home they take only those under its deck.
 - Crests end at the shore, and don't bounce off it, the home or other boats.
 - The levels have 24, 36 and 48 boats. A harder one also has more speeders, more wakes across the trail and an older wave.
-- No other boat's wave spills the soup earlier in the replay.
+- No other boat's wave spills the soup earlier in the replay. In the picture, no other crest of 20 cm is within 6 m of the middle of the home, so none is drawn on the deck.
 - `n` goes to the next case number, a level harder if the last was solved. The score lasts until the program ends, and nothing is saved.
 - The replay starts 15 seconds before the wave was made, at five times life speed, and can be wound back to 70 seconds before the picture.
 - A boat's name is written beside it from ×4, where that covers no crest. It's always shown under the picture when the cursor is on the boat, unless the cursor is on the home too. That line then has room for only the tallest crest.

@@ -9,6 +9,9 @@ import ./water
 // A crest this tall spills the soup. In centimeters.
 pub const spill_height = 20.0
 
+// A tall crest is drawn wide, so it only clears the deck this many meters from the home's middle.
+const near_miss_gap = 6.0
+
 // The tallest of a boat's waves that's under the home's deck.
 pub fn wave_at(home: Point, boat: Boat, now: ShownTick) -> Wave? {
   claim if result is some(wave) {
@@ -49,6 +52,7 @@ pub type Unfair =
   | several_spilled
   | not_speeding
   | others_add_up
+  | miss_too_near
   | caught_speeding
   | trail_lost
 
@@ -67,10 +71,7 @@ pub type Mystery { pub readonly lake: Lake, culprit: Size, wave: Wave }
   // The other boats' waves wouldn't spill the soup even all together.
   claim innocent_total(@lake, @culprit, @lake.boats.size) < 20.0
   // Nor is another boat's tall crest so near that it would be drawn on the deck.
-  claim every number, boat in @lake.boats {
-    number == @culprit
-      or not boat.waves_near(@lake.home, 6.0, photo_tick).any(wave => wave.crest.height >= 20.0)
-  }
+  claim others_miss_clearly(@lake, @culprit)
   // Every boat is behaving in the picture.
   claim every boat in @lake.boats { boat.track[photo_tick].speed <= 15.0 / 3.6 }
   claim can_follow(@lake, @culprit, @wave)
@@ -80,6 +81,7 @@ pub fn Mystery.of(take lake: Lake) -> Mystery {
   wave = wave_at(lake.home, lake.boats[culprit], photo_tick) else panic("the culprit made a wave")
   if not lake.boats[culprit].is_speeding(wave.made) { fail Unfair.not_speeding }
   if not (height_of_others(lake, culprit) < spill_height) { fail Unfair.others_add_up }
+  if not others_miss_clearly(lake, culprit) { fail Unfair.miss_too_near }
   if not lake.boats.all(boat => boat.track[photo_tick].speed <= speed_limit) {
     fail Unfair.caught_speeding
   }
@@ -129,6 +131,22 @@ fn height_of_others(lake: Lake, culprit: Size) -> F64 {
   }
 
   total
+}
+
+fn others_miss_clearly(lake: Lake, culprit: Size) -> Bool {
+  claim if result {
+    every number, boat in lake.boats {
+      number == culprit
+        or not boat.waves_near(lake.home, 6.0, photo_tick).any(wave => wave.crest.height >= 20.0)
+    }
+  }
+
+  for number, boat in lake.boats {
+    waves = boat.waves_near(lake.home, near_miss_gap, photo_tick)
+    if number != culprit and waves.any(wave => wave.crest.height >= spill_height) { return false }
+  }
+
+  true
 }
 
 fn can_follow(lake: Lake, culprit: Size, wave: Wave) -> Bool {
