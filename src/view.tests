@@ -156,6 +156,14 @@ test "a key that can't do anything says why" {
     and player.app.game.mark is none
 }
 
+test "zooming out to a boat takes away the message that there's none" {
+  var player = Player()
+  player.app.game.look_at(player.culprit().track[photo_tick].at + point(15.0, 0.0))
+  expect player.press("+++++b").text().contains("There's no boat")
+  screen = player.press("-----").text()
+  expect screen.contains("km/h") and not screen.contains("There's no boat")
+}
+
 test "the replay ends on the picture that was studied, cell for cell" {
   var player = Player(each(1, 2), each(:calm, :regatta))
   studied = player.bare_pictures()
