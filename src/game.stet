@@ -57,6 +57,12 @@ pub type Game {
       and @mark is some(mark)
       and verdict == judge(@mystery.value, suspect, mark)
   }
+  // A refusal doesn't outlast the view that it was about.
+  claim every method {
+    if @zoom != old @zoom or not identical(@cursor, old @cursor) or (@is_bare and not old @is_bare) {
+      @refusal is none
+    }
+  }
   // The replay is of the lake that was studied, and there's only one try.
   claim every method { identical(@mystery, old @mystery) }
   claim every method {
