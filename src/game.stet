@@ -59,7 +59,9 @@ pub type Game {
   }
   // A refusal doesn't outlast the view that it was about.
   claim every method {
-    if @zoom != old @zoom or not identical(@cursor, old @cursor) or (@is_bare and not old @is_bare) {
+    if @zoom != old @zoom
+        or not identical(@cursor, old @cursor)
+        or (@is_bare and not old @is_bare) {
       @refusal is none
     }
   }
@@ -89,10 +91,12 @@ pub fn Game.look_at(edit self, at: Point) {
 
 pub fn Game.zoom_in(edit self) {
   if @zoom < max_zoom { @zoom += 1 }
+  @refusal = none
 }
 
 pub fn Game.zoom_out(edit self) {
   if @zoom > 0 { @zoom -= 1 }
+  @refusal = none
 }
 
 pub fn Game.go_home(edit self) { @look_at(@mystery.lake.home) }
@@ -173,7 +177,10 @@ pub fn Game.confirm(edit self) {
   }
 }
 
-pub fn Game.toggle_bare(edit self) { @is_bare = not @is_bare }
+pub fn Game.toggle_bare(edit self) {
+  @is_bare = not @is_bare
+  @refusal = none
+}
 
 // The moment at which the replay starts.
 fn Game.opening(self) -> ShownTick { max(@mystery.wave().made - lead_in, wake_ticks) }
