@@ -1,7 +1,9 @@
 # Notes
 
 ## Open questions about the spec
-- How exactly must the player say "where it sped"? Here a mark counts if it's within 15 m of any point at which the culprit was over the speed limit. No boat speeds twice, so there's one such stretch.
+- How exactly must the player say "where it sped"? Here a mark counts if it's within 15 m of any point at which the culprit was over the speed limit. No boat speeds twice, so there's one such stretch. The mark is the cursor's exact point, which at ×1 can be anywhere in a cell of about 17 by 35 m, so an X in the right cell still loses about 1 time in 5. The alternative is to accept any X whose cell touches the stretch, which makes it easier from far out.
+- Should the place be harder to guess? Here the wave's age varies by only 3 seconds each way within a level, so winding the ring to 34, 45 or 55 seconds, by level, always finds it without the second crest. A wider range of ages would stop that, and change every lake.
+- Should the boat be harder to guess? For the same reason, the culprit is at a typical distance and heading from the home. Those alone pick it in about 6 calm cases in 10, 3 busy and 2 regatta, which strains rule 4. The alternative is a wider range of ages, or decoy boats that are placed like the culprit.
 - Do crossing waves add up? Here they pass through each other unchanged. So that it can't matter, the other boats' waves at the home are too small to spill the soup even all together, counting each crest of a wake that has folded.
 - How hard may a crossing be? Here another wake may cross the trail at 20 degrees or more, even with the same height and the same arrow on the gauge, so that only the dots tell them apart. Refusing such look-alikes would change the lake of about 1 calm case in 20, and 3 regatta cases in 10.
 

@@ -11,8 +11,8 @@ It needs a font with braille patterns, and looks best on a screen of 80 by 24 or
 ## How to play
 A boat trails two crests, which spread at 1.5 m/s and fade. A turn bends them, and a burst of speed leaves a tall white stretch in both. Several boats have sped, but only one's tall crest is at your home.
 
-- **Who?** Zoom in on your home, and follow its tall crest through the other wakes to the boat at its tip. The line under the picture gives the height and direction of each crest at the cursor, which tells most crossing ones apart. If two read alike, yours is the one that keeps straight on.
-- **Where?** Put the ring on that crest, and wind it back until it just touches the same wake's other tall crest. Its center is where the boat was.
+- **Who?** Zoom in on your home, and follow its tall crest through the other wakes to the boat at its tip. The line under the picture gives the height and direction of the tallest crests at the cursor, which tells most crossing ones apart. If two read alike, yours is the one that keeps straight on.
+- **Where?** Put the ring on that crest, and wind it back until it just touches the same wake's other tall crest. Its center is where the boat was. If you mark the place by eye, zoom in first: from far out, one cell is bigger than the 15 m that you may be off.
 
 | Key | What it does |
 |-|-|
@@ -36,21 +36,22 @@ The numbers are those of the rules in NOTES.md.
 
 **2. One boat spilled the soup, by speeding.**
 - Proved: a boat that always kept to the limit never spills the soup. A case's wave is on one of its culprit's crests, within 3.5 m of the middle of the home.
-- Checked on every case before it's dealt, with a proof that no case skips the check: that wave is at least 20 cm tall, and no other boat's is. The culprit was over the limit when it made it. The other boats' crests at the home come to less than 20 cm together.
+- Checked on every case before it's dealt, with a proof that no case skips the check: that wave is at least 20 cm tall, and no other boat's is. The culprit was over the limit when it made it. The other boats' crests at the home come to less than 20 cm together, and none of 20 cm is within 6 m of its middle.
 - Only tested: that the search finds all the crests at the home, and adds up one boat's correctly, and that no other boat spills the soup earlier in the replay.
 
 **3. The trail can be followed.**
 - Checked on every case, with a proof that no case skips the check: the trail is solid, smooth and not merged with another wake. The code that measures this is only tested.
-- Only tested: the trail's own dots are on the screen at ×4, and two scripts solve cases. The surveyor reads exact directions at any point, which a player can't, and is given generated cases. The detective has only the keys and a screen of 80 by 24 in full color, and is given 20 fixed cases. In one run on 1,200 others, it solved 1,196. The surveyor solves the other four.
+- Only tested: the trail's own dots are on the screen at ×4, and two scripts solve cases. The surveyor reads exact directions at any point, which a player can't, and is given generated cases. The detective has only the keys and a screen of 80 by 24 in full color, and is given 20 fixed cases. In one run on 1,200 others, it solved 1,198. The surveyor solves the other two.
 
 **4. Only the water gives the culprit away.**
 - Proved: from the deal until the verdict, nothing that draws the screen or handles a key reads the case's culprit or its wave, or calls the functions that find them.
 - Checked on every case, with a proof that no case skips the check: no boat is speeding in the picture.
-- Only tested: that no clue is taken straight from a boat's past. Two small lakes with different culprits have to give the same screens, apart from their crests. The culprit's name and its distance from the home are tested as clues too.
+- Only tested: that no clue is taken straight from a boat's past. Two small lakes with different culprits have to give the same screens, apart from their crests. The culprit's name varies, and it's seldom the boat that's nearest the home.
+- Not kept: the culprit's distance and heading from the home do narrow it down. See the questions in NOTES.md.
 
 **5. The right boat and place win, and there's one try.**
-- Proved: if a boat is named and a place is marked when you accuse, confirming gives a verdict on just those. It's a win if and only if you chose the culprit, and a place within 15 m of where it was over the limit. Only a win's message begins with "Solved!". The verdict on a case never changes.
-- Only tested: measuring that distance, the rest of each verdict's words, its color and the score, and that the marks and names on the screen are the ones that are judged.
+- Proved: if a boat is named and a place is marked when you accuse, confirming gives a verdict on just those. It's a win if and only if you chose the culprit, and a place within 15 m of where it was over the limit. Only a win's message begins with "Solved!". The verdict on a case never changes. If there's a boat in the cursor's cell, the one that's named is in that cell.
+- Only tested: measuring that distance, the rest of each verdict's words, its color and the score, which cell a point is in, and that the marks and names on the screen are the ones that are judged.
 
 **6. The replay ends on the picture.**
 - Proved: until the verdict, the game stays at the moment of the picture. The replay is of the same lake, and left to play, it goes a step at a time and stops on that same moment.

@@ -133,7 +133,7 @@ test "a case can be solved from the water, and its trail is drawn" (number: u32,
   solve(number, level)
 }
 
-test "the water holds the answer in the cases that the detective gets wrong" {
+test "the water holds the answer in the cases that have beaten the detective" {
   (number, level) = each((2250, Level.busy), (2269, :regatta), (2363, :regatta), (2373, :busy))
   solve(u32(number), level)
 }
