@@ -4,8 +4,6 @@
 - How exactly must the player say "where it sped"? Here a mark counts if it's within 15 m of any point at which the culprit was over the speed limit. No boat speeds twice, so there's one such stretch. The mark is the cursor's exact point, which at ×1 can be anywhere in a cell of about 17 by 35 m, so an X in the right cell still loses about 1 time in 5. The alternative is to accept any X whose cell touches the stretch, which makes it easier from far out.
 - Should the place be harder to guess? Here the wave's age varies by only 3 seconds each way within a level, so winding the ring to 34, 45 or 55 seconds, by level, always finds it without the second crest. A wider range of ages would stop that, and change every lake.
 - Should the boat be harder to guess? For the same reason, the culprit is at a typical distance and heading from the home. Those alone pick it in about 6 calm cases in 10, 3 busy and 2 regatta, which strains rule 4. The alternative is a wider range of ages, or decoy boats that are placed like the culprit.
-- Do crossing waves add up? Here they pass through each other unchanged. So that it can't matter, the other boats' waves at the home are too small to spill the soup even all together, counting each crest of a wake that has folded.
-- How hard may a crossing be? Here another wake may cross the trail at 20 degrees or more, even with the same height and the same arrow on the gauge, so that only the dots tell them apart. Refusing such look-alikes would change the lake of about 1 calm case in 20, and 3 regatta cases in 10.
 
 ## Rules that must always hold
 1. Every crest that I see was made by a real boat, at the place and the speed that it really had.
@@ -20,6 +18,8 @@
 - A ripple's height goes by the square of its boat's speed, and falls steadily to nothing over 90 seconds. A crest is drawn broken below 2 cm, and not at all below 0.8 cm.
 - The line under the picture and the keys `r`, `b` and `x` go by what the cursor's cell shows: the home, a boat, water or land. The line and the ring take the crests that pass through that cell, or just outside it. On the home they take only those under its deck.
 - Crests end at the shore, and don't bounce off it, the home or other boats.
+- Crossing waves don't add up: they pass through each other unchanged. So that it can't matter, the other boats' waves at the home are too small to spill the soup even all together, counting each crest of a wake that has folded.
+- Another wake may cross the trail at 20 degrees or more, even with the same height and the same arrow on the gauge, so that only the dots tell them apart.
 - The levels have 24, 36 and 48 boats. A harder one also has more speeders, more wakes across the trail and an older wave.
 - No other boat's wave spills the soup earlier in the replay. In the picture, no other crest of 20 cm is within 6 m of the middle of the home, so none is drawn on the deck.
 - `n` goes to the next case number, a level harder if the last was solved. The score lasts until the program ends, and nothing is saved.
