@@ -141,6 +141,12 @@ pub fn Game.mark_place(edit self, camera: Camera) {
     @mark is some(mark) and identical(mark, old @cursor)
   }
 
+  // A new X is never a point that the player couldn't place to within 10 m, if they could zoom in.
+  claim identical(@mark, old @mark)
+    or (@ring is some(ring) and @mark is some(mark) and identical(mark, ring.center()))
+    or not (camera.cell_size().length() > 10.0)
+    or @zoom == max_zoom
+
   if @phase is not :studying { return }
 
   @is_bare = false

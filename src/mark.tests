@@ -1,8 +1,11 @@
 // What `x` marks, and whether an X that's where the culprit sped is judged to be.
 import ./boat { Boat, photo_tick }
-import ./camera { Camera }
+import ./camera { Camera, max_zoom }
+import ./deal { Level }
 import ./game { Game }
+import ./geometry { Point, point }
 import ./screen { past_briefing, press }
+import ./verdict { judge }
 import ./view { App }
 
 fn culprit_of(game: Game) -> Boat { game.mystery.lake.boats[game.mystery.culprit()] }
@@ -19,4 +22,57 @@ test "from far out, an X in the very cell where the wave was made doesn't lose" 
   origin = culprit_of(app.game).track[app.game.mystery.wave().made].at
   expect Camera(app.game.cursor, 0, 80, 20).spot_of(app.game.cursor).holds(origin)
   expect not accuse_culprit(app).contains("didn't speed where you said")
+}
+
+// Points that are at most 14 cm apart, all along the stretch where a boat was over the limit.
+fn speeding_points(boat: Boat) -> List<Point> {
+  var points = List<Point>()
+  for tick in 0..photo_tick {
+    (from, to) = (boat.track[tick], boat.track[tick + 1])
+    for step in 0..50 {
+      part = F64(step) / 50.0
+      speed = from.speed + (to.speed - from.speed) * part
+      if speed * 3.6 > 15.0 { points.push(from.at.mix(to.at, part)) }
+    }
+  }
+
+  points
+}
+
+// Presses x from each corner of each cell that the culprit sped in, at every zoom.
+fn expect_true_marks_win(take game: Game, columns: Size, rows: Size) {
+  points = speeding_points(culprit_of(game))
+  for zoom in 0..=max_zoom {
+    camera = Camera(game.cursor, zoom, columns, rows - 4)
+    for (column, row) in Set.of(points.map(at => camera.cell_of(at))) {
+      for corner in [point(-1.0, -1.0), point(-1.0, 1.0), point(1.0, -1.0), point(1.0, 1.0)] {
+        var trial = copy game
+        trial.look_at(camera.middle_of(column, row) + corner * camera.cell_size() * 0.4999)
+        trial.mark_place(camera)
+        if trial.mark is some(mark) {
+          expect judge(game.mystery.value, game.mystery.culprit(), mark) is :solved
+        } else {
+          expect zoom < max_zoom or trial.refusal is some(:not_water)
+        }
+      }
+    }
+
+    game.zoom_in()
+  }
+}
+
+// A screen that's any smaller is a tiny one.
+type Columns = Int where 10 <= it <= 300
+type Rows = Int where 8 <= it <= 100
+
+test "an X that's taken in a cell where the culprit sped is right, on any but a tiny screen" (
+  number: u32,
+  level: Level,
+  columns: Columns,
+  rows: Rows,
+) {
+  set_time_limit(120s)
+  game = Game(number, level)
+  expect_true_marks_win(game, 80, 24)
+  expect_true_marks_win(game, columns, rows)
 }
