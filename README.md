@@ -6,13 +6,13 @@ A detective game for the terminal. A wave has just rocked your floating home and
     tmp/main                     # a random case
     tmp/main 5 --level regatta   # a case by its number. The levels are calm, busy and regatta
 
-It needs a font with braille patterns, and looks best on a screen of 80 by 24 or more, in full color.
+It needs a font with braille patterns, and looks best on a screen of 80 by 24 or more, in full color. On a tiny screen, of under 10 columns or 8 rows, a cell is over 10 m from corner to corner even at the closest zoom. `x` still marks there, so an X in the right cell can lose unless you use the ring.
 
 ## How to play
 A boat trails two crests, which spread at 1.5 m/s and fade. A turn bends them, and a burst of speed leaves a tall white stretch in both. Several boats have sped, but only one's tall crest is at your home.
 
 - **Who?** Zoom in on your home, and follow its tall crest through the other wakes to the boat at its tip. The line under the picture gives the height and direction of the tallest crests at the cursor, which tells most crossing ones apart. If two read alike, yours is the one that keeps straight on.
-- **Where?** Put the ring on that crest, and wind it back until it just touches the same wake's other tall crest. Its center is where the boat was. If you mark the place by eye, zoom in first: from far out, one cell is bigger than the 15 m that you may be off.
+- **Where?** Put the ring on that crest, and wind it back until it just touches the same wake's other tall crest. Its center is where the boat was. With the center in the cursor's cell, `x` marks it at any zoom. To mark a place by eye, zoom in until a cell is no more than 10 m from corner to corner, which at 80 by 24 is ×4.
 
 | Key | What it does |
 |-|-|

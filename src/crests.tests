@@ -206,7 +206,7 @@ test "in the replay, the dots are the crests as they were then" {
   var app = past_briefing(Game(3, each(Level.all)))
   app.game.look_at(app.game.mystery.lake.boats[0].track[photo_tick].at)
   (presses, now) = each((0, 320), (5, 270), (14, 180))
-  _ = press(edit app, "bx\ryt" + ">".repeat(14) + "<".repeat(presses))
+  _ = press(edit app, "++bx\ryt" + ">".repeat(14) + "<".repeat(presses))
   expect app.game.phase is :closed(_) and app.game.now == now
   expect_true_to_life(edit app)
 }

@@ -3,7 +3,7 @@
 import ./boat { photo_tick }
 import ./camera { Camera, max_zoom }
 import ./deal { Level }
-import ./game { Game }
+import ./game { Game, Refusal }
 import ./geometry { Point, direction, distance }
 import ./lake { Lake }
 import ./measure { Ring }
@@ -42,12 +42,19 @@ test "a cell by the shore that shows a crest isn't called dry land" {
   gauge = gauge_of(press(edit app, "hhhJjjjj"))
   expect between_brackets(edit app).has_dots()
   expect not readings_in(gauge).is_empty()
-  expect press(edit app, "x").text().contains("[X]")
+  expect press(edit app, "x").text().contains("Zoom in to mark the place")
 }
 
 // What the line under the picture says is there, and what r, b and x each do. Only its distance
 // from the home is left out, which is measured to the cursor itself.
-data Response { is_home: Bool, gauge: Text, ring: Ring?, suspect: Size?, is_marked: Bool }
+data Response {
+  is_home: Bool,
+  gauge: Text,
+  ring: Ring?,
+  suspect: Size?,
+  refusal: Refusal?,
+  is_marked: Bool,
+}
 
 fn response_at(take app: App, at: Point) -> Response {
   app.game.look_at(at)
@@ -57,6 +64,7 @@ fn response_at(take app: App, at: Point) -> Response {
     gauge,
     ring: app.game.ring,
     suspect: app.game.suspect,
+    refusal: app.game.refusal,
     is_marked: app.game.mark is not none,
   }
 }
@@ -79,7 +87,9 @@ fn expect_as_shown(edit app: App, at: Point) {
   }
 
   is_land = not shown.is_deck() and not lake.shore.is_water(middle)
-  expect response.is_marked == not is_land
+  is_ringed = response.ring is some(ring) and camera.cell_of(ring.center()) == (column, row)
+  expect response.is_marked == (not is_land and (is_ringed or app.game.zoom >= 2))
+  expect (response.refusal == :not_water) == is_land
   if is_land { expect response.ring is none } else { expect response.gauge != "dry land" }
 
   if shown.is_hull() and not shown.has_dots() {

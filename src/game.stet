@@ -15,12 +15,16 @@ pub table Refusal | message: Str {
   no_crest        | "The ring needs a crest under the cursor."
   no_boat         | "There's no boat under the cursor."
   not_water       | "No boat sped on dry land."
+  too_far_out     | "Zoom in to mark the place, or use the ring."
   no_suspect      | "First name a boat: put the cursor on it and press b."
   no_mark         | "First mark where it sped: put the cursor there and press x."
 }
 
 // The replay starts this many ticks before the wave was made.
 const lead_in = 30
+
+// A place can be marked by eye in a cell of up to this many meters from corner to corner.
+const widest_cell = 10.0
 
 pub type Game {
   pub readonly number: u32,
@@ -134,11 +138,20 @@ pub fn Game.name_suspect(edit self, camera: Camera) {
   @suspect = boat else @suspect
 }
 
-// The mark is the cursor itself, and not its cell, so that the ring's center is as good at any
-// zoom.
+// The player can't see where in its cell the cursor is, so it's only taken from a small cell. The
+// ring's center is exact, and is as good at any zoom.
 pub fn Game.mark_place(edit self, camera: Camera) {
-  claim if @phase is :studying and not @mystery.lake.is_land(camera.spot_of(@cursor)) {
-    @mark is some(mark) and identical(mark, old @cursor)
+  spec spot = camera.spot_of(old @cursor)
+  claim if @phase is :studying {
+    if @mystery.lake.is_land(spot) {
+      @refusal == :not_water and identical(@mark, old @mark)
+    } else if @ring is some(ring) and spot.holds(ring.center()) {
+      @refusal is none and @mark is some(mark) and identical(mark, ring.center())
+    } else if camera.cell_size().length() > 10.0 and @zoom != max_zoom {
+      @refusal == :too_far_out and identical(@mark, old @mark)
+    } else {
+      @refusal is none and @mark is some(mark) and identical(mark, old @cursor)
+    }
   }
 
   // A new X is never a point that the player couldn't place to within 10 m, if they could zoom in.
@@ -150,9 +163,17 @@ pub fn Game.mark_place(edit self, camera: Camera) {
   if @phase is not :studying { return }
 
   @is_bare = false
-  is_land = @mystery.lake.is_land(camera.spot_of(@cursor))
-  @refusal = if is_land { :not_water } else { none }
-  if not is_land { @mark = @cursor }
+  @refusal = none
+  cell = camera.spot_of(@cursor)
+  if @mystery.lake.is_land(cell) {
+    @refusal = :not_water
+  } else if @ring is some(ring) and cell.holds(ring.center()) {
+    @mark = ring.center()
+  } else if camera.cell_size().length() > widest_cell and @zoom < max_zoom {
+    @refusal = :too_far_out
+  } else {
+    @mark = @cursor
+  }
 }
 
 // There's only one try, so an accusation has to be confirmed.

@@ -76,3 +76,64 @@ test "an X that's taken in a cell where the culprit sped is right, on any but a 
   expect_true_marks_win(game, 80, 24)
   expect_true_marks_win(game, columns, rows)
 }
+
+const zoom_in_first = "Zoom in to mark the place, or use the ring."
+
+// Types these keys, and returns the line that a refusal would be on.
+fn message_after(edit app: App, keys: Str) -> Text {
+  press(edit app, keys).text().lines()[22].trim()
+}
+
+test "by eye, x is refused at ×1 and ×2, and an earlier X stays" (number: u32, level: Level) {
+  set_time_limit(120s)
+  var app = past_briefing(Game(number, level))
+  for keys in ["lx", "+x"] {
+    expect message_after(edit app, keys) == zoom_in_first and app.game.mark is none
+  }
+
+  expect message_after(edit app, "+") != zoom_in_first
+  expect press(edit app, "x").text().contains("[X]")
+
+  place = app.game.cursor
+  for keys in ["-hhx", "-hx"] {
+    expect message_after(edit app, keys) == zoom_in_first and app.game.mark == place
+  }
+}
+
+test "at ×1, x takes the ring's center, but only from its cell" (number: u32, level: Level) {
+  set_time_limit(120s)
+  var app = past_briefing(Game(number, level))
+  age = (photo_tick - app.game.mystery.wave().made) / 2
+  _ = press(edit app, "r" + "<".repeat(age / 5) + ",".repeat(age % 5))
+  for key in ["h", "j", "k", "l"] {
+    var moved = copy app
+    expect message_after(edit moved, "{key}x") == zoom_in_first and moved.game.mark is none
+  }
+
+  expect press(edit app, "x").text().contains("[X]")
+  expect accuse_culprit(app).starts_with("Solved!")
+}
+
+test "it's the ring's center that's marked, wherever in its cell the cursor is" {
+  var app = past_briefing(Game(1, :calm))
+  _ = press(edit app, "+".repeat(each(0..=max_zoom)) + "r<<<")
+  center = app.game.cursor
+  middle = Camera(center, app.game.zoom, 80, 20).spot_of(center).middle()
+  app.game.look_at(middle)
+  _ = press(edit app, "x")
+  expect middle != center and app.game.mark == center
+}
+
+test "from far out, dry land is refused as dry land" {
+  var app = past_briefing(Game(1, :calm))
+  expect message_after(edit app, "KKKKKx") == "No boat sped on dry land." and app.game.mark is none
+}
+
+test "the closest zoom takes an X on any screen, though on a tiny one its cells are over 10 m" {
+  (columns, rows, is_tiny) = each((10, 8, false), (9, 24, true), (80, 7, true), (1, 5, true))
+  var game = Game(1, :calm)
+  for _ in 0..max_zoom { game.zoom_in() }
+  camera = Camera(game.cursor, max_zoom, columns, rows - 4)
+  game.mark_place(camera)
+  expect game.mark == game.cursor and (camera.cell_size().length() > 10.0) == is_tiny
+}

@@ -63,7 +63,7 @@ test "the replay picks out the culprit's wake, and draws in red just where it sp
 
   // It shows the truth, whoever was accused.
   app.game.look_at(app.game.mystery.lake.boats[0].track[photo_tick].at)
-  picture = picture_of(press(edit app, "bx\ry" + ">".repeat(14)))
+  picture = picture_of(press(edit app, "++bx\ry" + ">".repeat(14)))
   camera = camera_of(app.game)
   reach = 2.0 * camera.reach()
 

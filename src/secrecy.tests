@@ -81,12 +81,16 @@ test "until the verdict, only the water tells a culprit from a boat that never s
   set_time_limit(120s)
   var first = World(0), second = World(1)
   suspect = each(0..3)
-  expect_alike(edit first, edit second, "+".repeat(each(0..=camera.max_zoom)))
+  zoom = each(0..=camera.max_zoom)
+  expect_alike(edit first, edit second, "+".repeat(zoom))
+
+  // From far out the first x is refused, so it takes a closer look.
+  marking: Text = if zoom < 2 { "x++x--" } else { "x" }
 
   // The mark goes where the suspect sped on one lake, and didn't on the other.
   track =
     copy (if suspect == 1 { second } else { first }).app.game.mystery.lake.boats[suspect].track
-  for (tick, keys) in [(burst.peak, "x"), (photo_tick, "btt??\rn\r")] {
+  for (tick, keys) in [(burst.peak, marking), (photo_tick, "btt??\rn\r")] {
     first.app.game.look_at(track[tick].at)
     second.app.game.look_at(track[tick].at)
     expect_alike(edit first, edit second, "")

@@ -12,11 +12,12 @@ fn Player.new(number: u32 = 1, level: Level = :calm) -> Player {
 
 fn Player.culprit(self) -> Boat { @app.game.mystery.lake.boats[@app.game.mystery.culprit()] }
 
-// Names the boat at one point, and marks another.
+// Names the boat at one point, and zooms in to mark another.
 fn Player.point_out(edit self, boat: Point, place: Point) {
   @app.game.look_at(boat)
   _ = @press("b")
   @app.game.look_at(place)
+  for _ in 0..camera.max_zoom { @app.game.zoom_in() }
   _ = @press("x")
 }
 
