@@ -1,7 +1,6 @@
 # Notes
 
 ## Open questions about the spec
-- How exactly must the player say "where it sped"? Here a mark counts if it's within 15 m of any point at which the culprit was over the speed limit. No boat speeds twice, so there's one such stretch.
 - Should the place be harder to guess? Here the wave's age varies by only 3 seconds each way within a level, so winding the ring to 34, 45 or 55 seconds, by level, always finds it without the second crest. A wider range of ages would stop that, and change every lake.
 - Should the boat be harder to guess? For the same reason, the culprit is at a typical distance and heading from the home. Those alone pick it in about 6 calm cases in 10, 3 busy and 2 regatta, which strains rule 4. The alternative is a wider range of ages, or decoy boats that are placed like the culprit.
 
@@ -21,6 +20,7 @@ And so that reading the water wins:
 - A ripple's height goes by the square of its boat's speed, and falls steadily to nothing over 90 seconds. A crest is drawn broken below 2 cm, and not at all below 0.8 cm.
 - The line under the picture and the keys `r`, `b` and `x` go by what the cursor's cell shows: the home, a boat, water or land. The line and the ring take the crests that pass through that cell, or just outside it. On the home they take only those under its deck.
 - `x` is refused on dry land. Otherwise it marks the ring's center if that's in the cursor's cell. Failing that it marks the cursor's exact point, but is refused where a cell is more than 10 m from corner to corner, except at the closest zoom. A refusal leaves any earlier X where it was.
+- A mark is right within 10 m of any point at which the culprit was over the limit, between its fixes as well as at them. No boat speeds twice, so there's one such stretch.
 - Crests end at the shore, and don't bounce off it, the home or other boats.
 - Crossing waves don't add up: they pass through each other unchanged. So that it can't matter, the other boats' waves at the home are too small to spill the soup even all together, counting each crest of a wake that has folded.
 - Another wake may cross the trail at 20 degrees or more, even with the same height and the same arrow on the gauge, so that only the dots tell them apart.

@@ -50,7 +50,7 @@ The numbers are those of the rules in NOTES.md.
 - Not kept: the culprit's distance and heading from the home do narrow it down. See the questions in NOTES.md.
 
 **5. The right boat and place win, and there's one try.**
-- Proved: if a boat is named and a place is marked when you accuse, confirming gives a verdict on just those. It's a win if and only if you chose the culprit, and a place within 15 m of where it was over the limit. Only a win's message begins with "Solved!". The verdict on a case never changes. If there's a boat in the cursor's cell, the one that's named is in that cell.
+- Proved: if a boat is named and a place is marked when you accuse, confirming gives a verdict on just those. It's a win if and only if you chose the culprit, and a place within 10 m of where it was over the limit. Only a win's message begins with "Solved!". The verdict on a case never changes. If there's a boat in the cursor's cell, the one that's named is in that cell.
 - Only tested: measuring that distance, the rest of each verdict's words, its color and the score, which cell a point is in, and that the marks and names on the screen are the ones that are judged.
 
 **6. The replay ends on the picture.**

@@ -7,7 +7,7 @@ import ./geometry { Point, point }
 import ./measure { Ring }
 import ./mystery { Mystery, is_answer_unseen }
 import ./shore { half_height, half_width }
-import ./verdict { Verdict, judge }
+import ./verdict { Verdict, judge, place_tolerance }
 
 pub type Phase = studying | confirming | closed(Verdict)
 
@@ -22,9 +22,6 @@ pub table Refusal | message: Str {
 
 // The replay starts this many ticks before the wave was made.
 const lead_in = 30
-
-// A place can be marked by eye in a cell of up to this many meters from corner to corner.
-const widest_cell = 10.0
 
 pub type Game {
   pub readonly number: u32,
@@ -138,8 +135,8 @@ pub fn Game.name_suspect(edit self, camera: Camera) {
   @suspect = boat else @suspect
 }
 
-// The player can't see where in its cell the cursor is, so it's only taken from a small cell. The
-// ring's center is exact, and is as good at any zoom.
+// The player can't see where in its cell the cursor is, so it's only taken from a cell whose points
+// are all near enough to each other. The ring's center is exact, and is as good at any zoom.
 pub fn Game.mark_place(edit self, camera: Camera) {
   spec spot = camera.spot_of(old @cursor)
   claim if @phase is :studying {
@@ -169,7 +166,7 @@ pub fn Game.mark_place(edit self, camera: Camera) {
     @refusal = :not_water
   } else if @ring is some(ring) and cell.holds(ring.center()) {
     @mark = ring.center()
-  } else if camera.cell_size().length() > widest_cell and @zoom < max_zoom {
+  } else if camera.cell_size().length() > place_tolerance and @zoom < max_zoom {
     @refusal = :too_far_out
   } else {
     @mark = @cursor

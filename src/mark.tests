@@ -3,7 +3,7 @@ import ./boat { Boat, photo_tick }
 import ./camera { Camera, max_zoom }
 import ./deal { Level }
 import ./game { Game }
-import ./geometry { Point, point }
+import ./geometry { Point, direction, distance, point }
 import ./screen { past_briefing, press }
 import ./verdict { judge }
 import ./view { App }
@@ -136,4 +136,37 @@ test "the closest zoom takes an X on any screen, though on a tiny one its cells 
   camera = Camera(game.cursor, max_zoom, columns, rows - 4)
   game.mark_place(camera)
   expect game.mark == game.cursor and (camera.cell_size().length() > 10.0) == is_tiny
+}
+
+test "a mark is right just when it's within 10 m of where the culprit was over the limit" (
+  number: u32,
+  level: Level,
+) {
+  set_time_limit(120s)
+  game = Game(number, level)
+  points = speeding_points(culprit_of(game))
+
+  // Around both ends of the stretch, and places between its fixes.
+  for part in 0..=8 {
+    for degrees in 0..360 by 30 {
+      for meters in [9.0, 9.9, 10.3, 11.0] {
+        mark = points[(points.size - 1) * part / 8] + direction(F64(degrees).to_radians()) * meters
+        gap = points.map(at => distance(at, mark)).min() else panic("the culprit sped")
+
+        // The points may stop 10 cm short of an end.
+        verdict = judge(game.mystery.value, game.mystery.culprit(), mark)
+        if gap <= 10.0 { expect verdict is :solved }
+        if gap > 10.1 { expect verdict is :wrong_place }
+      }
+    }
+  }
+}
+
+test "a mark that's 9 m off solves the case, and one that's 11 m off doesn't" {
+  var app = past_briefing(Game(1, each(Level.all)))
+  fix = culprit_of(app.game).track[app.game.mystery.wave().made]
+  (meters, words) = each((9.0, "Solved!"), (11.0, ", but it didn't speed where you said."))
+  app.game.look_at(fix.at + fix.heading.perpendicular() * meters)
+  _ = press(edit app, "++x")
+  expect accuse_culprit(app).contains(words)
 }

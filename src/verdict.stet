@@ -1,10 +1,11 @@
 // Judges an accusation.
-import ./boat { Boat, speed_limit }
+import ./boat { Boat, photo_tick, speed_limit }
 import ./geometry { Point, distance }
 import ./mystery { Mystery, spills_soup }
+import ./water { Fix }
 
 // How many meters a mark may be from where the culprit was speeding.
-const place_tolerance = 15.0
+pub const place_tolerance = 10.0
 
 pub table Verdict | is_right_boat: Bool | is_right_place: Bool {
   solved          | true                | true
@@ -19,8 +20,9 @@ claim every verdict: Verdict {
 
 pub fn judge(mystery: Mystery, suspect: Size, mark: Point) -> Verdict {
   claim result.is_right_boat == (suspect == mystery.culprit())
-  claim result.is_right_place == any fix in mystery.lake.boats[mystery.culprit()].track {
-    fix.speed > 15.0 / 3.6 and distance(fix.at, mark) <= 15.0
+  spec track = mystery.lake.boats[mystery.culprit()].track
+  claim result.is_right_place == any tick in 0..photo_tick {
+    nearest_speeding(track[tick], track[tick + 1], mark) is some(at) and distance(at, mark) <= 10.0
   }
 
   // Nobody wins by accusing a boat whose wave didn't spill the soup.
@@ -34,6 +36,30 @@ pub fn judge(mystery: Mystery, suspect: Size, mark: Point) -> Verdict {
   }
 }
 
+// A fast boat's fixes are 7 m apart, so the way between them counts too.
 fn sped_near(boat: Boat, mark: Point) -> Bool {
-  boat.track.any(fix => fix.speed > speed_limit and distance(fix.at, mark) <= place_tolerance)
+  for tick in 0..photo_tick {
+    at = nearest_speeding(boat.track[tick], boat.track[tick + 1], mark) else continue
+    if distance(at, mark) <= place_tolerance { return true }
+  }
+
+  false
+}
+
+// Of the points between two fixes at which a boat was over the limit, the nearest to `mark`.
+fn nearest_speeding(from: Fix, to: Fix, mark: Point) -> Point? {
+  claim (result is not none) == (from.speed > 15.0 / 3.6 or to.speed > 15.0 / 3.6)
+
+  (fast, other) = if from.speed > speed_limit { (from, to) } else { (to, from) }
+  if not (fast.speed > speed_limit) { return none }
+
+  // How much of the way from `fast` the boat stays over the limit.
+  share = if other.speed > speed_limit {
+    1.0
+  } else {
+    (fast.speed - speed_limit) / (fast.speed - other.speed)
+  }
+
+  way = other.at - fast.at
+  fast.at + way * ((mark - fast.at).dot(way) / way.length_squared()).clamp(0.0, share)
 }

@@ -11,8 +11,8 @@ test "only the culprit, at the place where it sped, solves the case" {
     expect judge(mystery, suspect, fix.at) == if suspect == culprit { :solved } else { :wrong_boat }
   }
 
-  expect judge(mystery, culprit, fix.at + aside * 14.0) is :solved
-  expect judge(mystery, culprit, fix.at + aside * 17.0) is :wrong_place
+  expect judge(mystery, culprit, fix.at + aside * 9.0) is :solved
+  expect judge(mystery, culprit, fix.at + aside * 11.0) is :wrong_place
 
   // The easy guesses: the home, where the boat is now, and where it was before and after its burst.
   for guess in [
