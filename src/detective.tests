@@ -57,7 +57,7 @@ const stride = 6.0
 // Follows a crest by its dots until it comes to a boat, and leaves the cursor there. Returns false
 // if the gauge loses it first. `hand` is 1 if the crest is traveling clockwise from the line.
 fn follow(edit seat: Seat, start: Line, hand: F64) -> Bool {
-  var line = start, misses = 0
+  var line = start, misses = 0, lowest = 2.0
   while misses < 3 {
     line = line.advanced(stride)
     (sight, at) = walk(edit seat, line.at)
@@ -71,9 +71,12 @@ fn follow(edit seat: Seat, start: Line, hand: F64) -> Bool {
     travel = line.along.perpendicular() * hand
     reading = readings_in(sight.gauge)
       .filter(
-        crest => 2.0 <= crest.height <= 1.3 * line.height and crest.direction.dot(travel) > 0.8
+        crest => lowest <= crest.height <= 1.3 * line.height and crest.direction.dot(travel) > 0.8
       )
       .min_by(crest => (crest.height / line.height).ln().abs())
+
+    // Once it has left the burst behind and begun to grow, it's never lower again.
+    if reading is some(crest) and line.height < crest.height < 10.5 { lowest = 0.9 * crest.height }
 
     // Among taller crests, the gauge may have no room for this one.
     is_busy = sight.gauge.ends_with("and more")
@@ -99,21 +102,29 @@ fn number_after(frame: Frame, words: Str) -> F64 {
   rest.words().first()?.to_float() else panic("no number follows {words}")
 }
 
-// Whether the gauge gives about this reading for a line.
-fn gauges_as(edit seat: Seat, line: Line, wanted: Reading) -> Bool {
-  (sight, _) = walk(edit seat, line.at)
-  readings_in(sight.gauge).any(crest => {
-    crest.height.is_near(wanted.height, 0.15 * wanted.height)
-      and crest.direction.dot(wanted.direction) > 0.8
-  })
+// Whether the gauge gives about this reading for a line. If another crest or a boat is in the way,
+// it's tried a little further along.
+fn gauges_as(edit seat: Seat, start: Line, wanted: Reading) -> Bool {
+  var line = start
+  for length in [0.0, 6.0, -12.0] {
+    line = line.advanced(length)
+    (sight, at) = walk(edit seat, line.at)
+    line.at = at
+    crests = readings_in(sight.gauge).filter(crest => crest.direction.dot(wanted.direction) > 0.8)
+    if crests.is_empty() { continue }
+
+    return crests.any(crest => crest.height.is_near(wanted.height, 0.15 * wanted.height))
+  }
+
+  false
 }
 
 // Winds the ring back until it touches the wake's other tall crest, and leaves the cursor on its
 // center. `trail` is the way to the boat, and `travel` the way that the wave at the home is going.
 // If it never touches, this takes the ring off and returns false.
 fn wind_to_twin(edit seat: Seat, height: F64, trail: Point, travel: Point) -> Bool {
-  _ = seat.press("gr<<<<<")
-  for _ in 0..25 {
+  _ = seat.press("gr<<")
+  for _ in 0..30 {
     frame = seat.press(",,t")
     meters_per_dot = number_after(frame, "━ ") / F64(2 * frame.text().count("━"))
 
