@@ -1,5 +1,7 @@
+import ./camera { Camera }
 import ./geometry { distance }
-import ./measure
+import ./measure { Ring }
+import ./verdict { judge }
 
 data PlainWave { made: Int, height: F64 }
 
@@ -29,6 +31,7 @@ test "one boat spilled the soup, by speeding, and now they all behave" (number: 
   mystery = deal(number, level)
   lake = mystery.lake
   expect lake.boats.size == level.boats
+  expect lake.boats.count(boat => boat.has_sped()) == [4, 7, 11][Int(level)]
   expect lake.boats[mystery.culprit()].track[mystery.wave().made].speed * 3.6 > 30.0
   for index, boat in lake.boats {
     expect boat.track[photo_tick].speed * 3.6 <= 15.0
@@ -85,17 +88,66 @@ test "a case number always gives the same lake, and another gives another" {
   expect deal(7, :calm).lake != deal(8, :calm).lake
 }
 
-test "guessing doesn't work" {
-  set_time_limit(120s)
-  var culprits = Set<Size>(), times_nearest = 0
-  for number in 1..=20 {
-    mystery = deal(number, :calm)
-    lake = mystery.lake
-    nearest = lake.boats.find_min_by(boat => distance(boat.track[photo_tick].at, lake.home))
-    if nearest == mystery.culprit() { times_nearest += 1 }
-    culprits.add(mystery.culprit())
-    expect lake.boats.count(boat => boat.has_sped()) == 4
-  }
+// How far a boat is from the home in the picture, and the cosine of the angle between its heading
+// and the way straight out from there.
+data Looks { distance: F64, away: F64 }
 
-  expect culprits.size >= 10 and times_nearest <= 2
+fn looks_of(boat: Boat, home: Point) -> Looks {
+  fix = boat.track[photo_tick]
+  Looks {
+    distance: distance(fix.at, home),
+    away: fix.heading.dot((fix.at - home).normalize_or_zero()),
+  }
+}
+
+// What a guesser goes by, and what's right. `rings` are those on the home, by their age, and
+// `right_ages` those whose center is a right place.
+data Quiz { boats: List<Looks>, culprit: Size, rings: List<Ring>, right_ages: List<Int> }
+
+fn quiz_of(mystery: Mystery) -> Quiz {
+  lake = mystery.lake
+  crest = measure.crests_at(lake, Camera(lake.home, 0, 80, 20).spot_of(lake.home), photo_tick)[0]
+  rings = List.filled_by(90, age => Ring { crest, age })
+  right = rings.filter(ring => judge(mystery, mystery.culprit(), ring.center()).is_right_place)
+  Quiz {
+    boats: lake.boats.map(boat => looks_of(boat, lake.home)),
+    culprit: mystery.culprit(),
+    right_ages: right.map(ring => ring.age),
+    rings,
+  }
+}
+
+fn Quiz.is_right_at_speed(self, km_per_hour: Int) -> Bool {
+  nearest = @rings.min_by(ring => (ring.speed() * 3.6 - F64(km_per_hour)).abs())
+  nearest is some(ring) and @right_ages.has(ring.age)
+}
+
+fn mean(numbers: [F64]) -> F64 { numbers.sum() / F64(numbers.size) }
+
+// How often the culprit is the boat that's most nearly at its usual distance, and heading away.
+fn times_typical(quizzes: [Quiz]) -> Int {
+  distances = quizzes.map(quiz => quiz.boats[quiz.culprit].distance)
+  usual = mean(distances)
+  deviation = mean(distances.map(meters => (meters - usual).powi(2))).sqrt()
+  quizzes.count(quiz => {
+    quiz.culprit == quiz.boats.find_min_by(boat => {
+      ((boat.distance - usual) / deviation).powi(2) + ((1.0 - boat.away) / 0.2).powi(2)
+    })
+  })
+}
+
+test "guessing doesn't work" {
+  set_time_limit(600s)
+  level = each(Level.all)
+  quizzes = List.filled_by(300, index => quiz_of(deal(index + 1, level)))
+  var winners = List<Text>()
+
+  seconds = [35, 45, 55][Int(level)]
+  if quizzes.count(quiz => quiz.right_ages.has(seconds)) > 149 { winners.push("{seconds} s") }
+  if quizzes.count(quiz => quiz.is_right_at_speed(38)) > 149 { winners.push("38 km/h") }
+  if times_typical(quizzes) > 75 { winners.push("the typical boat") }
+  expect winners == []
+
+  expect quizzes.count(quiz => quiz.boats.find_min_by(boat => boat.distance) == quiz.culprit) <= 30
+  expect Set.of(quizzes.map(quiz => quiz.culprit)).size >= level.boats * 3 / 4
 }
