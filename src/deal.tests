@@ -142,12 +142,72 @@ test "guessing doesn't work" {
   quizzes = List.filled_by(300, index => quiz_of(deal(index + 1, level)))
   var winners = List<Text>()
 
-  seconds = [35, 45, 55][Int(level)]
-  if quizzes.count(quiz => quiz.right_ages.has(seconds)) > 149 { winners.push("{seconds} s") }
-  if quizzes.count(quiz => quiz.is_right_at_speed(38)) > 149 { winners.push("38 km/h") }
+  for seconds in 0..=89 {
+    if quizzes.count(quiz => quiz.right_ages.has(seconds)) > 149 { winners.push("{seconds} s") }
+  }
+
+  for speed in 20..=70 {
+    if quizzes.count(quiz => quiz.is_right_at_speed(speed)) > 149 { winners.push("{speed} km/h") }
+  }
+
   if times_typical(quizzes) > 75 { winners.push("the typical boat") }
   expect winners == []
 
   expect quizzes.count(quiz => quiz.boats.find_min_by(boat => boat.distance) == quiz.culprit) <= 30
   expect Set.of(quizzes.map(quiz => quiz.culprit)).size >= level.boats * 3 / 4
+}
+
+// This holds case by case, so no rule that goes by distance and heading can do well.
+test "five innocent boats look as likely as the culprit" (number: u32, level: Level) {
+  set_time_limit(120s)
+  mystery = deal(number, level)
+  boats = mystery.lake.boats.map(boat => looks_of(boat, mystery.lake.home))
+  culprit = boats[mystery.culprit()]
+  alike = boats.count(boat => {
+    boat.distance.is_near(culprit.distance, 0.15 * culprit.distance)
+      and (boat.away.acos() - culprit.away.acos()).abs() <= 15.0.to_radians()
+  })
+
+  expect alike >= 1 + 5
+}
+
+// How many seconds ago a boat was at its fastest, and that speed in km/h.
+fn burst_of(boat: Boat) -> (F64, F64) {
+  top = boat.track.map(fix => fix.speed).max() else panic("a track isn't empty")
+  ticks = List.filled_by(photo_tick + 1, tick => tick).filter(tick => boat.track[tick].speed == top)
+  (mean(ticks.map(tick => F64(photo_tick - tick) / 2.0)), top * 3.6)
+}
+
+// The middle four fifths of the numbers are at least `width` apart from end to end.
+fn expect_spread(numbers: [F64], width: F64) {
+  sorted = numbers.sorted()
+  expect sorted[sorted.size * 9 / 10] - sorted[sorted.size / 10] >= width
+}
+
+test "guilty or not, speeders vary widely in speed and age, and a harder level's waves are older" {
+  set_time_limit(300s)
+  var easier_age = 0.0
+  for level in Level.all {
+    var guilty = List<(F64, F64)>(), innocent = List<(F64, F64)>()
+    for number in 1..=50 {
+      mystery = deal(number, level)
+      for index, boat in mystery.lake.boats {
+        if not boat.has_sped() { continue }
+
+        edit bursts = if index == mystery.culprit() { guilty } else { innocent }
+        bursts.push(burst_of(boat))
+      }
+    }
+
+    for bursts in [guilty, innocent] {
+      speeds = bursts.map(burst => burst.1)
+      expect_spread(bursts.map(burst => burst.0), 22.0)
+      expect_spread(speeds, 12.0)
+      expect speeds.max() is some(fastest) and 48.0 < fastest <= 50.0
+    }
+
+    age = mean(guilty.map(burst => burst.0))
+    expect age > easier_age
+    easier_age = age
+  }
 }
