@@ -75,8 +75,10 @@ fn follow(edit seat: Seat, start: Line, hand: F64) -> Bool {
       )
       .min_by(crest => (crest.height / line.height).ln().abs())
 
-    // Once it has left the burst behind and begun to grow, it's never lower again.
-    if reading is some(crest) and line.height < crest.height < 10.5 { lowest = 0.9 * crest.height }
+    // Once it has left the burst behind and is steady, it's never much lower again.
+    if reading is some(crest) and crest.height < 10.5 and crest.height.is_near(line.height, 0.3) {
+      lowest = max(0.75 * crest.height, 2.0)
+    }
 
     // Among taller crests, the gauge may have no room for this one.
     is_busy = sight.gauge.ends_with("and more")
