@@ -1,8 +1,7 @@
 # Notes
 
 ## Open questions about the spec
-- Should the place be harder to guess? Here the wave's age varies by only 3 seconds each way within a level, so winding the ring to 34, 45 or 55 seconds, by level, always finds it without the second crest. A wider range of ages would stop that, and change every lake.
-- Should the boat be harder to guess? For the same reason, the culprit is at a typical distance and heading from the home. Those alone pick it in about 6 calm cases in 10, 3 busy and 2 regatta, which strains rule 4. The alternative is a wider range of ages, or decoy boats that are placed like the culprit.
+- Is an X "placed by eye" if the ring is on and its center is in the cursor's cell? Here it isn't: `x` marks that center, as the ticket says. So from far out, a ring that's wound to the wrong age can lose even though its X is in a cell where the culprit sped. The alternative is to refuse that X too once the cursor has been moved by hand.
 
 ## Rules that must always hold
 1. Every crest that I see was made by a real boat, at the place and the speed that it really had.
@@ -12,8 +11,11 @@
 5. If I name the right boat and the right place I win, and otherwise I don't. I get one try.
 6. The replay ends on exactly the picture that I studied.
 
-And so that reading the water wins:
+And so that reading the water wins, and guessing doesn't:
+- The briefing's method solves a case from the screen alone, whether its wave is young or old.
 - If I name the culprit, and the game takes an X that I placed by eye in a cell where it sped, I win, on any but a tiny screen.
+- In each level, any fixed number of seconds or fixed speed on the ring finds the place in fewer than half of the cases.
+- In each level, choosing a boat by its distance and heading from the home finds the culprit in no more than one case in four.
 
 ## Other rules
 - The speed limit is 15 km/h, and it takes a crest of 20 cm within 3.5 m of the middle of the home to spill the soup.
@@ -24,8 +26,10 @@ And so that reading the water wins:
 - Crests end at the shore, and don't bounce off it, the home or other boats.
 - Crossing waves don't add up: they pass through each other unchanged. So that it can't matter, the other boats' waves at the home are too small to spill the soup even all together, counting each crest of a wake that has folded.
 - Another wake may cross the trail at 20 degrees or more, even with the same height and the same arrow on the gauge, so that only the dots tell them apart.
-- The levels have 24, 36 and 48 boats. A harder one also has more speeders, more wakes across the trail and an older wave.
-- No other boat's wave spills the soup earlier in the replay. In the picture, no other crest of 20 cm is within 6 m of the middle of the home, so none is drawn on the deck.
+- The levels have 24, 36 and 48 boats. A harder one also has more speeders, more wakes across the trail and older waves on average.
+- A speeder, guilty or not, was at its fastest 16 to 52 seconds before the picture on calm, 20 to 56 on busy and 24 to 60 on regatta. Its top speed is anything up to 50 km/h that leaves a crest of at least 22 cm in the picture, so from 24 km/h for the youngest wave and 38 for the oldest.
+- At least five innocent boats are within 15% of the culprit's distance from the home, and head away from it at the same angle, to within 15 degrees and on either side.
+- No other boat's wave spills the soup earlier in the replay. In the picture, no other crest of 20 cm is within 8 m of the middle of the home, so none is drawn on the deck.
 - `n` goes to the next case number, a level harder if the last was solved. The score lasts until the program ends, and nothing is saved.
-- The replay starts 15 seconds before the wave was made, at five times life speed, and can be wound back to 70 seconds before the picture.
+- The replay runs at five times life speed, and can be wound back to 70 seconds before the picture. It starts 15 seconds before the wave was made, or at those 70 seconds if that's later, and always before the culprit speeds.
 - A boat's name is written beside it from ×4, where that covers no crest. It's always shown under the picture when the cursor is on the boat, unless the cursor is on the home too. That line then has room for only the tallest crest.

@@ -36,25 +36,27 @@ The numbers are those of the rules in NOTES.md.
 
 **2. One boat spilled the soup, by speeding.**
 - Proved: a boat that always kept to the limit never spills the soup. A case's wave is on one of its culprit's crests, within 3.5 m of the middle of the home.
-- Checked on every case before it's dealt, with a proof that no case skips the check: that wave is at least 20 cm tall, and no other boat's is. The culprit was over the limit when it made it. The other boats' crests at the home come to less than 20 cm together, and none of 20 cm is within 6 m of its middle.
+- Checked on every case before it's dealt, with a proof that no case skips the check: that wave is at least 20 cm tall, and no other boat's is. The culprit was over the limit when it made it. The other boats' crests at the home come to less than 20 cm together, and none of 20 cm is within 8 m of its middle.
 - Only tested: that the search finds all the crests at the home, and adds up one boat's correctly, and that no other boat spills the soup earlier in the replay.
 
 **3. The trail can be followed.**
 - Checked on every case, with a proof that no case skips the check: the trail is solid, smooth and not merged with another wake. The code that measures this is only tested.
-- Only tested: the trail's own dots are on the screen at ×4, and two scripts solve cases. The surveyor reads exact directions at any point, which a player can't, and is given generated cases. The detective has only the keys and a screen of 80 by 24 in full color, and is given 20 fixed cases. In one run on 1,200 others, it solved 1,198. The surveyor solves the other two.
+- Only tested: the trail's own dots are on the screen at ×4, and two scripts solve cases. The surveyor reads exact directions at any point, which a player can't, and is given generated cases. The detective has only the keys and a screen of 80 by 24 in full color, and is given 30 fixed cases, with waves from 16 to 60 seconds old. In one run on cases 2,001 to 2,400 of each level, it solved 1,193 of the 1,200. Crossing wakes threw it off in the other seven, which it solves when it starts one zoom closer.
 
 **4. Only the water gives the culprit away.**
 - Proved: from the deal until the verdict, nothing that draws the screen or handles a key reads the case's culprit or its wave, or calls the functions that find them.
 - Checked on every case, with a proof that no case skips the check: no boat is speeding in the picture.
 - Only tested: that no clue is taken straight from a boat's past. Two small lakes with different culprits have to give the same screens, apart from their crests. The culprit's name varies, and it's seldom the boat that's nearest the home.
-- Not kept: the culprit's distance and heading from the home do narrow it down. See the questions in NOTES.md.
+- Only tested: on generated cases, five innocent boats have about the culprit's distance and heading from the home. On cases 1 to 300 of each level, picking the most typical boat finds the culprit no more than one time in four, and no fixed age or speed on the ring finds the place half the time.
 
 **5. The right boat and place win, and there's one try.**
 - Proved: if a boat is named and a place is marked when you accuse, confirming gives a verdict on just those. It's a win if and only if you chose the culprit, and a place within 10 m of where it was over the limit. Only a win's message begins with "Solved!". The verdict on a case never changes. If there's a boat in the cursor's cell, the one that's named is in that cell.
-- Only tested: measuring that distance, the rest of each verdict's words, its color and the score, which cell a point is in, and that the marks and names on the screen are the ones that are judged.
+- Proved: `x` is refused on a cell of land. Elsewhere it marks the ring's center if that's in the cursor's cell. Failing that it marks the cursor, unless the cell is over 10 m from corner to corner and you can zoom in further. A refusal leaves the X as it was.
+- Only tested: that an X by eye in a cell where the culprit sped is a right place, on any but a tiny screen. That's tried from the corners of each such cell, on generated cases and screens, at every zoom.
+- Only tested: finding the nearest point at which the culprit was over the limit, and measuring to it, the rest of each verdict's words, its color and the score, which cell a point is in, and that the marks and names on the screen are the ones that are judged.
 
 **6. The replay ends on the picture.**
 - Proved: until the verdict, the game stays at the moment of the picture. The replay is of the same lake, and left to play, it goes a step at a time and stops on that same moment.
-- Only tested: its last frame, with the marks hidden, is the picture cell for cell, and it picks out the culprit's wake and where it sped.
+- Only tested: it starts before the culprit speeds. Its last frame, with the marks hidden, is the picture cell for cell, and it picks out the culprit's wake and where it sped.
 
 The rest is only tested: which key does what, the other text, and that the dealer finds a fair lake, in which boats keep clear of each other and the shore.

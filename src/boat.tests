@@ -1,7 +1,7 @@
 import ./geometry { distance, point }
 
 type Degrees = Int where -120 <= it <= 120
-type TopSpeed = Int where 5 <= it <= 12
+type TopSpeed = Int where 5 <= it <= 14
 
 fn swerving_boat(degrees: Degrees, top_speed: TopSpeed, peak: Tick) -> Boat {
   turn = Turn { start: 200, ticks: 60, angle: F64(degrees).to_radians() }
@@ -44,9 +44,10 @@ test "every crest is where the ripples from the boat's earlier positions meet" (
     (made, crest) = (now - age, arm[age])
     expect distance(boat.track[made].at, crest.at).is_near(0.75 * F64(age), 1e-6)
 
-    // In the second between these two fixes, a ripple spreads by 1.5 m.
-    (earlier, later) = (boat.track[made - 1].at, boat.track[made + 1].at)
-    expect (distance(earlier, crest.at) - distance(later, crest.at)).is_near(1.5, 0.2)
+    // In the tenth of a second between these two points, a ripple spreads by 15 cm.
+    at = boat.track[made].at
+    (earlier, later) = (at.mix(boat.track[made - 1].at, 0.1), at.mix(boat.track[made + 1].at, 0.1))
+    expect (distance(earlier, crest.at) - distance(later, crest.at)).is_near(0.15, 0.02)
 
     speed = boat.track[made].speed
     expect crest.height.is_near(0.6 * speed * speed * F64(180 - age) / 180.0, 1e-9)

@@ -259,8 +259,9 @@ test "the gauge reads only real crests, and finds the one in the cursor's cell" 
   expect checked > 10
 }
 
+// For each of these cases, a lake is proposed in which one is.
 test "no other boat's tall crest is drawn across the deck" {
-  var app = past_briefing(each(Game(357, :calm), Game(101, :regatta)))
+  var app = past_briefing(each(Game(440, :calm), Game(382, :regatta)))
   _ = press(edit app, "t+++++")
   shot = shoot(edit app)
   lake = app.game.mystery.lake

@@ -20,27 +20,35 @@ fn between_brackets(edit app: App) -> Cell {
 }
 
 test "from far out, b names the boat between the brackets, and not one in the next cell" {
-  var app = past_briefing(Game(23, :calm))
-  gauge = gauge_of(press(edit app, "Hhhkk"))
+  var app = past_briefing(Game(117, :calm))
+  gauge = gauge_of(press(edit app, "Hjjj"))
   culprit = app.game.mystery.lake.boats[app.game.mystery.culprit()].track[photo_tick].at
   expect camera_of(app).cell_of(culprit) == camera_of(app).cell_of(app.game.cursor)
+  expect app.game.mystery.lake.boats.any(boat => {
+    distance(boat.track[photo_tick].at, app.game.cursor) < distance(culprit, app.game.cursor)
+  })
+
   expect between_brackets(edit app).is_hull()
-  expect gauge.contains(": Alibi, doing ")
-  expect press(edit app, "b").text().contains("You suspect Alibi.")
+  expect gauge.contains(": Otter, doing ")
+  expect press(edit app, "b").text().contains("You suspect Otter.")
 }
 
 test "with the home between the brackets, the ring goes on its wave, and not on one nearby" {
-  var app = past_briefing(Game(1, :busy))
+  var app = past_briefing(Game(4, :busy))
   wave = readings_in(gauge_of(press(edit app, "")))[0]
   expect press(edit app, "++l--").text().contains("[⌂]")
+  (lake, camera) = (app.game.mystery.lake, camera_of(app))
+  nearby = measure.crests_near(lake, camera.spot_of(lake.home).middle(), camera.reach(), photo_tick)
+  expect nearby[0].height > wave.height + 10.0
   _ = press(edit app, "r")
   expect app.game.ring is some(ring) and ring.crest.height.is_near(wave.height, 0.051)
 }
 
 test "a cell by the shore that shows a crest isn't called dry land" {
-  var app = past_briefing(Game(1, :calm))
-  gauge = gauge_of(press(edit app, "hhhJjjjj"))
+  var app = past_briefing(Game(7, :calm))
+  gauge = gauge_of(press(edit app, "lllJjj"))
   expect between_brackets(edit app).has_dots()
+  expect not app.game.mystery.lake.shore.is_water(app.game.cursor)
   expect not readings_in(gauge).is_empty()
   expect press(edit app, "x").text().contains("Zoom in to mark the place")
 }

@@ -32,7 +32,7 @@ test "one boat spilled the soup, by speeding, and now they all behave" (number: 
   lake = mystery.lake
   expect lake.boats.size == level.boats
   expect lake.boats.count(boat => boat.has_sped()) == [4, 7, 11][Int(level)]
-  expect lake.boats[mystery.culprit()].track[mystery.wave().made].speed * 3.6 > 30.0
+  expect lake.boats[mystery.culprit()].track[mystery.wave().made].speed * 3.6 > 24.0
   for index, boat in lake.boats {
     expect boat.track[photo_tick].speed * 3.6 <= 15.0
     if index == mystery.culprit() {
@@ -66,9 +66,9 @@ test "the case's wave is the one at the home, and all the others there add up to
   expect others < 20.0
 }
 
-// One lake that's proposed for it has four innocent crests at the home, of 20.9 cm in all.
-test "regatta case 303 isn't dealt with a folded wake that adds up to a spill" {
-  lake = deal(303, :regatta).lake
+// One lake that's proposed for it has five innocent crests at the home, of 21 cm in all.
+test "regatta case 228 isn't dealt with a folded wake that adds up to a spill" {
+  lake = deal(228, :regatta).lake
   crests = measure.crests_near(lake, lake.home, 3.5, photo_tick)
   expect crests[1..].sum(crest => crest.height) < 20.0
 }

@@ -4,7 +4,8 @@
 // It mostly works at ×8, where a dot is about a meter. Its places are in dots from the middle of
 // the cursor's cell.
 import extra/tui { Frame }
-import ./deal { Level }
+import ./boat { photo_tick }
+import ./deal { Level, deal }
 import ./eye { Line, fit, rounded }
 import ./geometry { Point, distance, point }
 import ./screen { Reading, Seat, gauge_of, lit_cell, picture_of, readings_in }
@@ -112,7 +113,7 @@ fn gauges_as(edit seat: Seat, start: Line, wanted: Reading) -> Bool {
     line = line.advanced(length)
     (sight, at) = walk(edit seat, line.at)
     line.at = at
-    crests = readings_in(sight.gauge).filter(crest => crest.direction.dot(wanted.direction) > 0.8)
+    crests = readings_in(sight.gauge).filter(crest => crest.direction.dot(wanted.direction) > 0.85)
     if crests.is_empty() { continue }
 
     return crests.any(crest => crest.height.is_near(wanted.height, 0.15 * wanted.height))
@@ -159,12 +160,13 @@ fn crest_at_home(edit seat: Seat, hand: F64) -> Line {
   fit(sight.white, Line { at: point(0.0, 0.0), along, height: wave.height }, 2.0, 0.44).0
 }
 
-fn solve(edit seat: Seat) {
+// It follows the trail from `zooms` closer in than ×8.
+fn solve(edit seat: Seat, zooms: Int = 0) {
   _ = seat.press("+++t")
 
   // Only one way along the crest leads to a boat. If it loses the trail, or the ring doesn't bear
   // out the way that it went, it goes home and tries again, at last from closer in.
-  for (hand, closer) in [(1.0, 0), (-1.0, 0), (1.0, 1), (-1.0, 1)] {
+  for (hand, closer) in [(1.0, zooms), (-1.0, zooms), (1.0, zooms + 1), (-1.0, zooms + 1)] {
     trail = crest_at_home(edit seat, hand)
     _ = seat.press("+".repeat(closer))
     start = crest_at_home(edit seat, hand)
@@ -190,14 +192,36 @@ test "a case can be solved by keys, from the screen alone" {
   solve(edit seat)
 }
 
-test "so can the cases that once misled the detective" {
+test "so can the youngest waves and the oldest" {
+  set_time_limit(120s)
+  (number, level, seconds) = each((9, Level.calm, 16), (2, :calm, 19), (8, :regatta, 60))
+  expect (photo_tick - deal(number, level).wave().made) / 2 == seconds
+  var seat = Seat(u32(number), level)
+  solve(edit seat)
+}
+
+test "so can cases of the kinds that once misled the detective" {
   set_time_limit(120s)
   var seat = each(
-    Seat(11, :busy),      // the trail bends sharply among crossings
-    Seat(52, :regatta),   // another tall crest lies beside the twin
-    Seat(83, :busy),      // past the home the crest folds, and another wake starts soon after
-    Seat(185, :regatta),  // a shallow crossing
-    Seat(1019, :busy),    // a boat sits on the twin
+    Seat(2147, :busy),     // the trail bends sharply among crossings
+    Seat(2037, :regatta),  // another tall crest lies beside the twin
+    Seat(2056, :calm),     // past the home, the crest seems to lead on to another boat
+    Seat(2091, :busy),     // a crossing throws it off, until it looks closer
+    Seat(2009, :busy),     // a boat sits on the twin
   )
   solve(edit seat)
+}
+
+test "where crossings mislead the detective at ×8, they don't from closer in" {
+  set_time_limit(120s)
+  var seat = each(
+    Seat(2065, :busy),
+    Seat(2238, :busy),
+    Seat(2114, :regatta),
+    Seat(2127, :regatta),
+    Seat(2180, :regatta),
+    Seat(2212, :regatta),
+    Seat(2273, :regatta),
+  )
+  solve(edit seat, zooms: 1)
 }

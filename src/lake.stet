@@ -38,7 +38,7 @@ pub fn Lake.has_room_for(self, boat: Boat) -> Bool {
 }
 
 fn keep_apart(a: Boat, b: Boat) -> Bool {
-  for tick in 0..photo_tick by 2 {
+  for tick in 0..photo_tick {
     if distance(a.track[tick].at, b.track[tick].at) < passing_gap { return false }
   }
 

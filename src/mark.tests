@@ -17,10 +17,11 @@ fn accuse_culprit(take app: App) -> Text {
 }
 
 test "from far out, an X in the very cell where the wave was made doesn't lose" {
-  var app = past_briefing(Game(1, :calm))
-  _ = press(edit app, "hjjx")
+  var app = past_briefing(Game(10, :calm))
+  _ = press(edit app, "hhhkx")
   origin = culprit_of(app.game).track[app.game.mystery.wave().made].at
   expect Camera(app.game.cursor, 0, 80, 20).spot_of(app.game.cursor).holds(origin)
+  expect speeding_points(culprit_of(app.game)).all(at => distance(at, app.game.cursor) > 15.0)
   expect not accuse_culprit(app).contains("didn't speed where you said")
 }
 

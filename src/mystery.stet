@@ -9,8 +9,9 @@ import ./water
 // A crest this tall spills the soup. In centimeters.
 pub const spill_height = 20.0
 
-// A tall crest is drawn wide, so it only clears the deck this many meters from the home's middle.
-const near_miss_gap = 6.0
+// A tall crest is drawn up to 7 m wide, so it only clears the deck this many meters from the home's
+// middle.
+const near_miss_gap = 8.0
 
 // The tallest of a boat's waves that's under the home's deck.
 pub fn wave_at(home: Point, boat: Boat, now: ShownTick) -> Wave? {
@@ -137,7 +138,7 @@ fn others_miss_clearly(lake: Lake, culprit: Size) -> Bool {
   claim if result {
     every number, boat in lake.boats {
       number == culprit
-        or not boat.waves_near(lake.home, 6.0, photo_tick).any(wave => wave.crest.height >= 20.0)
+        or not boat.waves_near(lake.home, 8.0, photo_tick).any(wave => wave.crest.height >= 20.0)
     }
   }
 

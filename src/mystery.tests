@@ -50,12 +50,16 @@ test "two tall waves make no mystery, and nor do low ones that add up to a tall 
 }
 
 test "a lake is only fair if a near miss is drawn clear of the deck" {
-  (heading, gap) = (each(0.9, 1.5, 2.2), 0.25 * F64(each(15..=28)))
-  plan = speeding(heading, speed: each(9.0, 11.5))
-  travel = Boat(plan, home).crest(:starboard, 240, photo_tick).direction
-  near_miss = reaching(home - travel * gap, plan)
+  // The last is the widest crest that's dealt, made at 50 km/h and 16 seconds ago. The headings are
+  // ones at which the wake doesn't run along the trail.
+  (speed, peak, headings) =
+    each((9.0, 240, [0.9, 1.5, 2.2]), (11.5, 240, [0.9, 1.5, 2.2]), (13.9, 288, [0.9, 1.8, 2.4]))
+  (heading, gap) = (headings[each(0..3)], 0.25 * F64(each(15..=36)))
+  boat = Boat(Plan { ..cruising(heading), burst: Burst { peak, speed } }, home)
+  crest = boat.crest(:starboard, peak, photo_tick)
+  near_miss = boat.shifted(home - crest.direction * gap - crest.at)
   mystery = mystery_of([speeder, near_miss]) catch _ {
-    expect gap < 6.5
+    expect gap < 8.5
     return
   }
 

@@ -30,11 +30,11 @@ test "the scale bar is as long as it says, to the nearest cell" {
 }
 
 test "the other tall crest can be measured when a boat is beside it" {
-  var game = Game(5, :calm)
+  var game = Game(4, :calm)
   twin = Trail(game.mystery.lake.boats[game.mystery.culprit()], game.mystery.wave()).twin
   game.look_at(twin.at)
   line = reading(game, Camera(game.cursor, 2, 80, 20))
-  expect line.contains("Tadpole")
+  expect line.contains("Heron")
   expect readings_in(line).first() is some(crest) and crest.height.is_near(twin.height, 1.0)
 }
 
@@ -60,7 +60,9 @@ fn narrations(number: u32, level: Level) -> List<Text> {
 }
 
 test "the replay doesn't scold a boat for doing the limit" {
-  expect not narrations(3, :calm).any(line => line.contains("doing 15 km/h! The limit is 15."))
+  mystery = deal(5, :calm)
+  expect mystery.lake.boats[mystery.culprit()].track.any(fix => 15.0 < fix.speed * 3.6 < 15.5)
+  expect not narrations(5, :calm).any(line => line.contains("doing 15 km/h! The limit is 15."))
 }
 
 test "the replay scolds just when the speed that it gives is over the limit" (number: u32) {

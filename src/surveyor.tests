@@ -134,6 +134,14 @@ test "a case can be solved from the water, and its trail is drawn" (number: u32,
 }
 
 test "the water holds the answer in the cases that have beaten the detective" {
-  (number, level) = each((2250, Level.busy), (2269, :regatta), (2363, :regatta), (2373, :busy))
+  (number, level) = each(
+    (2065, Level.busy),
+    (2238, :busy),
+    (2114, :regatta),
+    (2127, :regatta),
+    (2180, :regatta),
+    (2212, :regatta),
+    (2273, :regatta),
+  )
   solve(u32(number), level)
 }

@@ -101,15 +101,15 @@ test "the right boat and place solve the case, once the accusation is confirmed"
 
 test "each verdict has its own words, and only a win is green, scores and leads to a harder case" {
   (is_right_boat, is_right_place, words) = each(
-    (true, true, "Solved! It was Teal, right where you said. They owe you soup."),
-    (true, false, "It was Teal, but it didn't speed where you said. It gets off."),
-    (false, true, "You found the place, but not the boat. It was Teal."),
-    (false, false, "Wrong boat, wrong place. It was Teal."),
+    (true, true, "Solved! It was Butterwick, right where you said. They owe you soup."),
+    (true, false, "It was Butterwick, but it didn't speed where you said. It gets off."),
+    (false, true, "You found the place, but not the boat. It was Butterwick."),
+    (false, false, "Wrong boat, wrong place. It was Butterwick."),
   )
   var player = Player(5)
   mystery = player.app.game.mystery
   (boat, name) = if is_right_boat {
-    (player.culprit(), "Teal")
+    (player.culprit(), "Butterwick")
   } else {
     (mystery.lake.boats[0], "Heron")
   }
@@ -191,6 +191,23 @@ test "the replay shows the culprit speeding, and can be paused, stepped and play
   expect player.press(". ").text().contains("Space pause") and player.watch() > 60
 }
 
+fn expect_replay_from_before_burst(number: u32, level: Level) {
+  var player = Player(number, level)
+  player.point_out_truth()
+  _ = player.press("\ry")
+  expect player.culprit().track[..=player.app.game.now].all(fix => fix.speed * 3.6 <= 15.0)
+}
+
+test "the replay starts before the culprit speeds" (number: u32, level: Level) {
+  set_time_limit(120s)
+  expect_replay_from_before_burst(number, level)
+}
+
+test "it does for the oldest wave too" {
+  expect photo_tick - Game(4, :regatta).mystery.wave().made == Level.regatta.oldest
+  expect_replay_from_before_burst(4, :regatta)
+}
+
 test "the replay's last line gives the speed at which the wave was made" {
   var player = Player(5)
   player.point_out_truth()
@@ -198,7 +215,7 @@ test "the replay's last line gives the speed at which the wave was made" {
   // In this case the wave is from the height of the burst.
   top_speed = player.culprit().track.map(fix => fix.speed * 3.6).max() else panic("it has a track")
   screen = player.press("\ry" + ">".repeat(20)).text()
-  expect screen.contains("The wave Teal made at {top_speed.round()} km/h hits your home.")
+  expect screen.contains("The wave Butterwick made at {top_speed.round()} km/h hits your home.")
 }
 
 test "time stands still until the case is closed" {
@@ -274,7 +291,7 @@ test "a tiny screen is drawn and played on" {
 }
 
 test "the longest name fits every line of a small screen" {
-  var player = Player(53, :regatta)
+  var player = Player(25, :regatta)
   expect name_of(player.app.game.mystery.culprit()).size == 12
   player.point_out_truth()
   for keys in ["", "\r", "y", ">>>", ">>", ">".repeat(20)] {

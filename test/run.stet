@@ -9,10 +9,10 @@ import extra/tui
 const solution: [(Str, Str); 8] = [
   ("", "spilled the soup"),
   (" ", "At your home"),
-  ("++r<<<<<<<,", "If the crest is 36 s old"),
+  ("++r<<<<<,", "If the crest is 26 s old"),
   ("xrg", "Now name the boat"),
-  ("KKKkHHHhhhb", "You say that Teal sped at the X"),
-  ("\ry", "Solved! It was Teal"),
+  ("HHHHHhhhhjjb", "You say that Butterwick sped at the X"),
+  ("\ry", "Solved! It was Butterwick"),
   (">>>>>>>>> ", "This is your picture"),
   ("n", "Case 6 · busy · 1 of 1 solved"),
 ]
