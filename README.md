@@ -53,7 +53,7 @@ The numbers are those of the rules in NOTES.md.
 - Proved: if a boat is named and a place is marked when you accuse, confirming gives a verdict on just those. It's a win if and only if you chose the culprit, and a place within 10 m of where it was over the limit. Only a win's message begins with "Solved!". The verdict on a case never changes. If there's a boat in the cursor's cell, the one that's named is in that cell.
 - Proved: `x` is refused on a cell of land. Elsewhere it marks the ring's center if that's in the cursor's cell. Failing that it marks the cursor, unless the cell is over 10 m from corner to corner and you can zoom in further. A refusal leaves the X as it was.
 - Only tested: that an X by eye in a cell where the culprit sped is a right place, on any but a tiny screen. That's tried from the corners of each such cell, on generated cases and screens, at every zoom.
-- Only tested: finding the nearest point at which the culprit was over the limit, and measuring to it, the rest of each verdict's words, its color and the score, which cell a point is in, and that the marks and names on the screen are the ones that are judged.
+- Only tested: measuring to the nearest point at which the culprit was over the limit, the rest of each verdict's words, its color and the score, which cell a point is in, whether it's land, where the ring's center is, and that the marks and names on the screen are the ones that are judged.
 
 **6. The replay ends on the picture.**
 - Proved: until the verdict, the game stays at the moment of the picture. The replay is of the same lake, and left to play, it goes a step at a time and stops on that same moment.

@@ -142,7 +142,7 @@ pub fn Game.mark_place(edit self, camera: Camera) {
   claim if @phase is :studying {
     if @mystery.lake.is_land(spot) {
       @refusal == :not_water and identical(@mark, old @mark)
-    } else if @ring is some(ring) and spot.holds(ring.center()) {
+    } else if (old @ring) is some(ring) and spot.holds(ring.center()) {
       @refusal is none and @mark is some(mark) and identical(mark, ring.center())
     } else if camera.cell_size().length() > 10.0 and @zoom != max_zoom {
       @refusal == :too_far_out and identical(@mark, old @mark)
