@@ -1,7 +1,7 @@
 # Notes
 
 ## Open questions about the spec
-- Is an X "placed by eye" if the ring is on and its center is in the cursor's cell? Here it isn't: `x` marks that center, as the ticket says. So from far out, a ring that's wound to the wrong age can lose even though its X is in a cell where the culprit sped. The alternative is to refuse that X too once the cursor has been moved by hand.
+None.
 
 ## Rules that must always hold
 1. Every crest that I see was made by a real boat, at the place and the speed that it really had.
@@ -10,6 +10,9 @@
 4. In the picture every boat is behaving, and nothing but the water gives the culprit away.
 5. If I name the right boat and the right place I win, and otherwise I don't. I get one try.
 6. The replay ends on exactly the picture that I studied.
+7. Until the verdict, notes tell me nothing that the picture and the gauge don't.
+8. Notes never change the water, or how a boat and a place are judged.
+9. The stray that I'm shown is the first, and the boat that's blamed really made its crest.
 
 And so that reading the water wins, and guessing doesn't:
 - The briefing's method solves a case from the screen alone, whether its wave is young or old.
@@ -20,8 +23,8 @@ And so that reading the water wins, and guessing doesn't:
 ## Other rules
 - The speed limit is 15 km/h, and it takes a crest of 20 cm within 3.5 m of the middle of the home to spill the soup.
 - A ripple's height goes by the square of its boat's speed, and falls steadily to nothing over 90 seconds. A crest is drawn broken below 2 cm, and not at all below 0.8 cm.
-- The line under the picture and the keys `r`, `b` and `x` go by what the cursor's cell shows: the home, a boat, water or land. The line and the ring take the crests that pass through that cell, or just outside it. On the home they take only those under its deck.
-- `x` is refused on dry land. Otherwise it marks the ring's center if that's in the cursor's cell. Failing that it marks the cursor's exact point, but is refused where a cell is more than 10 m from corner to corner, except at the closest zoom. A refusal leaves any earlier X where it was.
+- The line under the picture and the keys `r`, `p`, `b`, `o` and `x` go by what the cursor's cell shows: the home, a boat, water or land. The line and the ring take the crests that pass through that cell, or just outside it. On the home they take only those under its deck.
+- `x` is refused on dry land. Otherwise it marks the ring's center if that's in the cursor's cell, however the ring is wound. Failing that it marks the cursor's exact point, but is refused where a cell is more than 10 m from corner to corner, except at the closest zoom. A refusal leaves any earlier X where it was.
 - A mark is right within 10 m of any point at which the culprit was over the limit, between its fixes as well as at them. No boat speeds twice, so there's one such stretch.
 - Crests end at the shore, and don't bounce off it, the home or other boats.
 - Crossing waves don't add up: they pass through each other unchanged. So that it can't matter, the other boats' waves at the home are too small to spill the soup even all together, counting each crest of a wake that has folded.
@@ -33,3 +36,14 @@ And so that reading the water wins, and guessing doesn't:
 - `n` goes to the next case number, a level harder if the last was solved. The score lasts until the program ends, and nothing is saved.
 - The replay runs at five times life speed, and can be wound back to 70 seconds before the picture. It starts 15 seconds before the wave was made, or at those 70 seconds if that's later, and always before the culprit speeds.
 - A boat's name is written beside it from ×4, where that covers no crest. It's always shown under the picture when the cursor is on the boat, unless the cursor is on the home too. That line then has room for only the tallest crest.
+- `p` pins a crest where a ring would go. Pressed again it goes round just the crests that the gauge lists: three at most, or one beside a boat. Any other key between, even one that does nothing, makes the next `p` a new pin.
+- With the ring off and no boat named, the message line gives the last pin's reading, whether or not there's an X.
+- Pins and their line color only the background of a cell, so nothing in it is added, hidden or changed. The deck keeps its color under the line, which is underlined there, but not under a pin. With no colors, the line is underlined and a pin is in reverse video.
+- `o` is refused where `b` is. A boat that's ruled out is drawn dull, in the replay too, and the gauge says "ruled out" in place of its speed and heading. Ruling out the suspect leaves no boat named, and naming a boat rules it back in.
+- Notes can't be changed while an accusation waits to be confirmed, or after the verdict. They outlast a withdrawn accusation, and the next case starts with none.
+- `t` hides the notes in the picture, and leaves the lines of text as they are. While I study, `p`, `e`, `u` and `o` end the bare view, even when they're refused.
+- A pin is true if its crest is the culprit's, on either side of the wake, and otherwise it strayed. After the verdict, pins and their line show only at the picture's moment, true pins green and strays red. A cell that holds both is red.
+- After the verdict, `e` stops the replay on the picture, ends the bare view, and goes to the first stray, or else the last pin. What it says stays until the cursor moves, through any zoom or step of the replay. With no pins it only says so, until the next key that works.
+- A bracket of the cursor is left out where it would cover the home's ⌂ or any part of a boat. If neither bracket shows, the cursor's cell is in reverse video.
+- The key row shows only whole entries, and leaves out the least needed first. While I study it always has `?`, given the 8 columns that takes, and from 80 columns it has `p`, `b`, `x` and Enter.
+- All of the briefing can be read on a screen of 60 by 24 or more, in as many pages as it needs. It opens on the first. The arrows, `h` `j` `k` `l`, Page Up and Page Down turn them, and Space goes to the picture from any.
