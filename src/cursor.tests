@@ -1,15 +1,16 @@
 // The cursor is a point on the lake, but the player only sees which cell it's in. So the line under
 // the picture and the keys have to go by what's between the brackets.
+import extra/tui { Frame }
 import ./boat { photo_tick }
 import ./camera { Camera, max_zoom }
 import ./deal { Level }
 import ./game { Game, Refusal }
-import ./geometry { Point, direction, distance }
+import ./geometry { Point, direction, distance, point }
 import ./lake { Lake }
 import ./measure { Ring }
 import ./names { name_of }
-import ./picture { arrow }
-import ./screen { Cell, gauge_of, past_briefing, picture_of, press, readings_in }
+import ./picture { Picture, arrow }
+import ./screen { Cell, cursor_in, gauge_of, past_briefing, picture_of, press, readings_in }
 import ./view { App }
 
 fn camera_of(app: App) -> Camera { Camera(app.game.cursor, app.game.zoom, 80, 20) }
@@ -36,7 +37,7 @@ test "from far out, b names the boat between the brackets, and not one in the ne
 test "with the home between the brackets, the ring goes on its wave, and not on one nearby" {
   var app = past_briefing(Game(4, :busy))
   wave = readings_in(gauge_of(press(edit app, "")))[0]
-  expect press(edit app, "++l--").text().contains("[⌂]")
+  expect press(edit app, "++l--").text().contains("[⌂←")
   (lake, camera) = (app.game.mystery.lake, camera_of(app))
   nearby = measure.crests_near(lake, camera.spot_of(lake.home).middle(), camera.reach(), photo_tick)
   expect nearby[0].height > wave.height + 10.0
@@ -51,6 +52,37 @@ test "a cell by the shore that shows a crest isn't called dry land" {
   expect not app.game.mystery.lake.shore.is_water(app.game.cursor)
   expect not readings_in(gauge).is_empty()
   expect press(edit app, "x").text().contains("Zoom in to mark the place")
+}
+
+test "a boat in the next cell shows in place of a bracket" {
+  var app = past_briefing(Game(7, :calm))
+  expect press(edit app, "++ghhhKk").text().contains("[⡡↑")
+  expect press(edit app, "ll").text().contains("⡡↑⠉]")
+}
+
+test "from on or beside a boat or the home, the cursor can be seen and hides neither" {
+  var app = past_briefing(Game(7, :calm))
+  _ = press(edit app, "t" + "+".repeat(each(0..=max_zoom)))
+  lake = app.game.mystery.lake
+  for at in [lake.home] + lake.boats.first_items(3).map(boat => boat.track[photo_tick].at) {
+    for step in -2..=2 {
+      app.game.look_at(at + point(F64(step), 0.0) * camera_of(app).cell_size())
+      picture = picture_of(press(edit app, ""))
+      (column, row) = camera_of(app).cell_of(app.game.cursor)
+      expect cursor_in(picture) == (column, row)
+
+      var frame = Frame.new((80, 20))
+      Picture(lake, photo_tick, camera_of(app)).paint(edit frame, :true_color)
+      for (beside, bracket) in [(column - 1, '['), (column + 1, ']')] {
+        (shown, under) = (picture[row][beside], screen.cells_of(frame)[row][beside])
+        expect if under.is_hull() or under.glyph == '⌂' {
+          shown == under
+        } else {
+          shown.glyph == bracket
+        }
+      }
+    }
+  }
 }
 
 // What the line under the picture says is there, and what r, b and x each do. Only its distance

@@ -8,7 +8,7 @@ import ./boat { photo_tick }
 import ./deal { Level, deal }
 import ./eye { Line, fit, rounded }
 import ./geometry { Point, distance, point }
-import ./screen { Reading, Seat, gauge_of, lit_cell, picture_of, readings_in }
+import ./screen { Reading, Seat, cursor_in, gauge_of, lit_cell, picture_of, readings_in }
 
 // The dots on a screen of bare water, and the line under it. `white` are those of tall crests.
 data Sight {
@@ -20,14 +20,12 @@ data Sight {
 
 fn see(frame: Frame) -> Sight {
   picture = picture_of(frame)
-  row = picture.find_where(cells => cells.any(cell => cell.glyph == '['))
-    else panic("there's no cursor")
-  bracket = picture[row].find_where(cell => cell.glyph == '[') else panic("it's in this row")
+  (column, row) = cursor_in(picture)
   var sight = Sight { gauge: gauge_of(frame) }
   for y in 0..80 {
     for x in 0..160 {
       cell = lit_cell(picture, x, y) else continue
-      dot = point(F64(x - 2 * bracket - 3), F64(y - 4 * row - 2)) + 0.5
+      dot = point(F64(x - 2 * column - 1), F64(y - 4 * row - 2)) + 0.5
       if cell.is_hull() {
         sight.hulls.push(dot)
       } else {

@@ -111,7 +111,9 @@ test "at ×1, x takes the ring's center, but only from its cell" (number: u32, l
     expect message_after(edit moved, "{key}x") == zoom_in_first and moved.game.mark is none
   }
 
-  expect press(edit app, "x").text().contains("[X]")
+  picture = screen.picture_of(press(edit app, "x"))
+  (column, row) = screen.cursor_in(picture)
+  expect picture[row][column].glyph == 'X'
   expect accuse_culprit(app).starts_with("Solved!")
 }
 

@@ -26,7 +26,7 @@ pub fn draw(edit picture: Picture, game: Game) {
     draw_accusation(edit picture, game)
   }
 
-  if not game.is_playing { picture.bracket(game.cursor, '[', ']', cursor_color) }
+  if not game.is_playing { picture.draw_cursor(game.cursor, cursor_color) }
   if not game.is_bare { draw_names(edit picture, game) }
 }
 

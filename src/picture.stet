@@ -16,13 +16,16 @@ const foam = rgb(90, 150, 185)
 pub const hull_color = rgb(255, 170, 80)
 const deck_color = rgb(170, 50, 50)
 
+const home_glyph = '⌂'
+
 // A crest is at least two dots wide from this height.
 const double_height = 15.0
 
 // The bit of a braille pattern for each row and column of its dots.
 const dot_bits: [[u8; 2]; 4] = [[0x01, 0x08], [0x02, 0x10], [0x04, 0x20], [0x40, 0x80]]
 
-// A cell shows its dots if it has any, and otherwise its glyph. `height` is its tallest crest's.
+// A cell shows its dots if it has any, and otherwise its glyph. `height` is its tallest crest's,
+// and `boat` is the one that it shows, or shows part of.
 data Cell {
   glyph: Char,
   dots: u8 = 0,
@@ -31,6 +34,8 @@ data Cell {
   background: Rgb,
   is_water: Bool,
   is_symbol: Bool = false,
+  boat: Size? = none,
+  is_reversed: Bool = false,
 }
 
 pub type Picture { pub readonly camera: Camera, cells: List<Cell> }
@@ -44,7 +49,7 @@ pub fn Picture.new(lake: Lake, now: ShownTick, camera: Camera) -> Picture {
   }
 
   picture.light_crests()
-  for boat in lake.boats { picture.draw_boat(boat.track[now]) }
+  for number, boat in lake.boats { picture.draw_boat(number, boat.track[now]) }
   picture.draw_home(lake)
   picture
 }
@@ -61,6 +66,11 @@ fn ground_cells(lake: Lake, camera: Camera) -> List<Cell> {
 fn Picture.index(self, column: Int, row: Int) -> Int? {
   if not (0 <= column < @camera.columns and 0 <= row < @camera.rows) { return none }
   row * @camera.columns + column
+}
+
+fn Picture.index_of(self, at: Point) -> Int? {
+  (column, row) = @camera.cell_of(at)
+  @index(column, row)
 }
 
 // The cell that a dot is in, and its bit there.
@@ -136,9 +146,11 @@ fn Picture.light_crests(edit self) {
 }
 
 // From far away a boat is an arrow, and close up it has a hull.
-fn Picture.draw_boat(edit self, fix: Fix) {
+fn Picture.draw_boat(edit self, number: Size, fix: Fix) {
   if hull_length < 6.0 * @camera.meters_per_dot {
-    return @put_glyph(fix.at, arrow(fix.heading), hull_color)
+    @put_glyph(fix.at, arrow(fix.heading), hull_color)
+    if @index_of(fix.at) is some(index) { @cells[index].boat = number }
+    return
   }
 
   middle = @camera.dot_of(fix.at)
@@ -148,6 +160,7 @@ fn Picture.draw_boat(edit self, fix: Fix) {
       offset = (point(F64(x), F64(y)) + 0.5 - middle) * @camera.meters_per_dot
       if is_in_hull(offset.dot(fix.heading), offset.cross(fix.heading)) {
         @put_dot(x, y, hull_color)
+        if @locate(x, y) is some((index, _)) { @cells[index].boat = number }
       }
     }
   }
@@ -173,7 +186,7 @@ fn Picture.draw_home(edit self, lake: Lake) {
     }
   }
 
-  @put_glyph(lake.home, '⌂', tall_crest)
+  @put_glyph(lake.home, home_glyph, tall_crest)
 }
 
 // A dot never covers a symbol, such as the home or a boat.
@@ -187,7 +200,7 @@ fn Picture.put_dot(edit self, x: Int, y: Int, color: Rgb) {
 
 fn Picture.put_cell(edit self, column: Int, row: Int, glyph: Char, color: Rgb) {
   index = @index(column, row) else return
-  @cells[index] = Cell { ..@cells[index], glyph, dots: 0, color, is_symbol: true }
+  @cells[index] = Cell { ..@cells[index], glyph, dots: 0, color, is_symbol: true, boat: none }
 }
 
 pub fn Picture.put_glyph(edit self, at: Point, glyph: Char, color: Rgb) {
@@ -257,6 +270,22 @@ pub fn Picture.bracket(edit self, at: Point, open: Char, close: Char, color: Rgb
   @put_cell(column + 1, row, close, color)
 }
 
+// The cursor's brackets give way to a boat or the home. If neither is left, as in the middle of a
+// hull, its own cell is reversed.
+pub fn Picture.draw_cursor(edit self, at: Point, color: Rgb) {
+  (column, row) = @camera.cell_of(at)
+  var is_bracketed = false
+  for (beside, glyph) in [(column - 1, '['), (column + 1, ']')] {
+    index = @index(beside, row) else continue
+    if @cells[index].boat is not none or @cells[index].glyph == home_glyph { continue }
+
+    @put_cell(beside, row, glyph, color)
+    is_bracketed = true
+  }
+
+  if not is_bracketed and @index(column, row) is some(index) { @cells[index].is_reversed = true }
+}
+
 pub fn Picture.paint(self, edit frame: Frame, palette: ColorSupport) {
   for index, cell in @cells {
     braille = Char.of(0x2800 + u32(cell.dots)) else panic("every braille pattern is a character")
@@ -265,6 +294,7 @@ pub fn Picture.paint(self, edit frame: Frame, palette: ColorSupport) {
       color: cell.color.color(),
       background: cell.backdrop(palette),
       bold: cell.is_symbol,
+      reverse: cell.is_reversed,
     }
 
     frame.put(index % @camera.columns, index / @camera.columns, "{glyph}", style)

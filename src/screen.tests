@@ -54,6 +54,17 @@ pub fn lit_cell(picture: [List<Cell>], x: Int, y: Int) -> Cell? {
   if cell.has_dots() and ((Int(cell.glyph) >> bit) & 1) == 1 { cell } else { none }
 }
 
+// The column and row of the cursor in a picture, from either bracket, or else its reversed cell.
+pub fn cursor_in(picture: [List<Cell>]) -> (Int, Int) {
+  for row, cells in picture {
+    if cells.find_where(cell => cell.glyph == '[') is some(column) { return (column + 1, row) }
+    if cells.find_where(cell => cell.glyph == ']') is some(column) { return (column - 1, row) }
+    if cells.find_where(cell => cell.style.reverse) is some(column) { return (column, row) }
+  }
+
+  panic("there's no cursor")
+}
+
 pub fn Cell.is_hull(self) -> Bool { @style.color == :rgb(255, 170, 80) }
 
 pub fn Cell.is_deck(self) -> Bool { @style.background == :rgb(170, 50, 50) }
