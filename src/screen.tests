@@ -7,9 +7,9 @@ import ./game { Game }
 import ./geometry { Point, direction }
 import ./view { App }
 
-// Types these keys on a screen of 80 by 24, and returns what it then shows.
-pub fn press(edit app: App, keys: Str) -> Frame {
-  var session = ui.Session.new((80, 24))
+// Types these keys on a screen of this size, and returns what it then shows.
+pub fn press(edit app: App, keys: Str, size: (Int, Int) = (80, 24)) -> Frame {
+  var session = ui.Session.new(size)
   session.send_keys(keys)
   session.render((edit provider) => with ui.View = edit provider {
     view.show(edit app, :true_color)

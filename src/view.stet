@@ -6,6 +6,7 @@ import ./briefing
 import ./camera { Camera }
 import ./game { Game }
 import ./geometry { Point, point }
+import ./key_row
 import ./mystery { is_answer_unseen }
 import ./overlay
 import ./picture { Picture }
@@ -63,6 +64,7 @@ fn show_game(edit game: Game, palette: ColorSupport) {
     is_closed = game.phase is :closed(_)
     ui.label(" {if is_closed { status.narration(game) } else { status.reading(game, camera) }}")
     show_message(game)
+    key_row.show(game, columns)
     match game.phase {
       :studying => study(edit game, camera)
       :confirming => ask(edit game)
@@ -87,43 +89,8 @@ fn say(message: Str, color: tui.Color) {
   ui.label(" {message}", style: Style { color, bold: true })
 }
 
-// The bottom row, which lists keys and what they do.
-fn list_keys(keys: [(Str, Str)]) {
-  ui.row(gap: 2, padding: (1, 0), () => {
-    for (key, action) in keys {
-      ui.row(gap: 1, () => {
-        ui.label(key, style: briefing.key_style)
-        ui.label(action)
-      })
-    }
-  })
-}
-
 fn study(edit game: Game, camera: Camera) {
   claim is_answer_unseen()
-
-  if game.ring is none {
-    list_keys([
-      ("←↑↓→", "move"),
-      ("+ -", "zoom"),
-      ("r", "ring"),
-      ("b", "boat"),
-      ("x", "place"),
-      ("Enter", "accuse"),
-      ("?", "help"),
-      ("q", "quit"),
-    ])
-  } else {
-    list_keys([
-      (", <", "older"),
-      (". >", "newer"),
-      ("r", "ring off"),
-      ("+ -", "zoom"),
-      ("x", "place"),
-      ("?", "help"),
-      ("q", "quit"),
-    ])
-  }
 
   look_around(edit game, camera)
   use_ring(edit game, camera)
@@ -133,19 +100,11 @@ fn study(edit game: Game, camera: Camera) {
 }
 
 fn ask(edit game: Game) {
-  list_keys([("y", "accuse"), ("n", "keep looking")])
   if is_typed('y') { game.confirm() }
   if is_typed('n') or ui.is_pressed(:escape) { game.withdraw() }
 }
 
 fn review(edit game: Game, camera: Camera) {
-  list_keys([
-    ("Space", if game.is_playing { "pause" } else { "play" }),
-    (", .", "step"),
-    ("t", "bare water"),
-    ("n", "next case"),
-    ("q", "quit"),
-  ])
   look_around(edit game, camera)
   if is_typed(' ') { game.play_or_pause() }
   if game.is_playing and ui.every("replay", replay_frame) { game.advance() }

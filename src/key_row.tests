@@ -1,0 +1,35 @@
+import ./screen { past_briefing, press }
+import ./view { App }
+
+// The entries on the bottom row of a screen that's this wide.
+fn entries_shown(edit app: App, columns: Int) -> List<Text> {
+  row = press(edit app, "", (columns, 24)).text().lines().get(23) else ""
+  row.trim().split_text("  ").map(shown => Text(shown))
+}
+
+test "while studying, every entry is whole at any width, and ? is one of them" {
+  var app = past_briefing(Game(7, :calm))
+  _ = press(edit app, each("", "r"))
+  whole = entries_shown(edit app, 200)
+  for columns in 8..=130 {
+    shown = entries_shown(edit app, columns)
+    expect shown == whole.filter(listed => shown.has(listed)) and shown.has("? help")
+  }
+}
+
+test "at 80 columns the keys for an answer are there, with the ring on or off" {
+  var app = past_briefing(Game(7, :calm))
+  _ = press(edit app, each("", "r"))
+  shown = entries_shown(edit app, 80)
+  expect ["b boat", "x place", "Enter accuse", "? help"].all(wanted => shown.has(wanted))
+}
+
+test "the question and the replay have whole entries too" {
+  var app = past_briefing(Game(7, :calm))
+  _ = press(edit app, "++ghhKkbx\r" + each("", "y"))
+  whole = entries_shown(edit app, 200)
+  for columns in 20..=80 {
+    shown = entries_shown(edit app, columns)
+    expect shown == whole.filter(listed => shown.has(listed))
+  }
+}
