@@ -29,7 +29,7 @@ const moves: [(Key, Char, Char, Point); 4] = [
   (:right, 'l', 'L', point(1.0, 0.0)),
 ]
 
-pub data App { game: Game, is_reading_briefing: Bool = true }
+pub data App { game: Game, is_reading_briefing: Bool = true, briefing_page: Size = 0 }
 
 // This runs again after every key or timer, so it changes the game only inside a handler.
 pub fn show(edit app: App, palette: ColorSupport) {
@@ -39,13 +39,13 @@ pub fn show(edit app: App, palette: ColorSupport) {
   }
 
   if app.is_reading_briefing {
-    briefing.show()
+    briefing.show(edit app.briefing_page)
     if is_typed(' ') or is_typed('?') or ui.is_pressed(:enter) or ui.is_pressed(:escape) {
       app.is_reading_briefing = false
     }
   } else {
     show_game(edit app.game, palette)
-    if is_typed('?') { app.is_reading_briefing = true }
+    if is_typed('?') { (app.is_reading_briefing, app.briefing_page) = (true, 0) }
   }
 
   if is_typed('q') { ui.quit() }
