@@ -1,5 +1,7 @@
 // The state of a game, and what the player can do to it. This module knows nothing about the
 // screen.
+part notes
+
 import ./boat { ShownTick, photo_tick, ticks_per_second, wake_ticks }
 import ./camera { Camera, Zoom, max_zoom }
 import ./deal { Level, deal }
@@ -8,6 +10,7 @@ import ./measure { Ring }
 import ./mystery { Mystery, is_answer_unseen }
 import ./shore { half_height, half_width }
 import ./verdict { Verdict, judge, place_tolerance }
+import ./water { Crest }
 
 pub type Phase = studying | confirming | closed(Verdict)
 
@@ -16,6 +19,8 @@ pub table Refusal | message: Str {
   no_boat         | "There's no boat under the cursor."
   not_water       | "No boat sped on dry land."
   too_far_out     | "Zoom in to mark the place, or use the ring."
+  nothing_to_pin  | "There's no crest here to pin."
+  no_pins         | "There are no pins."
   no_suspect      | "First name a boat: put the cursor on it and press b."
   no_mark         | "First mark where it sped: put the cursor there and press x."
 }
@@ -34,6 +39,10 @@ pub type Game {
   pub readonly ring: Ring? = none,
   pub readonly suspect: Size? = none,
   pub readonly mark: Point? = none,
+  // The crests that the player has pinned, from pin 1 on.
+  pub readonly pins: List<Crest> = [],
+  // Which of the gauge's crests the last pin is on, for as long as pinning again would change it.
+  pin_choice: Size? = none,
   pub readonly phase: Phase = :studying,
   // The moment that's on the screen. Only the replay leaves the one in the picture.
   pub readonly now: ShownTick = photo_tick,

@@ -14,6 +14,9 @@ fn entries_for(game: Game) -> List<Entry> {
       entry("←↑↓→", "move", 5),
       entry("+ -", "zoom", 3),
       entry("r", "ring", 2),
+      entry("p", "pin", 1),
+      entry("e", "last pin", 7),
+      entry("u", "unpin", 6),
       entry("b", "boat", 1),
       entry("x", "place", 1),
       entry("Enter", "accuse", 1),
@@ -25,6 +28,7 @@ fn entries_for(game: Game) -> List<Entry> {
       entry(". >", "newer", 1),
       entry("r", "ring off", 1),
       entry("+ -", "zoom", 4),
+      entry("p", "pin", 2),
       entry("b", "boat", 3),
       entry("x", "place", 1),
       entry("Enter", "accuse", 3),

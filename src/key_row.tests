@@ -17,11 +17,11 @@ test "while studying, every entry is whole at any width, and ? is one of them" {
   }
 }
 
-test "at 80 columns the keys for an answer are there, with the ring on or off" {
+test "at 80 columns the keys for a pin and an answer are there, with the ring on or off" {
   var app = past_briefing(Game(7, :calm))
   _ = press(edit app, each("", "r"))
   shown = entries_shown(edit app, 80)
-  expect ["b boat", "x place", "Enter accuse", "? help"].all(wanted => shown.has(wanted))
+  expect ["p pin", "b boat", "x place", "Enter accuse", "? help"].all(wanted => shown.has(wanted))
 }
 
 test "the question and the replay have whole entries too" {

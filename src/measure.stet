@@ -6,6 +6,20 @@ import ./geometry { Point, distance }
 import ./lake { Lake, deck_reach }
 import ./water { Crest, ripple_speed, visible_height }
 
+// No more than this many crests fit on the gauge's line, alone or after a boat.
+const max_readings = 3
+const readings_by_boat = 1
+
+// What the line under the picture says is in a cell. `has_more` is whether it left crests out.
+pub data Gauge { boat: Size?, listed: List<Crest>, has_more: Bool }
+
+pub fn gauge_at(lake: Lake, spot: Spot, now: ShownTick) -> Gauge {
+  boat = if lake.is_deck(spot) { none } else { boat_at(lake, spot, now) }
+  crests = crests_at(lake, spot, now)
+  room = if boat is none { max_readings } else { readings_by_boat }
+  Gauge { boat, listed: copy crests.first_items(room), has_more: crests.size > room }
+}
+
 // The crests in a cell, tallest first. On the home, it's just those under its deck, so that a near
 // miss isn't taken for the wave that hit.
 pub fn crests_at(lake: Lake, spot: Spot, now: ShownTick) -> List<Crest> {

@@ -77,6 +77,9 @@ pub fn Cell.paleness(self) -> Int {
 // The line under the picture, which says what's at the cursor.
 pub fn gauge_of(frame: Frame) -> Text { frame.text().lines()[21].trim() }
 
+// The line under the gauge.
+pub fn message_of(frame: Frame) -> Text { frame.text().lines()[22].trim() }
+
 // The unit vector of one of the eight arrows.
 pub fn direction_of(arrow: Str) -> Point {
   eighths =

@@ -3,16 +3,12 @@ import ./boat { photo_tick, speed_limit, tick_seconds }
 import ./camera { Camera, whole }
 import ./game { Game }
 import ./geometry { distance }
-import ./measure { Ring }
+import ./measure { Gauge, Ring }
 import ./mystery { spill_height }
 import ./names { name_of }
 import ./picture { arrow }
 import ./verdict { Verdict }
 import ./water { Crest }
-
-// No more than this many crests fit on the line, alone or after a boat.
-const max_readings = 3
-const readings_by_boat = 1
 
 fn rounded(number: F64) -> Int { whole(number + 0.5) }
 
@@ -47,31 +43,36 @@ pub fn reading(game: Game, camera: Camera) -> Text {
     "{rounded(distance(game.cursor, lake.home))} m from home"
   }
 
-  crests = measure.crests_at(lake, spot, game.now)
-  if measure.boat_at(lake, spot, game.now) is some(boat) and not lake.is_deck(spot) {
+  gauge = measure.gauge_at(lake, spot, game.now)
+  if gauge.boat is some(boat) {
     fix = lake.boats[boat].track[game.now]
     line = "{place}: {name_of(boat)}, doing {in_km_per_hour(fix.speed)} {arrow(fix.heading)}"
-    return if crests.is_empty() { line } else { "{line}; {listed(crests, readings_by_boat)}" }
+    return if gauge.listed.is_empty() { line } else { "{line}; {listed(gauge)}" }
   }
 
   if lake.is_land(spot) { return "{place}: dry land" }
-  if crests.is_empty() { return "{place}: calm water" }
-  "{place}: {listed(crests, max_readings)}"
+  if gauge.listed.is_empty() { return "{place}: calm water" }
+  "{place}: {listed(gauge)}"
 }
 
-fn listed(crests: [Crest], limit: Size) -> Text {
-  readings = crests.first_items(limit)
-    .map(crest => { "{crest.height.to_fixed(1)} cm {arrow(crest.direction)}" })
-  more = if crests.size > limit { " and more" } else { "" }
-  "{if crests.size == 1 { "a crest" } else { "crests" }} of {readings.join(", ")}{more}"
+fn crest_reading(crest: Crest) -> Text { "{crest.height.to_fixed(1)} cm {arrow(crest.direction)}" }
+
+fn listed(gauge: Gauge) -> Text {
+  readings = gauge.listed.map(crest_reading).join(", ")
+  if gauge.has_more { return "crests of {readings} and more" }
+  "{if gauge.listed.size == 1 { "a crest" } else { "crests" }} of {readings}"
 }
 
 pub fn ring_reading(ring: Ring) -> Text {
   "If the crest is {ring.age} s old, it came {rounded(ring.radius())} m, from a boat doing {in_km_per_hour(ring.speed())}"
 }
 
-// The player's answer so far, or what they have to find.
+// The player's answer so far, or their last pin, or what they have to find.
 pub fn progress(game: Game) -> Text {
+  if game.suspect is none and game.pins.last() is some(pin) {
+    return "Pin {game.pins.size}: {crest_reading(pin)}"
+  }
+
   match (game.suspect, game.mark) {
     (none, none) =>
       "It takes a {spill_height} cm wave to spill soup. Whose was it, and where did they speed?"

@@ -38,6 +38,12 @@ pub fn show(edit app: App, palette: ColorSupport) {
     is_answer_unseen()
   }
 
+  // Any other key counts, even one that does nothing.
+  ui.intercept_keys(event => {
+    if event is not :key(:char('p'), :plain) { app.game.settle_pin() }
+    false
+  })
+
   if app.is_reading_briefing {
     briefing.show(edit app.briefing_page)
     if is_typed(' ') or is_typed('?') or ui.is_pressed(:enter) or ui.is_pressed(:escape) {
@@ -94,6 +100,7 @@ fn study(edit game: Game, camera: Camera) {
 
   look_around(edit game, camera)
   use_ring(edit game, camera)
+  take_notes(edit game, camera)
   if is_typed('b') { game.name_suspect(camera) }
   if is_typed('x') { game.mark_place(camera) }
   if ui.is_pressed(:enter) { game.accuse() }
@@ -140,6 +147,12 @@ fn use_ring(edit game: Game, camera: Camera) {
   for (key, seconds) in winds {
     if is_typed(key) { game.wind_back(seconds) }
   }
+}
+
+fn take_notes(edit game: Game, camera: Camera) {
+  if is_typed('p') { game.pin(camera) }
+  if is_typed('e') { game.go_to_last_pin() }
+  if is_typed('u') { game.remove_last_pin() }
 }
 
 fn draw_lake(edit frame: Frame, game: Game, camera: Camera, palette: ColorSupport) {

@@ -1,0 +1,43 @@
+// The player's notes on the picture.
+part of game
+
+// Pins the first crest that the gauge lists, or changes the pin that was just placed to the next.
+pub fn Game.pin(edit self, camera: Camera) {
+  if @phase is not :studying { return }
+
+  @is_bare = false
+  listed = measure.gauge_at(@mystery.lake, camera.spot_of(@cursor), photo_tick).listed
+  @refusal = if listed.is_empty() { :nothing_to_pin } else { none }
+  if listed.is_empty() { return }
+
+  var choice = 0
+  if @pin_choice is some(earlier) {
+    _ = @pins.pop()
+    choice = (earlier + 1) % listed.size
+  }
+
+  @pins.push(listed[choice])
+  @pin_choice = choice
+}
+
+// Leaves the last pin as it is, so that the next one is a new pin.
+pub fn Game.settle_pin(edit self) { @pin_choice = none }
+
+pub fn Game.go_to_last_pin(edit self) {
+  if @phase is not :studying { return }
+
+  @is_bare = false
+  if @pins.last() is some(last) { @look_at(last.at) } else { @refusal = :no_pins }
+}
+
+pub fn Game.remove_last_pin(edit self) {
+  if @phase is not :studying { return }
+
+  @is_bare = false
+  @pin_choice = none
+  if @pins.pop() is none {
+    @refusal = :no_pins
+  } else {
+    @look_at(@pins.last()?.at else @mystery.lake.home)
+  }
+}
