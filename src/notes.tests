@@ -1,9 +1,11 @@
 // Notes, as they're made and read through the keys and the screen.
+import colors { ColorSupport }
 import extra/tui { Frame }
 import ./camera { Camera, max_zoom }
 import ./deal { Level }
 import ./game { Game }
-import ./screen { gauge_of, message_of, past_briefing, press, readings_in }
+import ./geometry { Point, distance }
+import ./screen { Cell, gauge_of, message_of, on_terminal, past_briefing, picture_of, press }
 import ./view { App }
 
 // Marigold is the culprit.
@@ -96,4 +98,111 @@ test "notes can't be changed during the question, and outlast it" {
   expect press(edit app, "pue").runs() == asked.runs()
   _ = press(edit app, "n")
   expect app.game.pins == pins
+}
+
+fn picture_on(edit app: App, size: (Int, Int), palette: ColorSupport) -> List<List<Cell>> {
+  picture_of(on_terminal(press(edit app, "", size, palette), palette))
+}
+
+// The same view of the same game, with no pins.
+fn unpinned(take app: App) -> App {
+  (cursor, is_bare) = (app.game.cursor, app.game.is_bare)
+  while not app.game.pins.is_empty() { app.game.remove_last_pin() }
+  app.game.look_at(cursor)
+  if is_bare { app.game.toggle_bare() }
+  app
+}
+
+// How far a point is from a straight line between two others.
+fn distance_to_line(at: Point, from: Point, to: Point) -> F64 {
+  way = to - from
+  distance(at, from + way * ((at - from).dot(way) / way.length_squared()).clamp(0.0, 1.0))
+}
+
+// Four pins, of which the last is under the deck, with an X and a suspect.
+const noted = "gLKpgLLllKKpgLpgpppgLxghhKkbgK"
+
+test "pins and their line show in any colors, on their spots, and change nothing that's drawn" {
+  set_time_limit(120s)
+  var app = case_7()
+  _ = press(edit app, noted + "--" + "+".repeat(each(0..=max_zoom)))
+  (size, palette) = each(
+    ((80, 24), ColorSupport.true_color),
+    ((80, 24), :ansi256),
+    ((60, 24), :ansi16),
+    ((131, 43), :no_color),
+  )
+  var plain = unpinned(app)
+  (with_pins, without) =
+    (picture_on(edit app, size, palette), picture_on(edit plain, size, palette))
+  camera = Camera(app.game.cursor, app.game.zoom, size.0, size.1 - 4)
+  home = app.game.mystery.lake.home
+  stops = [home] + app.game.pins.map(pin => pin.at)
+  pin_cells = stops[1..].map(at => camera.cell_of(at))
+  legs = List.filled_by(app.game.pins.size, at => (stops[at], stops[at + 1]))
+
+  var marked = List<(Int, Int)>(), pin_looks = List<Look>(), line_looks = List<Look>()
+  for row, cells in with_pins {
+    for column, cell in cells {
+      before = without[row][column]
+      expect cell.glyph == before.glyph
+      if cell.glyph != ' ' {
+        expect cell.style.color == before.style.color and cell.style.bold == before.style.bold
+      }
+
+      is_pin = pin_cells.has((column, row))
+      if look_of(cell) == look_of(before) {
+        expect not is_pin
+        continue
+      }
+
+      expect palette is :no_color or cell.glyph == ' ' or cell.style.background != cell.style.color
+      middle = camera.middle_of(column, row)
+      expect legs.any(((from, to)) => distance_to_line(middle, from, to) <= camera.reach())
+      marked.push((column, row))
+      if is_pin { pin_looks.push(look_of(cell)) } else { line_looks.push(look_of(cell)) }
+    }
+  }
+
+  expect not pin_looks.any(look => line_looks.has(look))
+
+  // The line has no gaps.
+  marked.push(camera.cell_of(home))
+  for (from, to) in legs {
+    for step in 0..=50 {
+      (column, row) = camera.cell_of(from.mix(to, F64(step) / 50.0))
+      if not (1 <= column < camera.columns - 1 and 1 <= row < camera.rows - 1) { continue }
+
+      expect marked.any(((x, y)) => (x - column).abs() <= 1 and (y - row).abs() <= 1)
+    }
+  }
+}
+
+// What a note can change of a cell.
+data Look { background: tui.Color, is_underlined: Bool, is_reversed: Bool }
+
+fn look_of(cell: Cell) -> Look {
+  Look {
+    background: cell.style.background,
+    is_underlined: cell.style.underline,
+    is_reversed: cell.style.reverse,
+  }
+}
+
+test "bare water looks the same with pins as without" {
+  var app = case_7()
+  _ = press(edit app, "gLKpgLLllKKpt--" + "+".repeat(each(0..=max_zoom)))
+  var plain = unpinned(app)
+  expect picture_of(press(edit app, "")) == picture_of(press(edit plain, ""))
+}
+
+test "the line leaves the deck its color" {
+  var app = case_7()
+  _ = press(edit app, "gLKpg+++")
+  var plain = unpinned(app)
+  decks = [press(edit app, ""), press(edit plain, "")].map(frame => {
+    picture_of(frame).map(cells => cells.map(cell => cell.is_deck()))
+  })
+
+  expect decks[0] == decks[1]
 }

@@ -1,6 +1,6 @@
 // What's drawn over the picture: the cursor, the player's instruments and marks, the boats' names,
 // and once the case is closed, the truth.
-import ./boat { ShownTick, hull_length, wake_ticks }
+import ./boat { ShownTick, hull_length, photo_tick, wake_ticks }
 import ./game { Game }
 import ./geometry { Point, distance }
 import ./mystery { Mystery }
@@ -24,6 +24,7 @@ pub fn draw(edit picture: Picture, game: Game) {
     if game.phase is :closed(_) { draw_truth(edit picture, game.mystery.value, game.now) }
     if game.ring is some(ring) { draw_ring(edit picture, ring.center(), ring.crest.at) }
     draw_accusation(edit picture, game)
+    if game.now == photo_tick { draw_pins(edit picture, game) }
   }
 
   if not game.is_playing { picture.draw_cursor(game.cursor, cursor_color) }
@@ -53,6 +54,16 @@ fn draw_truth(edit picture: Picture, mystery: Mystery, now: ShownTick) {
       picture.draw_line(from, to, hull_color, Stroke { spacing: 3 })
     }
   }
+}
+
+fn draw_pins(edit picture: Picture, game: Game) {
+  var from = game.mystery.lake.home
+  for pin in game.pins {
+    picture.highlight_line(from, pin.at)
+    from = pin.at
+  }
+
+  for pin in game.pins { picture.highlight(pin.at, :pin) }
 }
 
 fn draw_accusation(edit picture: Picture, game: Game) {

@@ -24,6 +24,12 @@ const double_height = 15.0
 // The bit of a braille pattern for each row and column of its dots.
 const dot_bits: [[u8; 2]; 4] = [[0x01, 0x08], [0x02, 0x10], [0x04, 0x20], [0x40, 0x80]]
 
+// What a note puts behind a cell. Among 16 colors, each has one that no dot or symbol is drawn in.
+pub table Highlight | color: Rgb      | basic_color: tui.Color {
+  line              | rgb(84, 24, 96) | :magenta
+  pin               | rgb(150, 96, 0) | :yellow
+}
+
 // A cell shows its dots if it has any, and otherwise its glyph. `height` is its tallest crest's,
 // and `boat` is the one that it shows, or shows part of.
 data Cell {
@@ -35,6 +41,7 @@ data Cell {
   is_water: Bool,
   is_symbol: Bool = false,
   boat: Size? = none,
+  highlight: Highlight? = none,
   is_reversed: Bool = false,
 }
 
@@ -263,6 +270,20 @@ pub fn Picture.draw_circle(edit self, center: Point, radius: F64, color: Rgb) {
   for at in 1..corners.size { @draw_line(corners[at - 1], corners[at], color) }
 }
 
+pub fn Picture.highlight(edit self, at: Point, highlight: Highlight) {
+  if @index_of(at) is some(index) { @cells[index].highlight = highlight }
+}
+
+// A highlighter's line is a whole cell wide, and passes under the home.
+pub fn Picture.highlight_line(edit self, from: Point, to: Point) {
+  cell = point(F64(dots_across), F64(dots_down))
+  each_dot(@camera.dot_of(from) / cell, @camera.dot_of(to) / cell, Stroke {}, (column, row) => {
+    if @index(column, row) is some(index) and @cells[index].glyph != home_glyph {
+      @cells[index].highlight = :line
+    }
+  })
+}
+
 // Puts brackets on each side of a point, which leaves the point itself in view.
 pub fn Picture.bracket(edit self, at: Point, open: Char, close: Char, color: Rgb) {
   (column, row) = @camera.cell_of(at)
@@ -290,16 +311,32 @@ pub fn Picture.paint(self, edit frame: Frame, palette: ColorSupport) {
   for index, cell in @cells {
     braille = Char.of(0x2800 + u32(cell.dots)) else panic("every braille pattern is a character")
     glyph = if cell.dots == 0 { cell.glyph } else { braille }
-    style = Style {
-      color: cell.color.color(),
-      background: cell.backdrop(palette),
-      bold: cell.is_symbol,
-      reverse: cell.is_reversed,
-    }
-
-    frame.put(index % @camera.columns, index / @camera.columns, "{glyph}", style)
+    frame.put(index % @camera.columns, index / @camera.columns, "{glyph}", cell.style(palette))
   }
 }
+
+fn Cell.style(self, palette: ColorSupport) -> Style {
+  style = Style {
+    color: @color.color(),
+    background: @backdrop(palette),
+    bold: @is_symbol,
+    reverse: @is_reversed,
+  }
+
+  highlight = @highlight else return style
+  has_colors = palette is not :no_color | :plain
+  if highlight is :line and (@is_deck() or not has_colors) {
+    return Style { ..style, underline: true }
+  }
+
+  if not has_colors { return Style { ..style, reverse: true } }
+  Style {
+    ..style,
+    background: if palette is :ansi16 { highlight.basic_color } else { highlight.color.color() },
+  }
+}
+
+fn Cell.is_deck(self) -> Bool { @background == deck_color }
 
 // With fewer colors the water is flat. Its nearest shades would be gray among 256, and among 16
 // they'd be the same as a crest's.

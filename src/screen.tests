@@ -1,4 +1,5 @@
 // Reads a drawn screen back, for the tests that should go only by what a player sees.
+import colors { ColorSupport }
 import math { tau }
 import extra/term_ui as ui
 import extra/tui { Frame, Style }
@@ -8,11 +9,11 @@ import ./geometry { Point, direction }
 import ./view { App }
 
 // Types these keys on a screen of this size, and returns what it then shows.
-pub fn press(edit app: App, keys: Str, size: (Int, Int) = (80, 24)) -> Frame {
+pub fn press(edit app: App, keys: Str, size: (Int, Int) = (80, 24), palette: ColorSupport = :true_color) -> Frame {
   var session = ui.Session.new(size)
   session.send_keys(keys)
   session.render((edit provider) => with ui.View = edit provider {
-    view.show(edit app, :true_color)
+    view.show(edit app, palette)
   })
 }
 
@@ -26,6 +27,13 @@ pub fn Seat.new(number: u32, level: Level) -> Seat {
 }
 
 pub fn Seat.press(edit self, keys: Str) -> Frame { press(edit @app, keys) }
+
+// What a terminal with these colors makes of a frame.
+pub fn on_terminal(frame: Frame, palette: ColorSupport) -> Frame {
+  var terminal = tui.Pane.new(frame.columns, frame.rows, 0)
+  for row, runs in frame.runs() { _ = terminal.push("\x1b[{row + 1}H{tui.format_runs(runs, palette)}") }
+  terminal.frame(0)
+}
 
 pub data Cell { glyph: Char, style: Style }
 
@@ -42,7 +50,7 @@ pub fn cells_of(frame: Frame) -> List<List<Cell>> {
 pub fn Cell.has_dots(self) -> Bool { @glyph is '⠁'..='⣿' }
 
 // The rows between the title and the lines of text.
-pub fn picture_of(frame: Frame) -> List<List<Cell>> { copy cells_of(frame)[1..21] }
+pub fn picture_of(frame: Frame) -> List<List<Cell>> { copy cells_of(frame)[1..frame.rows - 3] }
 
 // The cell that holds a dot, if that dot is lit.
 pub fn lit_cell(picture: [List<Cell>], x: Int, y: Int) -> Cell? {
