@@ -43,6 +43,7 @@ pub type Game {
   pub readonly pins: List<Crest> = [],
   // Which of the gauge's crests the last pin is on, for as long as pinning again would change it.
   pin_choice: Size? = none,
+  pub readonly ruled_out: List<Size> = [],
   pub readonly phase: Phase = :studying,
   // The moment that's on the screen. Only the replay leaves the one in the picture.
   pub readonly now: ShownTick = photo_tick,
@@ -142,6 +143,7 @@ pub fn Game.name_suspect(edit self, camera: Camera) {
   boat = measure.boat_at(@mystery.lake, camera.spot_of(@cursor), @now)
   @refusal = if boat is none { :no_boat } else { none }
   @suspect = boat else @suspect
+  @ruled_out.retain(other => boat != other)
 }
 
 // The player can't see where in its cell the cursor is, so it's only taken from a cell whose points

@@ -17,6 +17,7 @@ fn entries_for(game: Game) -> List<Entry> {
       entry("p", "pin", 1),
       entry("e", "last pin", 7),
       entry("u", "unpin", 6),
+      entry("o", "rule out", 8),
       entry("b", "boat", 1),
       entry("x", "place", 1),
       entry("Enter", "accuse", 1),

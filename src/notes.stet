@@ -41,3 +41,19 @@ pub fn Game.remove_last_pin(edit self) {
     @look_at(@pins.last()?.at else @mystery.lake.home)
   }
 }
+
+// Rules out the boat that would be named here, or rules it back in.
+pub fn Game.toggle_ruled_out(edit self, camera: Camera) {
+  if @phase is not :studying { return }
+
+  @is_bare = false
+  found = measure.boat_at(@mystery.lake, camera.spot_of(@cursor), @now)
+  @refusal = if found is none { :no_boat } else { none }
+  boat = found else return
+  if @ruled_out.has(boat) {
+    @ruled_out.retain(other => other != boat)
+  } else {
+    @ruled_out.push(boat)
+    if @suspect == boat { @suspect = none }
+  }
+}

@@ -1,6 +1,7 @@
 // Notes, as they're made and read through the keys and the screen.
 import colors { ColorSupport }
 import extra/tui { Frame }
+import ./boat { photo_tick }
 import ./camera { Camera, max_zoom }
 import ./deal { Level }
 import ./game { Game }
@@ -87,17 +88,17 @@ test "p gives just the gauge's readings, and goes where the ring does" (number: 
 
 test "the keys for notes end the bare view, even when they're refused" {
   var app = case_7()
-  _ = press(edit app, each("p", "HH") + "t" + each("p", "e", "u"))
+  _ = press(edit app, each("p", "HH") + "t" + each("p", "e", "u", "o"))
   expect not app.game.is_bare
 }
 
 test "notes can't be changed during the question, and outlast it" {
   var app = case_7()
-  asked = press(edit app, "gLKpghhKkbx\r")
-  pins = copy app.game.pins
-  expect press(edit app, "pue").runs() == asked.runs()
+  asked = press(edit app, "gLKpgLLLLLKKKkkkoghhKkbx\r")
+  (pins, ruled_out) = (copy app.game.pins, copy app.game.ruled_out)
+  expect press(edit app, "pueo").runs() == asked.runs()
   _ = press(edit app, "n")
-  expect app.game.pins == pins
+  expect app.game.pins == pins and app.game.ruled_out == ruled_out and ruled_out.size == 1
 }
 
 fn picture_on(edit app: App, size: (Int, Int), palette: ColorSupport) -> List<List<Cell>> {
@@ -205,4 +206,51 @@ test "the line leaves the deck its color" {
   })
 
   expect decks[0] == decks[1]
+}
+
+test "o rules a boat out, even the suspect, and b or another o rules it back in" {
+  var app = case_7()
+  expect message_after(edit app, "ghhKkb").starts_with("You suspect Kingfisher.")
+  expect gauge_of(press(edit app, "o"))
+    == "53 m from home: Kingfisher, ruled out; crests of 6.1 cm ↖ and more"
+  expect message_after(edit app, "\r").starts_with("First name a boat: ")
+
+  key = each("b", "o")
+  frame = press(edit app, key)
+  expect gauge_of(frame).contains("Kingfisher, doing 11 km/h ↑")
+  expect message_of(frame).starts_with("You suspect Kingfisher.") == (key == "b")
+  expect message_after(edit app, "gHHo") == "There's no boat under the cursor."
+}
+
+test "ruling out one boat, or naming it, leaves the others as they were" {
+  var app = case_7()
+  expect message_after(edit app, "ghhKkbgLLLLLKKKkkko").starts_with("You suspect Kingfisher.")
+  expect gauge_of(press(edit app, "ghhKkbgHHbgLLLLLKKKkkk")).contains("Marigold, ruled out")
+}
+
+test "a boat that's ruled out is dull in any colors, and nothing else changes" {
+  var app = case_7()
+  _ = press(edit app, "ghhKk")
+  var plain = copy app
+  zoom = "--" + "+".repeat(each(0..=max_zoom))
+  (_, _) = (press(edit app, "o" + zoom), press(edit plain, zoom))
+  boat = app.game.mystery.lake.boats[app.game.ruled_out[0]].track[photo_tick].at
+  app.game.look_at(boat)
+  plain.game.look_at(boat)
+  camera = Camera(boat, app.game.zoom, 80, 20)
+  colored = picture_of(press(edit plain, ""))
+
+  palette = each(ColorSupport.true_color, :ansi256, :ansi16, :no_color)
+  (dulled, usual) =
+    (picture_on(edit app, (80, 24), palette), picture_on(edit plain, (80, 24), palette))
+  for row, cells in dulled {
+    for column, cell in cells {
+      is_boat = colored[row][column].is_hull()
+        and distance(camera.middle_of(column, row), boat) <= 5.0 + camera.reach()
+      expect cell.glyph == usual[row][column].glyph and (cell != usual[row][column]) == is_boat
+    }
+  }
+
+  expect dulled != usual
+  expect picture_of(press(edit app, "t")) == picture_of(press(edit plain, "t"))
 }

@@ -21,6 +21,7 @@ const name_color = rgb(190, 135, 80)
 
 pub fn draw(edit picture: Picture, game: Game) {
   if not game.is_bare {
+    picture.dull(game.ruled_out)
     if game.phase is :closed(_) { draw_truth(edit picture, game.mystery.value, game.now) }
     if game.ring is some(ring) { draw_ring(edit picture, ring.center(), ring.crest.at) }
     draw_accusation(edit picture, game)

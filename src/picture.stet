@@ -14,6 +14,7 @@ const plain_crest = rgb(110, 190, 225)
 const tall_crest = rgb(255, 255, 255)
 const foam = rgb(90, 150, 185)
 pub const hull_color = rgb(255, 170, 80)
+const dull_hull_color = rgb(128, 128, 128)
 const deck_color = rgb(170, 50, 50)
 
 const home_glyph = '⌂'
@@ -42,6 +43,7 @@ data Cell {
   is_symbol: Bool = false,
   boat: Size? = none,
   highlight: Highlight? = none,
+  is_dull: Bool = false,
   is_reversed: Bool = false,
 }
 
@@ -207,7 +209,7 @@ fn Picture.put_dot(edit self, x: Int, y: Int, color: Rgb) {
 
 fn Picture.put_cell(edit self, column: Int, row: Int, glyph: Char, color: Rgb) {
   index = @index(column, row) else return
-  @cells[index] = Cell { ..@cells[index], glyph, dots: 0, color, is_symbol: true, boat: none }
+  @cells[index] = Cell { ..@cells[index], glyph, dots: 0, color, is_symbol: true, boat: none, is_dull: false }
 }
 
 pub fn Picture.put_glyph(edit self, at: Point, glyph: Char, color: Rgb) {
@@ -270,6 +272,16 @@ pub fn Picture.draw_circle(edit self, center: Point, radius: F64, color: Rgb) {
   for at in 1..corners.size { @draw_line(corners[at - 1], corners[at], color) }
 }
 
+// Changes the color of boats that are already drawn.
+pub fn Picture.dull(edit self, boats: [Size]) {
+  for edit cell in @cells {
+    if cell.boat is some(boat) and boats.has(boat) {
+      cell.color = dull_hull_color
+      cell.is_dull = true
+    }
+  }
+}
+
 pub fn Picture.highlight(edit self, at: Point, highlight: Highlight) {
   if @index_of(at) is some(index) { @cells[index].highlight = highlight }
 }
@@ -316,15 +328,16 @@ pub fn Picture.paint(self, edit frame: Frame, palette: ColorSupport) {
 }
 
 fn Cell.style(self, palette: ColorSupport) -> Style {
+  has_colors = palette is not :no_color | :plain
   style = Style {
     color: @color.color(),
     background: @backdrop(palette),
-    bold: @is_symbol,
+    bold: @is_symbol and not @is_dull,
+    dim: @is_dull and not has_colors,
     reverse: @is_reversed,
   }
 
   highlight = @highlight else return style
-  has_colors = palette is not :no_color | :plain
   if highlight is :line and (@is_deck() or not has_colors) {
     return Style { ..style, underline: true }
   }

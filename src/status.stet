@@ -46,7 +46,8 @@ pub fn reading(game: Game, camera: Camera) -> Text {
   gauge = measure.gauge_at(lake, spot, game.now)
   if gauge.boat is some(boat) {
     fix = lake.boats[boat].track[game.now]
-    line = "{place}: {name_of(boat)}, doing {in_km_per_hour(fix.speed)} {arrow(fix.heading)}"
+    doing = "doing {in_km_per_hour(fix.speed)} {arrow(fix.heading)}"
+    line = "{place}: {name_of(boat)}, {if game.ruled_out.has(boat) { "ruled out" } else { doing }}"
     return if gauge.listed.is_empty() { line } else { "{line}; {listed(gauge)}" }
   }
 

@@ -153,6 +153,7 @@ fn take_notes(edit game: Game, camera: Camera) {
   if is_typed('p') { game.pin(camera) }
   if is_typed('e') { game.go_to_last_pin() }
   if is_typed('u') { game.remove_last_pin() }
+  if is_typed('o') { game.toggle_ruled_out(camera) }
 }
 
 fn draw_lake(edit frame: Frame, game: Game, camera: Camera, palette: ColorSupport) {

@@ -254,7 +254,7 @@ test "a mark that's made on bare water is shown" {
   expect not player.press("t").text().contains("[X]")
 }
 
-const every_key = "hjklHJKL+-gtr,.<>peubx\ryn ?"
+const every_key = "hjklHJKL+-gtr,.<>peuobx\ryn ?"
 
 type Side = Int where 0 <= it <= 100
 type Step = key(u8) | resize(Side, Side) | wait | point_out_truth | accuse
