@@ -6,11 +6,10 @@ import ./boat { ShownTick, photo_tick, ticks_per_second, wake_ticks }
 import ./camera { Camera, Zoom, max_zoom }
 import ./deal { Level, deal }
 import ./geometry { Point, point }
-import ./measure { Ring }
+import ./measure { Ring, Sighting }
 import ./mystery { Mystery, is_answer_unseen }
 import ./shore { half_height, half_width }
-import ./verdict { Verdict, judge, place_tolerance }
-import ./water { Crest }
+import ./verdict { Verdict, first_stray, judge, place_tolerance }
 
 pub type Phase = studying | confirming | closed(Verdict)
 
@@ -40,7 +39,7 @@ pub type Game {
   pub readonly suspect: Size? = none,
   pub readonly mark: Point? = none,
   // The crests that the player has pinned, from pin 1 on.
-  pub readonly pins: List<Crest> = [],
+  pub readonly pins: List<Sighting> = [],
   // Which of the gauge's crests the last pin is on, for as long as pinning again would change it.
   pin_choice: Size? = none,
   pub readonly ruled_out: List<Size> = [],
@@ -51,6 +50,8 @@ pub type Game {
   // Whether the water is shown with nothing drawn over it but the cursor. Any key that changes
   // what would be drawn turns this off.
   pub readonly is_bare: Bool = false,
+  // Whether the verdict on the pins is shown in place of the one on the case.
+  pub readonly is_reviewing_pins: Bool = false,
   // Why the last key did nothing. It's shown until the cursor moves or another key works.
   pub readonly refusal: Refusal? = none,
 }
@@ -97,6 +98,7 @@ pub fn Game.of(take mystery: Mystery, number: u32, level: Level) -> Game {
 // The cursor stops at the edge of the picture.
 pub fn Game.look_at(edit self, at: Point) {
   @cursor = point(at.x.clamp(-half_width, half_width), at.y.clamp(-half_height, half_height))
+  @is_reviewing_pins = false
   @refusal = none
 }
 
@@ -237,6 +239,7 @@ pub fn Game.play_or_pause(edit self) {
 
   if @now == photo_tick { @now = @opening() }
   @is_playing = not @is_playing
+  @refusal = none
 }
 
 // Moves a replay that's playing on by one frame. It stops by itself on the picture.
@@ -255,6 +258,7 @@ pub fn Game.rewind(edit self, seconds: i8) {
 
   @now = (@now - Int(seconds) * ticks_per_second).clamp(wake_ticks, photo_tick)
   @is_playing = false
+  @refusal = none
 }
 
 // The verdicts of this sitting, oldest first.

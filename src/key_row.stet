@@ -37,13 +37,17 @@ fn entries_for(game: Game) -> List<Entry> {
       entry("q", "quit", 5),
     ]
     :confirming => [entry("y", "accuse", 0), entry("n", "keep looking", 0)]
-    :closed(_) => [
-      entry("Space", if game.is_playing { "pause" } else { "play" }, 1),
-      entry(", .", "step", 3),
-      entry("t", "bare water", 4),
-      entry("n", "next case", 0),
-      entry("q", "quit", 2),
-    ]
+    :closed(_) => {
+      var entries: List<Entry> = [
+        entry("Space", if game.is_playing { "pause" } else { "play" }, 1),
+        entry(", .", "step", 3),
+        entry("t", "bare water", 4),
+        entry("n", "next case", 0),
+        entry("q", "quit", 2),
+      ]
+      if not game.pins.is_empty() { entries.insert(2, entry("e", "check pins", 0)) }
+      entries
+    }
   }
 }
 

@@ -1,49 +1,63 @@
-// The player's instruments. They only tell what could be read off the picture, and never whose a
-// crest is or how old.
+// The player's instruments. They only tell what could be read off the picture, and never how old a
+// crest is. Whose it is stays sealed in a Sighting, for after the verdict.
 import ./boat { ShownTick, hull_length, passes }
 import ./camera { Spot }
 import ./geometry { Point, distance }
 import ./lake { Lake, deck_reach }
 import ./water { Crest, ripple_speed, visible_height }
 
+// A crest that was found on the lake. `maker` is its boat's position among the lake's boats.
+pub type Sighting { pub readonly crest: Crest, maker: Size }
+
+// This is the only way to learn whose a crest is, so that a claim can say when that's looked at.
+pub fn Sighting.maker(self) -> Size { @maker }
+
 // No more than this many crests fit on the gauge's line, alone or after a boat.
 const max_readings = 3
 const readings_by_boat = 1
 
 // What the line under the picture says is in a cell. `has_more` is whether it left crests out.
-pub data Gauge { boat: Size?, listed: List<Crest>, has_more: Bool }
+pub data Gauge { boat: Size?, listed: List<Sighting>, has_more: Bool }
 
 pub fn gauge_at(lake: Lake, spot: Spot, now: ShownTick) -> Gauge {
   boat = if lake.is_deck(spot) { none } else { boat_at(lake, spot, now) }
-  crests = crests_at(lake, spot, now)
+  crests = sightings_at(lake, spot, now)
   room = if boat is none { max_readings } else { readings_by_boat }
   Gauge { boat, listed: copy crests.first_items(room), has_more: crests.size > room }
 }
 
 // The crests in a cell, tallest first. On the home, it's just those under its deck, so that a near
 // miss isn't taken for the wave that hit.
-pub fn crests_at(lake: Lake, spot: Spot, now: ShownTick) -> List<Crest> {
-  if lake.is_deck(spot) { return crests_near(lake, lake.home, deck_reach, now) }
+fn sightings_at(lake: Lake, spot: Spot, now: ShownTick) -> List<Sighting> {
+  if lake.is_deck(spot) { return sightings_near(lake, lake.home, deck_reach, now) }
   if lake.is_land(spot) { return [] }
 
-  crests_near(lake, spot.middle(), spot.camera.reach(), now)
+  sightings_near(lake, spot.middle(), spot.camera.reach(), now)
+}
+
+pub fn crests_at(lake: Lake, spot: Spot, now: ShownTick) -> List<Crest> {
+  sightings_at(lake, spot, now).map(sighting => sighting.crest)
 }
 
 // The crests that pass within `radius` of `middle`, tallest first.
-pub fn crests_near(lake: Lake, middle: Point, radius: F64, now: ShownTick) -> List<Crest> {
-  var crests = List<Crest>()
-  for boat in lake.boats {
+pub fn sightings_near(lake: Lake, middle: Point, radius: F64, now: ShownTick) -> List<Sighting> {
+  var sightings = List<Sighting>()
+  for maker, boat in lake.boats {
     waves = boat.waves_near(middle, radius, now).filter(wave => {
       wave.crest.height >= visible_height and lake.shore.is_water(wave.crest.at)
     })
 
     for pass in passes(waves) {
       nearest = pass.min_by(crest => distance(crest.at, middle)) else panic("a pass isn't empty")
-      crests.push(nearest)
+      sightings.push(Sighting { crest: nearest, maker })
     }
   }
 
-  crests.sorted_by(crest => -crest.height)
+  sightings.sorted_by(sighting => -sighting.crest.height)
+}
+
+pub fn crests_near(lake: Lake, middle: Point, radius: F64, now: ShownTick) -> List<Crest> {
+  sightings_near(lake, middle, radius, now).map(sighting => sighting.crest)
 }
 
 // The boat that a cell shows, which of two is the one that's drawn last. The cursor needn't be

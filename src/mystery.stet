@@ -3,6 +3,7 @@
 import ./boat { Boat, ShownTick, Wave, passes, photo_tick, speed_limit }
 import ./geometry { Point, distance }
 import ./lake { Lake, deck_reach }
+import ./measure { Sighting }
 import ./trail { Trail }
 import ./water
 
@@ -97,13 +98,15 @@ pub fn Mystery.culprit(self) -> Size { @culprit }
 
 pub fn Mystery.wave(self) -> Wave { @wave }
 
-// Nothing has asked for the answer, worked it out again, or asked whether a boat has sped.
+// Nothing has asked for the answer, worked it out again, or asked whether a boat has sped or whose
+// a crest is.
 pub spec fn is_answer_unseen() -> Bool {
   Mystery.culprit never called
     and Mystery.wave never called
     and wave_at never called
     and Boat.has_sped never called
     and Boat.is_speeding never called
+    and Sighting.maker never called
 }
 
 fn sole_culprit(spilled: [Bool]) -> Size {

@@ -27,7 +27,7 @@ pub fn Game.go_to_last_pin(edit self) {
   if @phase is not :studying { return }
 
   @is_bare = false
-  if @pins.last() is some(last) { @look_at(last.at) } else { @refusal = :no_pins }
+  if @pins.last() is some(last) { @look_at(last.crest.at) } else { @refusal = :no_pins }
 }
 
 pub fn Game.remove_last_pin(edit self) {
@@ -38,7 +38,7 @@ pub fn Game.remove_last_pin(edit self) {
   if @pins.pop() is none {
     @refusal = :no_pins
   } else {
-    @look_at(@pins.last()?.at else @mystery.lake.home)
+    @look_at(@pins.last()?.crest.at else @mystery.lake.home)
   }
 }
 
@@ -56,4 +56,20 @@ pub fn Game.toggle_ruled_out(edit self, camera: Camera) {
     @ruled_out.push(boat)
     if @suspect == boat { @suspect = none }
   }
+}
+
+// After the verdict, goes back to the picture and to the first pin that strayed, or else the last.
+pub fn Game.review_pins(edit self) {
+  if @phase is not :closed(_) { return }
+  if @pins.is_empty() {
+    @refusal = :no_pins
+    return
+  }
+
+  @is_playing = false
+  @now = photo_tick
+  @is_bare = false
+  shown = first_stray(@mystery.value, @pins) else @pins.size - 1
+  @look_at(@pins[shown].crest.at)
+  @is_reviewing_pins = true
 }

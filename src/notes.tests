@@ -43,7 +43,7 @@ test "any other key between, even one that does nothing, makes the next p a new 
   var app = case_7()
   between = each("z", "g", "tt", "+-", ",", "e", "b", "\r", "\t", "P", "\x1b[15~", "? ", "?p ")
   expect message_after(edit app, "pp{between}p") == "Pin 2: 31.2 cm ↖"
-  expect app.game.pins[0].height.is_near(4.3, 0.05)
+  expect app.game.pins[0].crest.height.is_near(4.3, 0.05)
 }
 
 test "a p that's refused leaves the pins alone, however often it's pressed" {
@@ -138,7 +138,7 @@ test "pins and their line show in any colors, on their spots, and change nothing
     (picture_on(edit app, size, palette), picture_on(edit plain, size, palette))
   camera = Camera(app.game.cursor, app.game.zoom, size.0, size.1 - 4)
   home = app.game.mystery.lake.home
-  stops = [home] + app.game.pins.map(pin => pin.at)
+  stops = [home] + app.game.pins.map(pin => pin.crest.at)
   pin_cells = stops[1..].map(at => camera.cell_of(at))
   legs = List.filled_by(app.game.pins.size, at => (stops[at], stops[at + 1]))
 

@@ -7,6 +7,7 @@ import ./mystery { Mystery }
 import ./names { name_of }
 import ./picture { Picture, Stroke, dotted, hull_color }
 import ./scenery { rgb }
+import ./verdict { is_stray }
 import ./water { Side }
 
 // Any further out, the names would crowd the lake.
@@ -60,11 +61,20 @@ fn draw_truth(edit picture: Picture, mystery: Mystery, now: ShownTick) {
 fn draw_pins(edit picture: Picture, game: Game) {
   var from = game.mystery.lake.home
   for pin in game.pins {
-    picture.highlight_line(from, pin.at)
-    from = pin.at
+    picture.highlight_line(from, pin.crest.at)
+    from = pin.crest.at
   }
 
-  for pin in game.pins { picture.highlight(pin.at, :pin) }
+  if game.phase is not :closed(_) {
+    for pin in game.pins { picture.highlight(pin.crest.at, :pin) }
+    return
+  }
+
+  // The strays go on last, so that a true pin in the same cell doesn't hide one.
+  for pin in game.pins { picture.highlight(pin.crest.at, :true_pin) }
+  for pin in game.pins {
+    if is_stray(game.mystery.value, pin) { picture.highlight(pin.crest.at, :stray_pin) }
+  }
 }
 
 fn draw_accusation(edit picture: Picture, game: Game) {

@@ -25,10 +25,12 @@ const double_height = 15.0
 // The bit of a braille pattern for each row and column of its dots.
 const dot_bits: [[u8; 2]; 4] = [[0x01, 0x08], [0x02, 0x10], [0x04, 0x20], [0x40, 0x80]]
 
-// What a note puts behind a cell. Among 16 colors, each has one that no dot or symbol is drawn in.
+// What a note puts behind a cell. `basic_color` is for a terminal with 16 colors.
 pub table Highlight | color: Rgb      | basic_color: tui.Color {
   line              | rgb(84, 24, 96) | :magenta
   pin               | rgb(150, 96, 0) | :yellow
+  true_pin | rgb(0, 140, 0) | :green
+  stray_pin | rgb(200, 0, 0) | :red
 }
 
 // A cell shows its dots if it has any, and otherwise its glyph. `height` is its tallest crest's,
@@ -343,10 +345,11 @@ fn Cell.style(self, palette: ColorSupport) -> Style {
   }
 
   if not has_colors { return Style { ..style, reverse: true } }
-  Style {
-    ..style,
-    background: if palette is :ansi16 { highlight.basic_color } else { highlight.color.color() },
-  }
+  if palette is not :ansi16 { return Style { ..style, background: highlight.color.color() } }
+
+  // Among 16 colors the deck and the boats' names are red too, so there a stray is bright red.
+  is_red = highlight is :stray_pin and (@is_deck() or @is_symbol)
+  Style { ..style, background: if is_red { :numbered(9) } else { highlight.basic_color } }
 }
 
 fn Cell.is_deck(self) -> Bool { @background == deck_color }

@@ -7,7 +7,7 @@ import ./measure { Gauge, Ring }
 import ./mystery { spill_height }
 import ./names { name_of }
 import ./picture { arrow }
-import ./verdict { Verdict }
+import ./verdict { Verdict, first_stray }
 import ./water { Crest }
 
 fn rounded(number: F64) -> Int { whole(number + 0.5) }
@@ -59,7 +59,7 @@ pub fn reading(game: Game, camera: Camera) -> Text {
 fn crest_reading(crest: Crest) -> Text { "{crest.height.to_fixed(1)} cm {arrow(crest.direction)}" }
 
 fn listed(gauge: Gauge) -> Text {
-  readings = gauge.listed.map(crest_reading).join(", ")
+  readings = gauge.listed.map(sighting => crest_reading(sighting.crest)).join(", ")
   if gauge.has_more { return "crests of {readings} and more" }
   "{if gauge.listed.size == 1 { "a crest" } else { "crests" }} of {readings}"
 }
@@ -71,7 +71,7 @@ pub fn ring_reading(ring: Ring) -> Text {
 // The player's answer so far, or their last pin, or what they have to find.
 pub fn progress(game: Game) -> Text {
   if game.suspect is none and game.pins.last() is some(pin) {
-    return "Pin {game.pins.size}: {crest_reading(pin)}"
+    return "Pin {game.pins.size}: {crest_reading(pin.crest)}"
   }
 
   match (game.suspect, game.mark) {
@@ -97,6 +97,14 @@ pub fn outcome(game: Game, verdict: Verdict) -> Text {
     :wrong_place => "It was {culprit}, but it didn't speed where you said. It gets off."
     :wrong_boat => "You found the place, but not the boat. It was {culprit}."
     :wrong_both => "Wrong boat, wrong place. It was {culprit}."
+  }
+}
+
+// Where the pins first left the culprit's wake.
+pub fn pin_review(game: Game) -> Text {
+  match first_stray(game.mystery.value, game.pins) {
+    some(at) => "Pin {at + 1} strayed onto {name_of(game.pins[at].maker())}'s wake."
+    none => "No pin strayed from {name_of(game.mystery.culprit())}'s wake."
   }
 }
 

@@ -1,6 +1,7 @@
-// Judges an accusation.
+// Judges an accusation, and the pins that led to it.
 import ./boat { Boat, photo_tick, speed_limit }
 import ./geometry { Point, distance }
+import ./measure { Sighting }
 import ./mystery { Mystery, spills_soup }
 import ./water { Fix }
 
@@ -62,4 +63,11 @@ fn nearest_speeding(from: Fix, to: Fix, mark: Point) -> Point? {
 
   way = other.at - fast.at
   fast.at + way * ((mark - fast.at).dot(way) / way.length_squared()).clamp(0.0, share)
+}
+
+// A pin is true if its crest is the culprit's, however near the trail another boat's may lie.
+pub fn is_stray(mystery: Mystery, pin: Sighting) -> Bool { pin.maker() != mystery.culprit() }
+
+pub fn first_stray(mystery: Mystery, pins: [Sighting]) -> Size? {
+  pins.find_where(pin => is_stray(mystery, pin))
 }

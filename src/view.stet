@@ -84,6 +84,7 @@ fn show_message(game: Game) {
 
   match game.phase {
     :confirming => say(status.question(game), :yellow)
+    :closed(_) if game.is_reviewing_pins => say(status.pin_review(game), :yellow)
     :closed(verdict) =>
       say(status.outcome(game, verdict), if verdict is :solved { :green } else { :red })
     :studying if game.ring is some(ring) => say(status.ring_reading(ring), :green)
@@ -119,6 +120,7 @@ fn review(edit game: Game, camera: Camera) {
     if is_typed(key) { game.rewind(seconds) }
   }
 
+  if is_typed('e') { game.review_pins() }
   if is_typed('n') { game = game.next() }
 }
 
