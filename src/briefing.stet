@@ -30,6 +30,22 @@ const place = """
   wake's other tall crest. Mark its center with x.
   """
 
+const notes = """
+  NOTES  Pin crests as you follow a wake, and a highlighter line joins them to
+  your home. Rule out the boats that you don't suspect, and they go dull. Notes
+  don't count toward the verdict. After it, a pin is green if its crest is the
+  culprit's, and red if it strayed onto another wake.
+  """
+
+const note_keys: [(Str, Str); 6] = [
+  ("p", "pin the first crest that's listed"),
+  ("p again", "change that pin to the next one listed"),
+  ("e", "go to the last pin"),
+  ("u", "remove the last pin"),
+  ("o", "rule this boat out, or back in"),
+  ("e", "after the verdict, go to the first stray"),
+]
+
 const looking_keys: [(Str, Str); 6] = [
   ("←↑↓→ hjkl", "move, further with Shift"),
   ("+ -", "zoom in and out"),
@@ -91,6 +107,7 @@ fn side_by_side(left: [Line], column: Size, right: [Line]) -> Block {
 
 fn blocks(width: Size) -> List<Block> {
   drawing: Block = diagram.map(line => [Run { text: line, style: Style { color: :cyan } }])
+  about_notes = paragraph(notes, min(width, full_width)) + [[]] + key_list(note_keys)
   if width < full_width {
     return [
       paragraph(story, width),
@@ -98,6 +115,7 @@ fn blocks(width: Size) -> List<Block> {
       paragraph(who, width),
       paragraph(place, width),
       key_list(looking_keys[..] + answering_keys),
+      about_notes,
     ]
   }
 
@@ -106,6 +124,7 @@ fn blocks(width: Size) -> List<Block> {
     paragraph(story, full_width),
     side_by_side(drawing, beside_diagram, paragraph(who, rest) + [[]] + paragraph(place, rest)),
     side_by_side(key_list(looking_keys), beside_keys, key_list(answering_keys, 7)),
+    about_notes,
   ]
 }
 

@@ -28,8 +28,11 @@ test "from 60 by 24 up, every sentence and key can be read whole" {
       // The diagram may be beside a paragraph.
       var prose = copy text
       for line in diagram { prose = prose.replace(line.trim(), "") }
-      keys = (looking_keys[..] + answering_keys).map(((key, action)) => "{key} {action}")
-      for wanted in keys + [story, who, place] { expect squeezed(prose).contains(squeezed(wanted)) }
+      keys =
+        (looking_keys[..] + answering_keys + note_keys).map(((key, action)) => "{key} {action}")
+      for wanted in keys + [story, who, place, notes] {
+        expect squeezed(prose).contains(squeezed(wanted))
+      }
     }
   }
 }
