@@ -100,3 +100,25 @@ test "until the verdict, only the water tells a culprit from a boat that never s
   expect first.press("y").text().contains("Solved!") == (suspect == 0)
   expect second.press("y").text().contains("Solved!") == (suspect == 1)
 }
+
+test "until the verdict, notes on the culprit look like notes on any other boat" {
+  set_time_limit(120s)
+  var first = World(0), second = World(1)
+  boat = each(0, 1)
+  expect_alike(edit first, edit second, "+".repeat(each(0..=camera.max_zoom)))
+
+  // The gauge reads the same on both lakes here, since these crests are new and no older one is
+  // near.
+  voyager = copy first.app.game.mystery.lake.boats[boat]
+  for (at, keys) in [
+    (voyager.crest(:starboard, photo_tick - 15, photo_tick).at, "ppe"),
+    (voyager.crest(:port_side, photo_tick - 20, photo_tick).at, "pge"),
+    (voyager.track[photo_tick].at, "ottuob"),
+  ] {
+    first.app.game.look_at(at)
+    second.app.game.look_at(at)
+    for key in keys.chars { expect_alike(edit first, edit second, "{key}") }
+  }
+
+  expect first.app.game.pins.size == 1 and second.app.game.pins.size == 1
+}

@@ -6,14 +6,16 @@ import tasks
 import extra/tui
 
 // The keys that solve case 5, and what each group of them brings onto the screen.
-const solution: [(Str, Str); 8] = [
+const solution: [(Str, Str); 10] = [
   ("", "spilled the soup"),
   (" ", "At your home"),
+  ("p", "Pin 1: "),
   ("++r<<<<<,", "If the crest is 26 s old"),
   ("xrg", "Now name the boat"),
   ("HHHHHhhhhjjb", "You say that Butterwick sped at the X"),
   ("\ry", "Solved! It was Butterwick"),
   (">>>>>>>>> ", "This is your picture"),
+  ("e", "No pin strayed from Butterwick's wake."),
   ("n", "Case 6 · busy · 1 of 1 solved"),
 ]
 
