@@ -112,6 +112,13 @@ pub spec fn Boat.has_made(self, wave: Wave, target: Point, now: Tick) -> Bool {
   @is_on_piece(wave, wave.made - 1, target, now) or @is_on_piece(wave, wave.made, target, now)
 }
 
+// Whether a point of a crest is somewhere on this boat's wake, with its height and direction there.
+pub spec fn Boat.has_crest(self, crest: Crest, now: Tick) -> Bool {
+  any wave: Wave {
+    any target: Point { identical(wave.crest, crest) and @has_made(wave, target, now) }
+  }
+}
+
 spec fn Boat.is_on_piece(self, wave: Wave, start: Int, target: Point, now: Tick) -> Bool {
   0 <= start < now
     and identical(
@@ -156,6 +163,10 @@ pub fn Boat.waves_near(self, target: Point, reach: F64, now: ShownTick) -> List<
 // Groups the pieces of a wake into unbroken stretches. A crest that has folded can pass one spot
 // twice.
 pub fn passes(waves: [Wave]) -> List<List<Crest>> {
+  claim every group in result {
+    every crest in group { any wave in waves { identical(wave.crest, crest) } }
+  }
+
   var groups = List<List<Crest>>()
   for at, wave in waves {
     is_joined = at > 0 and waves[at - 1].side == wave.side and waves[at - 1].made - wave.made <= 2

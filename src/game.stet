@@ -77,6 +77,16 @@ pub type Game {
       @refusal is none
     }
   }
+  // Notes stay as they are once the player accuses, and the suspect is never ruled out.
+  claim every method {
+    if old @phase is not :studying or @phase is not :studying {
+      identical(@pins, old @pins) and @ruled_out == old @ruled_out
+    }
+  }
+  claim if @suspect is some(suspect) { not @ruled_out.has(suspect) }
+  // Each pin is on a crest in the picture, and knows the boat that made it.
+  claim every pin in @pins { pin.is_real(@mystery.lake, photo_tick) }
+  claim if @is_reviewing_pins { @phase is :closed(_) and not @pins.is_empty() }
   // The replay is of the lake that was studied, and there's only one try.
   claim every method { identical(@mystery, old @mystery) }
   claim every method {

@@ -12,6 +12,11 @@ pub type Sighting { pub readonly crest: Crest, maker: Size }
 // This is the only way to learn whose a crest is, so that a claim can say when that's looked at.
 pub fn Sighting.maker(self) -> Size { @maker }
 
+// The boat that it names made its crest.
+pub spec fn Sighting.is_real(self, lake: Lake, now: ShownTick) -> Bool {
+  @maker() < lake.boats.size and lake.boats[@maker()].has_crest(@crest, now)
+}
+
 // No more than this many crests fit on the gauge's line, alone or after a boat.
 const max_readings = 3
 const readings_by_boat = 1
@@ -20,6 +25,8 @@ const readings_by_boat = 1
 pub data Gauge { boat: Size?, listed: List<Sighting>, has_more: Bool }
 
 pub fn gauge_at(lake: Lake, spot: Spot, now: ShownTick) -> Gauge {
+  claim every sighting in result.listed { sighting.is_real(lake, now) }
+
   boat = if lake.is_deck(spot) { none } else { boat_at(lake, spot, now) }
   crests = sightings_at(lake, spot, now)
   room = if boat is none { max_readings } else { readings_by_boat }
@@ -41,6 +48,8 @@ pub fn crests_at(lake: Lake, spot: Spot, now: ShownTick) -> List<Crest> {
 
 // The crests that pass within `radius` of `middle`, tallest first.
 pub fn sightings_near(lake: Lake, middle: Point, radius: F64, now: ShownTick) -> List<Sighting> {
+  claim every sighting in result { sighting.is_real(lake, now) }
+
   var sightings = List<Sighting>()
   for maker, boat in lake.boats {
     waves = boat.waves_near(middle, radius, now).filter(wave => {

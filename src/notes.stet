@@ -1,8 +1,22 @@
 // The player's notes on the picture.
 part of game
 
+spec fn Game.has_answer_of(self, earlier: Game) -> Bool {
+  @suspect == earlier.suspect and identical(@mark, earlier.mark) and @phase == earlier.phase
+}
+
 // Pins the first crest that the gauge lists, or changes the pin that was just placed to the next.
 pub fn Game.pin(edit self, camera: Camera) {
+  claim @has_answer_of(old self)
+
+  // A pin is only ever on a crest that the gauge lists.
+  spec shown = measure.gauge_at((old @mystery).lake, camera.spot_of(old @cursor), photo_tick).listed
+  claim if @phase is :studying and not shown.is_empty() {
+    @pins.last() is some(last) and any crest in shown { identical(crest, last) }
+  } else {
+    identical(@pins, old @pins)
+  }
+
   if @phase is not :studying { return }
 
   @is_bare = false
@@ -24,6 +38,8 @@ pub fn Game.pin(edit self, camera: Camera) {
 pub fn Game.settle_pin(edit self) { @pin_choice = none }
 
 pub fn Game.go_to_last_pin(edit self) {
+  claim @has_answer_of(old self)
+
   if @phase is not :studying { return }
 
   @is_bare = false
@@ -31,6 +47,8 @@ pub fn Game.go_to_last_pin(edit self) {
 }
 
 pub fn Game.remove_last_pin(edit self) {
+  claim @has_answer_of(old self)
+
   if @phase is not :studying { return }
 
   @is_bare = false
@@ -44,6 +62,10 @@ pub fn Game.remove_last_pin(edit self) {
 
 // Rules out the boat that would be named here, or rules it back in.
 pub fn Game.toggle_ruled_out(edit self, camera: Camera) {
+  claim identical(@mark, old @mark) and @phase == old @phase
+  claim @suspect
+    == if old @suspect is some(suspect) and @ruled_out.has(suspect) { none } else { old @suspect }
+
   if @phase is not :studying { return }
 
   @is_bare = false
@@ -60,6 +82,10 @@ pub fn Game.toggle_ruled_out(edit self, camera: Camera) {
 
 // After the verdict, goes back to the picture and to the first pin that strayed, or else the last.
 pub fn Game.review_pins(edit self) {
+  claim if @phase is :closed(_) and not @pins.is_empty() {
+    @is_reviewing_pins and @now == photo_tick and not @is_playing
+  }
+
   if @phase is not :closed(_) { return }
   if @pins.is_empty() {
     @refusal = :no_pins

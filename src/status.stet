@@ -102,6 +102,14 @@ pub fn outcome(game: Game, verdict: Verdict) -> Text {
 
 // Where the pins first left the culprit's wake.
 pub fn pin_review(game: Game) -> Text {
+  // The pin that it names is the first on another boat's crest, and that's the boat it blames.
+  claim every at, pin in game.pins {
+    if pin.maker() != game.mystery.culprit()
+        and every earlier in game.pins[..at] { earlier.maker() == game.mystery.culprit() } {
+      result == "Pin {at + 1} strayed onto {name_of(pin.maker())}'s wake."
+    }
+  }
+
   match first_stray(game.mystery.value, game.pins) {
     some(at) => "Pin {at + 1} strayed onto {name_of(game.pins[at].maker())}'s wake."
     none => "No pin strayed from {name_of(game.mystery.culprit())}'s wake."

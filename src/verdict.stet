@@ -69,5 +69,12 @@ fn nearest_speeding(from: Fix, to: Fix, mark: Point) -> Point? {
 pub fn is_stray(mystery: Mystery, pin: Sighting) -> Bool { pin.maker() != mystery.culprit() }
 
 pub fn first_stray(mystery: Mystery, pins: [Sighting]) -> Size? {
+  claim match result {
+    some(at) => at < pins.size
+      and pins[at].maker() != mystery.culprit()
+      and every pin in pins[..at] { pin.maker() == mystery.culprit() }
+    none => every pin in pins { pin.maker() == mystery.culprit() }
+  }
+
   pins.find_where(pin => is_stray(mystery, pin))
 }
