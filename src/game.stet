@@ -41,7 +41,7 @@ pub type Game {
   // The crests that the player has pinned, from pin 1 on.
   pub readonly pins: List<Sighting> = [],
   // Which of the gauge's crests the last pin is on, for as long as pinning again would change it.
-  pin_choice: Size? = none,
+  pub readonly pin_choice: Size? = none,
   pub readonly ruled_out: List<Size> = [],
   pub readonly phase: Phase = :studying,
   // The moment that's on the screen. Only the replay leaves the one in the picture.

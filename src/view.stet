@@ -38,11 +38,14 @@ pub fn show(edit app: App, palette: ColorSupport) {
     is_answer_unseen()
   }
 
-  // Any other key counts, even one that does nothing.
-  ui.intercept_keys(event => {
-    if event is not :key(:char('p'), :plain) { app.game.settle_pin() }
-    false
-  })
+  // Any other key counts, even one that does nothing. Listening for them all draws the picture once
+  // more for each, so it's only done while there's a pin to settle.
+  if app.game.pin_choice is not none {
+    ui.intercept_keys(event => {
+      if event is not :key(:char('p'), :plain) { app.game.settle_pin() }
+      false
+    })
+  }
 
   if app.is_reading_briefing {
     briefing.show(edit app.briefing_page)
