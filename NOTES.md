@@ -1,7 +1,7 @@
 # Notes
 
 ## Open questions about the spec
-None.
+- On a screen under about 75 columns, the gauge's line can be cut short beside a boat, and lose its crest. Does `p` then tell me more than the gauge, against rule 7? Here it still pins that crest and gives its reading, which a wider screen would show. The alternative is to shorten the gauge on narrow screens.
 
 ## Rules that must always hold
 1. Every crest that I see was made by a real boat, at the place and the speed that it really had.
@@ -38,7 +38,7 @@ And so that reading the water wins, and guessing doesn't:
 - A boat's name is written beside it from ×4, where that covers no crest. It's always shown under the picture when the cursor is on the boat, unless the cursor is on the home too. That line then has room for only the tallest crest.
 - `p` pins a crest where a ring would go. Pressed again it goes round just the crests that the gauge lists: three at most, or one beside a boat. Any other key between, even one that does nothing, makes the next `p` a new pin.
 - With the ring off and no boat named, the message line gives the last pin's reading, whether or not there's an X.
-- Pins and their line color only the background of a cell, so nothing in it is added, hidden or changed. The deck keeps its color under the line, which is underlined there, but not under a pin. With no colors, the line is underlined and a pin is in reverse video.
+- Pins and their line color only the background of a cell, so nothing in it is added, hidden or changed. The line passes under the ⌂, and is an underline on the rest of the deck, which keeps its color. A pin colors the deck too. With no colors, the line is underlined and a pin is in reverse video.
 - `o` is refused where `b` is. A boat that's ruled out is drawn dull, in the replay too, and the gauge says "ruled out" in place of its speed and heading. Ruling out the suspect leaves no boat named, and naming a boat rules it back in.
 - Notes can't be changed while an accusation waits to be confirmed, or after the verdict. They outlast a withdrawn accusation, and the next case starts with none.
 - `t` hides the notes in the picture, and leaves the lines of text as they are. While I study, `p`, `e`, `u` and `o` end the bare view, even when they're refused.

@@ -13,6 +13,7 @@ A boat trails two crests, which spread at 1.5 m/s and fade. A turn bends them, a
 
 - **Who?** Zoom in on your home, and follow its tall crest through the other wakes to the boat at its tip. The line under the picture gives the height and direction of the tallest crests at the cursor, which tells most crossing ones apart. If two read alike, yours is the one that keeps straight on.
 - **Where?** Put the ring on that crest, and wind it back until it just touches the same wake's other tall crest. Its center is where the boat was. With the center in the cursor's cell, `x` marks it at any zoom. To mark a place by eye, zoom in until a cell is no more than 10 m from corner to corner, which at 80 by 24 is ×4.
+- **Notes.** Pin crests as you follow the trail, and a highlighter line joins them to your home. Rule out the boats that you don't suspect. Notes don't count toward the verdict. After it, pins on the culprit's crests are green and strays are red, and `e` shows where you first went wrong.
 
 | Key | What it does |
 |-|-|
@@ -21,11 +22,14 @@ A boat trails two crests, which spread at 1.5 m/s and fade. A turn bends them, a
 | `g` | Go back to your home |
 | `r` | Put the ring on a crest, or take it off |
 | `,` `.` and `<` `>` | Wind the ring, or the replay, by 1 or 5 seconds |
+| `p` | Pin the first crest that's listed. Press it again for the next |
+| `e`, `u` | Go to the last pin, and remove it. After the verdict, `e` goes to the first stray |
+| `o` | Rule out the boat at the cursor, or rule it back in |
 | `b`, `x` | Name the boat at the cursor, and mark where it sped |
 | Enter | Accuse. You get one try |
-| `t` | Show the bare water, with no names or marks |
+| `t` | Show the bare water, with no names, marks or notes |
 | Space, `n` | After the verdict, play or pause the replay, and go to the next case |
-| `?`, `q` | Help, and quit |
+| `?`, `q` | Help, whose pages the arrows turn, and quit |
 
 ## How sure it is
 The numbers are those of the rules in NOTES.md.
@@ -59,4 +63,16 @@ The numbers are those of the rules in NOTES.md.
 - Proved: until the verdict, the game stays at the moment of the picture. The replay is of the same lake, and left to play, it goes a step at a time and stops on that same moment.
 - Only tested: it starts before the culprit speeds. Its last frame, with the marks hidden, is the picture cell for cell, and it picks out the culprit's wake and where it sped.
 
-The rest is only tested: which key does what, the other text, and that the dealer finds a fair lake, in which boats keep clear of each other and the shore.
+**7. Notes give nothing away.**
+- Proved: until the verdict, nothing that draws the screen or handles a key asks whose a pinned crest is. `p` only pins a crest from the gauge's list for the cursor's cell.
+- Only tested: that this list is what the gauge prints, and that a pin is where the ring would go. The same notes on two lakes with different culprits have to give the same screens, apart from their crests.
+
+**8. Notes change neither the water nor the judging.**
+- Proved: no key for notes changes the lake or the X, and the verdict goes by the boat and the place alone. The boat that's named only changes if you rule it out, which leaves none, so the suspect is never ruled out. Pins and ruled-out boats don't change during the question or after the verdict.
+- Only tested: that pins and their line are on their spots and change no character, at every zoom and with any colors or none, and that ruling out dulls just the boat.
+
+**9. The first stray is shown, and the right boat is blamed.**
+- Proved: each pin is on a crest that its recorded boat really made. If any pin's boat isn't the culprit, the words for `e` name the first such pin, and its boat. With pins, `e` stops the replay on the picture.
+- Only tested: that those words reach the screen and the cursor goes to that pin, the words when none strayed, and the green and the red.
+
+The rest is only tested: which key does what, the other text, the cursor's brackets, that the key row and the briefing fit the screen, and that the dealer finds a fair lake, in which boats keep clear of each other and the shore.
