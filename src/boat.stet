@@ -115,7 +115,9 @@ pub spec fn Boat.has_made(self, wave: Wave, target: Point, now: Tick) -> Bool {
 // Whether a point of a crest is somewhere on this boat's wake, with its height and direction there.
 pub spec fn Boat.has_crest(self, crest: Crest, now: Tick) -> Bool {
   any wave: Wave {
-    any target: Point { identical(wave.crest, crest) and @has_made(wave, target, now) }
+    any target: Point {
+      identical(wave.crest, crest) and @has_made(wave, target, now)
+    }
   }
 }
 
@@ -164,7 +166,9 @@ pub fn Boat.waves_near(self, target: Point, reach: F64, now: ShownTick) -> List<
 // twice.
 pub fn passes(waves: [Wave]) -> List<List<Crest>> {
   claim every group in result {
-    every crest in group { any wave in waves { identical(wave.crest, crest) } }
+    every crest in group {
+      any wave in waves { identical(wave.crest, crest) }
+    }
   }
 
   var groups = List<List<Crest>>()

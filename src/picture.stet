@@ -29,8 +29,8 @@ const dot_bits: [[u8; 2]; 4] = [[0x01, 0x08], [0x02, 0x10], [0x04, 0x20], [0x40,
 pub table Highlight | color: Rgb      | basic_color: tui.Color {
   line              | rgb(84, 24, 96) | :magenta
   pin               | rgb(150, 96, 0) | :yellow
-  true_pin | rgb(0, 140, 0) | :green
-  stray_pin | rgb(200, 0, 0) | :red
+  true_pin          | rgb(0, 140, 0)  | :green
+  stray_pin         | rgb(200, 0, 0)  | :red
 }
 
 // A cell shows its dots if it has any, and otherwise its glyph. `height` is its tallest crest's,
@@ -211,7 +211,15 @@ fn Picture.put_dot(edit self, x: Int, y: Int, color: Rgb) {
 
 fn Picture.put_cell(edit self, column: Int, row: Int, glyph: Char, color: Rgb) {
   index = @index(column, row) else return
-  @cells[index] = Cell { ..@cells[index], glyph, dots: 0, color, is_symbol: true, boat: none, is_dull: false }
+  @cells[index] = Cell {
+    ..@cells[index],
+    glyph,
+    dots: 0,
+    color,
+    is_symbol: true,
+    boat: none,
+    is_dull: false,
+  }
 }
 
 pub fn Picture.put_glyph(edit self, at: Point, glyph: Char, color: Rgb) {
@@ -345,7 +353,9 @@ fn Cell.style(self, palette: ColorSupport) -> Style {
   }
 
   if not has_colors { return Style { ..style, reverse: true } }
-  if palette is not :ansi16 { return Style { ..style, background: highlight.color.color() } }
+  if palette is not :ansi16 {
+    return Style { ..style, background: highlight.color.color() }
+  }
 
   // Among 16 colors the deck and the boats' names are red too, so there a stray is bright red.
   is_red = highlight is :stray_pin and (@is_deck() or @is_symbol)

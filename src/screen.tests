@@ -9,12 +9,15 @@ import ./geometry { Point, direction }
 import ./view { App }
 
 // Types these keys on a screen of this size, and returns what it then shows.
-pub fn press(edit app: App, keys: Str, size: (Int, Int) = (80, 24), palette: ColorSupport = :true_color) -> Frame {
+pub fn press(
+  edit app: App,
+  keys: Str,
+  size: (Int, Int) = (80, 24),
+  palette: ColorSupport = :true_color,
+) -> Frame {
   var session = ui.Session.new(size)
   session.send_keys(keys)
-  session.render((edit provider) => with ui.View = edit provider {
-    view.show(edit app, palette)
-  })
+  session.render((edit provider) => with ui.View = edit provider { view.show(edit app, palette) })
 }
 
 pub fn past_briefing(take game: Game) -> App { App { game, is_reading_briefing: false } }
@@ -31,7 +34,10 @@ pub fn Seat.press(edit self, keys: Str) -> Frame { press(edit @app, keys) }
 // What a terminal with these colors makes of a frame.
 pub fn on_terminal(frame: Frame, palette: ColorSupport) -> Frame {
   var terminal = tui.Pane.new(frame.columns, frame.rows, 0)
-  for row, runs in frame.runs() { _ = terminal.push("\x1b[{row + 1}H{tui.format_runs(runs, palette)}") }
+  for row, runs in frame.runs() {
+    _ = terminal.push("\x1b[{row + 1}H{tui.format_runs(runs, palette)}")
+  }
+
   terminal.frame(0)
 }
 
