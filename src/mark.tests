@@ -4,7 +4,7 @@ import ./camera { Camera, max_zoom }
 import ./deal { Level }
 import ./game { Game }
 import ./geometry { Point, direction, distance, point }
-import ./screen { past_briefing, press }
+import ./screen { cursor_in, past_briefing, picture_of, press }
 import ./verdict { judge }
 import ./view { App }
 
@@ -85,6 +85,13 @@ fn message_after(edit app: App, keys: Str) -> Text {
   press(edit app, keys).text().lines()[22].trim()
 }
 
+// Types these keys, and returns what the cursor's cell then shows.
+fn glyph_at_cursor(edit app: App, keys: Str) -> Char {
+  picture = picture_of(press(edit app, keys))
+  (column, row) = cursor_in(picture)
+  picture[row][column].glyph
+}
+
 test "by eye, x is refused at ×1 and ×2, and an earlier X stays" (number: u32, level: Level) {
   set_time_limit(120s)
   var app = past_briefing(Game(number, level))
@@ -93,7 +100,7 @@ test "by eye, x is refused at ×1 and ×2, and an earlier X stays" (number: u32,
   }
 
   expect message_after(edit app, "+") != zoom_in_first
-  expect press(edit app, "x").text().contains("[X]")
+  expect glyph_at_cursor(edit app, "x") == 'X'
 
   place = app.game.cursor
   for keys in ["-hhx", "-hx"] {
@@ -111,9 +118,7 @@ test "at ×1, x takes the ring's center, but only from its cell" (number: u32, l
     expect message_after(edit moved, "{key}x") == zoom_in_first and moved.game.mark is none
   }
 
-  picture = screen.picture_of(press(edit app, "x"))
-  (column, row) = screen.cursor_in(picture)
-  expect picture[row][column].glyph == 'X'
+  expect glyph_at_cursor(edit app, "x") == 'X'
   expect accuse_culprit(app).starts_with("Solved!")
 }
 
