@@ -9,9 +9,9 @@ import extra/tui
 const solution: [(Str, Str); 10] = [
   ("", "spilled the soup"),
   (" ", "At your home"),
-  ("p", "Pin 1: "),
   ("++r<<<<<,", "If the crest is 26 s old"),
   ("xrg", "Now name the boat"),
+  ("p", "Pin 1: "),
   ("HHHHHhhhhjjb", "You say that Butterwick sped at the X"),
   ("\ry", "Solved! It was Butterwick"),
   (">>>>>>>>> ", "This is your picture"),
