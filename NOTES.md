@@ -1,7 +1,7 @@
 # Notes
 
 ## Open questions about the spec
-- On a screen under about 75 columns, the gauge's line can be cut short beside a boat, and lose its crest. Does `p` then tell me more than the gauge, against rule 7? Here it still pins that crest and gives its reading, which a wider screen would show. The alternative is to shorten the gauge on narrow screens.
+- May the filter cut the trail? In 43 of the first 100 regatta cases, part of the trail from the home to the culprit is under 4 cm, for up to 100 m. Leaving that out would break rule 3, and sparing only the culprit's would break rule 4. So here the filter spares every stretch between a boat and a crest of its own of 20 cm or more, which is about 3% of the faint crest on those lakes. The alternative is to leave those out too, and have rule 3 hold only with the filter off.
 
 ## Rules that must always hold
 1. Every crest that I see was made by a real boat, at the place and the speed that it really had.
@@ -10,9 +10,11 @@
 4. In the picture every boat is behaving, and nothing but the water gives the culprit away.
 5. If I name the right boat and the right place I win, and otherwise I don't. I get one try.
 6. The replay ends on exactly the picture that I studied.
-7. Until the verdict, notes tell me nothing that the picture and the gauge don't.
+7. Until the verdict, notes tell me nothing that the picture and the gauge don't. What the gauge tells me is its whole reading, even where a narrow screen cuts the line short.
 8. Notes never change the water, or how a boat and a place are judged.
 9. The stray that I'm shown is the first, and the boat that's blamed really made its crest.
+10. The filter never adds or moves a dot, and turning it off brings back exactly the full picture.
+11. The filter never changes a reading, a note or a verdict.
 
 And so that reading the water wins, and guessing doesn't:
 - The briefing's method solves a case from the screen alone, whether its wave is young or old.
@@ -35,7 +37,7 @@ And so that reading the water wins, and guessing doesn't:
 - No other boat's wave spills the soup earlier in the replay. In the picture, no other crest of 20 cm is within 8 m of the middle of the home, so none is drawn on the deck.
 - `n` goes to the next case number, a level harder if the last was solved. The score lasts until the program ends, and nothing is saved.
 - The replay runs at five times life speed, and can be wound back to 70 seconds before the picture. It starts 15 seconds before the wave was made, or at those 70 seconds if that's later, and always before the culprit speeds.
-- A boat's name is written beside it from ×4, where that covers no crest. It's always shown under the picture when the cursor is on the boat, unless the cursor is on the home too. That line then has room for only the tallest crest.
+- A boat's name is written beside it from ×4, where that covers no crest, even one that's filtered out. It's always shown under the picture when the cursor is on the boat, unless the cursor is on the home too. That line then has room for only the tallest crest.
 - `p` pins a crest where a ring would go. Pressed again it goes round just the crests that the gauge lists: three at most, or one beside a boat. Any other key between, even one that does nothing, makes the next `p` a new pin.
 - With the ring off and no boat named, the message line gives the last pin's reading, whether or not there's an X.
 - Pins and their line color only the background of a cell, so nothing in it is added, hidden or changed. The line passes under the ⌂, and is an underline on the rest of the deck, which keeps its color. A pin colors the deck too. With no colors, the line is underlined and a pin is in reverse video.
@@ -45,5 +47,8 @@ And so that reading the water wins, and guessing doesn't:
 - A pin is true if its crest is the culprit's, on either side of the wake, and otherwise it strayed. After the verdict, pins and their line show only at the picture's moment, true pins green and strays red. A cell that holds both is red.
 - After the verdict, `e` stops the replay on the picture, ends the bare view, and goes to the first stray, or else the last pin. What it says stays until the cursor moves, through any zoom or step of the replay. With no pins it only says so, until the next key that works.
 - A bracket of the cursor is left out where it would cover the home's ⌂ or any part of a boat. If neither bracket shows, the cursor's cell is in reverse video.
-- The key row shows only whole entries, and leaves out the least needed first. While I study it always has `?`, given the 8 columns that takes, and from 80 columns it has `p`, `b`, `x` and Enter.
+- The key row shows only whole entries, and leaves out the least needed first. While I study it always has `?`, given the 8 columns that takes, and from 80 columns it has `p`, `b`, `x` and Enter. Wherever `f` works, "f filter" comes last, in any room that the others leave.
 - All of the briefing can be read on a screen of 60 by 24 or more, in as many pages as it needs. It opens on the first. The arrows, `h` `j` `k` `l`, Page Up and Page Down turn them, and Space goes to the picture from any.
+- `f` turns the filter on or off, while I study and after the verdict. It doesn't pause the replay or affect `t`, and like any key that works it clears a refusal. The filter starts off, and stays as I left it from case to case.
+- The filter leaves out crests where they're under 4 cm at the moment shown, going by the middle of each half second's piece. On each side of a wake, it spares all that's between the boat and a crest of 20 cm or more. A piece that's left out has no foam, and tints nothing in the replay.
+- With the filter on, the title leaves out the game's name and ends in " · filtered".
