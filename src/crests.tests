@@ -13,7 +13,7 @@ import ./view { App }
 // middle, and the height changes by `rise` from end to end.
 data Piece { from: Point, to: Point, height: F64, rise: F64, direction: Point }
 
-fn plain_pieces(lake: Lake, now: Int) -> List<Piece> {
+fn plain_pieces(lake: Lake, now: Int, is_filtered: Bool = false) -> List<Piece> {
   var pieces = List<Piece>()
   for boat in lake.boats {
     for side in [-1.0, 1.0] {
@@ -37,7 +37,7 @@ fn plain_pieces(lake: Lake, now: Int) -> List<Piece> {
     }
   }
 
-  pieces.filter(piece => piece.height >= 0.8)
+  pieces.filter(piece => piece.height >= if is_filtered { 4.0 } else { 0.8 })
 }
 
 fn Piece.distance_to(self, at: Point) -> F64 {
@@ -176,7 +176,7 @@ fn expect_nothing_missing(shot: Shot, game: Game, pieces: [Piece]) {
 // Looks at the crest that's nearest the home, the culprit and the tallest crest, at every zoom.
 fn expect_true_to_life(edit app: App) {
   (lake, now) = (app.game.mystery.lake, app.game.now)
-  pieces = plain_pieces(lake, now)
+  pieces = plain_pieces(lake, now, app.game.is_filtered)
   boat = lake.boats[app.game.mystery.culprit()]
   tallest = pieces.filter(piece => lake.shore.is_water(piece.from)).max_by(piece => piece.height)
     else panic("there are crests")
@@ -201,12 +201,20 @@ test "at every zoom, a dealt lake's dots are its boats' crests" (number: u32, le
   expect_true_to_life(edit app)
 }
 
-test "in the replay, the dots are the crests as they were then" {
+test "at every zoom, the filter leaves out just the faint crests" (number: u32, level: Level) {
+  set_time_limit(120s)
+  var app = past_briefing(Game(number, level))
+  _ = press(edit app, "tf")
+  expect app.game.is_filtered
+  expect_true_to_life(edit app)
+}
+
+test "in the replay, the dots are the crests as they were then, filtered or not" {
   set_time_limit(120s)
   var app = past_briefing(Game(3, each(Level.all)))
   app.game.look_at(app.game.mystery.lake.boats[0].track[photo_tick].at)
   (presses, now) = each((0, 320), (5, 270), (14, 180))
-  _ = press(edit app, "++bx\ryt" + ">".repeat(14) + "<".repeat(presses))
+  _ = press(edit app, "++bx\ryt" + ">".repeat(14) + "<".repeat(presses) + each("", "f"))
   expect app.game.phase is :closed(_) and app.game.now == now
   expect_true_to_life(edit app)
 }

@@ -48,8 +48,10 @@ pub type Game {
   pub readonly now: ShownTick = photo_tick,
   pub readonly is_playing: Bool = false,
   // Whether the water is shown with nothing drawn over it but the cursor. Any key that changes
-  // what would be drawn turns this off.
+  // what would be drawn over it turns this off.
   pub readonly is_bare: Bool = false,
+  // Whether the picture leaves out the faint crests.
+  pub readonly is_filtered: Bool = false,
   // Whether the verdict on the pins is shown in place of the one on the case.
   pub readonly is_reviewing_pins: Bool = false,
   // Why the last key did nothing. It's shown until the cursor moves or another key works.
@@ -229,6 +231,11 @@ pub fn Game.toggle_bare(edit self) {
   @refusal = none
 }
 
+pub fn Game.toggle_filter(edit self) {
+  @is_filtered = not @is_filtered
+  @refusal = none
+}
+
 // The moment at which the replay starts.
 fn Game.opening(self) -> ShownTick { max(@mystery.wave().made - lead_in, wake_ticks) }
 
@@ -282,5 +289,5 @@ pub fn Game.next(take self) -> Game {
   claim Mystery.culprit never called and Mystery.wave never called
 
   level = if @phase is :closed(:solved) { @level.harder() } else { @level }
-  Game { ..Game(@number +% 1, level), earlier: @verdicts() }
+  Game { ..Game(@number +% 1, level), earlier: @verdicts(), is_filtered: @is_filtered }
 }

@@ -22,6 +22,9 @@ const home_glyph = '⌂'
 // A crest is at least two dots wide from this height.
 const double_height = 15.0
 
+// The filter leaves out crests that are under this height.
+const filter_height = 4.0
+
 // The bit of a braille pattern for each row and column of its dots.
 const dot_bits: [[u8; 2]; 4] = [[0x01, 0x08], [0x02, 0x10], [0x04, 0x20], [0x40, 0x80]]
 
@@ -34,11 +37,13 @@ pub table Highlight | color: Rgb      | basic_color: tui.Color {
 }
 
 // A cell shows its dots if it has any, and otherwise its glyph. `height` is its tallest crest's,
-// and `boat` is the one that it shows, or shows part of.
+// and `boat` is the one that it shows, or shows part of. `has_hidden_crest` is whether it would
+// have more dots without the filter.
 data Cell {
   glyph: Char,
   dots: u8 = 0,
   height: F64 = 0.0,
+  has_hidden_crest: Bool = false,
   color: Rgb,
   background: Rgb,
   is_water: Bool,
@@ -49,13 +54,18 @@ data Cell {
   is_reversed: Bool = false,
 }
 
-pub type Picture { pub readonly camera: Camera, cells: List<Cell> }
+pub type Picture { pub readonly camera: Camera, is_filtered: Bool, cells: List<Cell> }
 
-pub fn Picture.new(lake: Lake, now: ShownTick, camera: Camera) -> Picture {
-  var picture = Picture { camera, cells: ground_cells(lake, camera) }
+pub fn Picture.new(
+  lake: Lake,
+  now: ShownTick,
+  camera: Camera,
+  is_filtered: Bool = false,
+) -> Picture {
+  var picture = Picture { camera, is_filtered, cells: ground_cells(lake, camera) }
   for boat in lake.boats {
     for side in Side.all {
-      each_crest_dot(boat.arm(side, now), camera, (x, y, height) => picture.put_crest(x, y, height))
+      each_crest_dot(boat.arm(side, now), camera, (x, y, piece) => picture.put_crest(x, y, piece))
     }
   }
 
@@ -112,20 +122,30 @@ fn each_dot(from: Point, to: Point, stroke: Stroke, plot: fn(Int, Int)) {
   }
 }
 
-// Calls `plot` with each dot of a crest, and the crest's height there.
-fn each_crest_dot(arm: [Crest], camera: Camera, plot: fn(Int, Int, F64)) {
-  for age in 1..arm.size {
-    height = (arm[age - 1].height + arm[age].height) / 2.0
-    if height < visible_height { continue }
+// A crest from one of its points to the next. The filter leaves it out if it `is_clutter`.
+data Piece { height: F64, is_clutter: Bool }
 
-    (from, to) = (camera.dot_of(arm[age - 1].at), camera.dot_of(arm[age].at))
-    stroke = if height < solid_height {
+// The pieces of one side of a wake, from the boat back.
+fn pieces_of(arm: [Crest]) -> List<Piece> {
+  List.filled_by(arm.size - 1, age => {
+    height = (arm[age].height + arm[age + 1].height) / 2.0
+    Piece { height, is_clutter: height < filter_height }
+  })
+}
+
+// Calls `plot` with each dot of a crest, and the piece that it's on.
+fn each_crest_dot(arm: [Crest], camera: Camera, plot: fn(Int, Int, Piece)) {
+  for age, piece in pieces_of(arm) {
+    if piece.height < visible_height { continue }
+
+    (from, to) = (camera.dot_of(arm[age].at), camera.dot_of(arm[age + 1].at))
+    stroke = if piece.height < solid_height {
       dotted
     } else {
-      Stroke { width: crest_width(height, camera) }
+      Stroke { width: crest_width(piece.height, camera) }
     }
 
-    each_dot(from, to, stroke, (x, y) => plot(x, y, height))
+    each_dot(from, to, stroke, (x, y) => plot(x, y, piece))
   }
 }
 
@@ -137,13 +157,17 @@ fn crest_width(height: F64, camera: Camera) -> Int {
   )
 }
 
-fn Picture.put_crest(edit self, x: Int, y: Int, height: F64) {
+fn Picture.put_crest(edit self, x: Int, y: Int, piece: Piece) {
   (index, bit) = @locate(x, y) else return
   edit cell = @cells[index]
   if not cell.is_water { return }
 
-  cell.dots |= bit
-  cell.height = max(cell.height, height)
+  if @is_filtered and piece.is_clutter {
+    cell.has_hidden_crest = true
+  } else {
+    cell.dots |= bit
+    cell.height = max(cell.height, piece.height)
+  }
 }
 
 fn Picture.light_crests(edit self) {
@@ -249,10 +273,12 @@ pub fn Picture.label(edit self, at: Point, gap: F64, text: Str, color: Rgb) {
   }
 }
 
+// A crest that's filtered out still counts, so that the filter doesn't move a label.
 fn Picture.is_blank(self, left: Int, row: Int, size: Size) -> Bool {
   for column in left..left + size {
     index = @index(column, row) else return false
-    if @cells[index].dots != 0 or @cells[index].is_symbol { return false }
+    cell = @cells[index]
+    if cell.dots != 0 or cell.has_hidden_crest or cell.is_symbol { return false }
   }
 
   true
@@ -270,7 +296,8 @@ pub fn Picture.draw_line(
 
 // Changes the color of a crest that's already drawn, and none of its dots.
 pub fn Picture.tint(edit self, arm: [Crest], color: Rgb) {
-  each_crest_dot(arm, copy @camera, (x, y, _) => {
+  each_crest_dot(arm, copy @camera, (x, y, piece) => {
+    if @is_filtered and piece.is_clutter { return }
     if @locate(x, y) is some((index, bit)) and (@cells[index].dots & bit) != 0 {
       @cells[index].color = color
     }

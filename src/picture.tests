@@ -76,3 +76,13 @@ test "with 16 colors, no crest is the color of the water under it" {
     }
   }
 }
+
+test "a crest that's filtered out doesn't tint one that's drawn over it" {
+  lake = lake_with_speeder(0.0)
+  faint = lake.boats[0].arm(:starboard, photo_tick).map(crest => Crest { ..crest, height: 3.9 })
+  is_filtered = each(false, true)
+  plain = Picture(lake, photo_tick, Camera(point(0.0, 0.0), 1, 80, 20), is_filtered)
+  var tinted = copy plain
+  tinted.tint(faint, hull_color)
+  expect (tinted == plain) == is_filtered
+}

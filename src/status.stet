@@ -21,10 +21,19 @@ fn in_km_per_hour(speed: F64) -> Text {
 }
 
 pub fn title(game: Game) -> Text {
-  case = "Case {game.number} · {game.level.name}"
+  var parts: List<Text> = ["Case {game.number}", game.level.name]
   verdicts = game.verdicts()
-  if verdicts.is_empty() { return "Whose Wake Was That · {case}" }
-  "{case} · {verdicts.count(verdict => verdict is :solved)} of {verdicts.size} solved"
+  if not verdicts.is_empty() {
+    parts.push("{verdicts.count(verdict => verdict is :solved)} of {verdicts.size} solved")
+  }
+
+  if game.is_filtered {
+    parts.push("filtered")
+  } else if verdicts.is_empty() {
+    parts.insert(0, "Whose Wake Was That")
+  }
+
+  parts.join(" · ")
 }
 
 // The zoom, and a bar of a round length.

@@ -142,6 +142,7 @@ fn look_around(edit game: Game, camera: Camera) {
   if is_typed('-') { game.zoom_out() }
   if is_typed('g') { game.go_home() }
   if is_typed('t') { game.toggle_bare() }
+  if is_typed('f') { game.toggle_filter() }
 }
 
 // The keys that turn time back, and by how many seconds.
@@ -164,7 +165,7 @@ fn take_notes(edit game: Game, camera: Camera) {
 fn draw_lake(edit frame: Frame, game: Game, camera: Camera, palette: ColorSupport) {
   claim if game.phase is not :closed(_) { is_answer_unseen() }
 
-  var picture = Picture(game.mystery.lake, game.now, camera)
+  var picture = Picture(game.mystery.lake, game.now, camera, game.is_filtered)
   overlay.draw(edit picture, game)
   picture.paint(edit frame, palette)
 }

@@ -167,6 +167,7 @@ test "zooming out to a boat takes away the message that there's none" {
 
 test "the replay ends on the picture that was studied, cell for cell" {
   var player = Player(each(1, 2), each(:calm, :regatta))
+  _ = player.press(each("", "f"))
   studied = player.bare_pictures()
   player.point_out_truth()
   _ = player.press("\ry")
@@ -254,7 +255,7 @@ test "a mark that's made on bare water is shown" {
   expect not player.press("t").text().contains("[X]")
 }
 
-const every_key = "hjklHJKL+-gtr,.<>peuobx\ryn ?"
+const every_key = "hjklHJKL+-gtfr,.<>peuobx\ryn ?"
 
 type Side = Int where 0 <= it <= 100
 type Step = key(u8) | resize(Side, Side) | wait | point_out_truth | accuse
