@@ -26,6 +26,8 @@ fn plain_pieces(lake: Lake, now: Int, is_filtered: Bool = false) -> List<Piece> 
 
       for age in 0..180 {
         ((from, newer, first), (to, older, last)) = (ends[age], ends[age + 1])
+        if is_filtered and newer + older < 8.0 and ends[age..].all(end => end.1 < 20.0) { continue }
+
         pieces.push(Piece {
           from,
           to,
@@ -37,7 +39,7 @@ fn plain_pieces(lake: Lake, now: Int, is_filtered: Bool = false) -> List<Piece> 
     }
   }
 
-  pieces.filter(piece => piece.height >= if is_filtered { 4.0 } else { 0.8 })
+  pieces.filter(piece => piece.height >= 0.8)
 }
 
 fn Piece.distance_to(self, at: Point) -> F64 {

@@ -223,3 +223,10 @@ test "where crossings mislead the detective at ×8, they don't from closer in" {
   )
   solve(edit seat, zooms: 1)
 }
+
+test "with the filter on, a trail that's under 4 cm for 50 m or more can still be followed" {
+  set_time_limit(120s)
+  var seat = Seat(each(7, 12, 16), :regatta)
+  expect seat.press("f").text().contains("filtered")
+  solve(edit seat)
+}

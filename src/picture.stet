@@ -6,6 +6,7 @@ import ./boat { ShownTick, hull_length, hull_width }
 import ./camera { Camera, Spot, dots_across, dots_down, whole }
 import ./geometry { Point, direction, point }
 import ./lake { Lake }
+import ./mystery { spill_height }
 import ./scenery { Rgb, rgb }
 import ./water { Crest, Fix, Side, solid_height, visible_height }
 
@@ -125,11 +126,14 @@ fn each_dot(from: Point, to: Point, stroke: Stroke, plot: fn(Int, Int)) {
 // A crest from one of its points to the next. The filter leaves it out if it `is_clutter`.
 data Piece { height: F64, is_clutter: Bool }
 
-// The pieces of one side of a wake, from the boat back.
+// The pieces of one side of a wake, from the boat back. The trail is often faint for a stretch, so
+// nothing is clutter between a boat and a crest that could spill soup. That has to go for every
+// boat, or the filter would pick out the culprit.
 fn pieces_of(arm: [Crest]) -> List<Piece> {
+  spared = arm.find_last_where(crest => crest.height >= spill_height) else 0
   List.filled_by(arm.size - 1, age => {
     height = (arm[age].height + arm[age + 1].height) / 2.0
-    Piece { height, is_clutter: height < filter_height }
+    Piece { height, is_clutter: height < filter_height and age >= spared }
   })
 }
 

@@ -101,6 +101,33 @@ test "until the verdict, only the water tells a culprit from a boat that never s
   expect second.press("y").text().contains("Solved!") == (suspect == 1)
 }
 
+test "the filter spares as much of an innocent speeder's wake as of the culprit's" {
+  var rng = random.new(1)
+  shore = Shore.random(edit rng)
+  homes = [home, point(110.0, 120.0)]
+
+  // At this cruising speed, a crest is under 4 cm after 24 seconds.
+  speeder = Boat(Plan { heading: 0.0, cruise: 3.0, burst }, home)
+  boats =
+    homes.map(at => speeder.shifted(at - speeder.crest(:starboard, burst.peak, photo_tick).at))
+  for culprit, at in homes {
+    mystery = Mystery.of(Lake { shore, home: at, boats })
+    expect mystery.culprit() == culprit
+    var world = World { app: screen.past_briefing(Game.of(mystery, 1, :calm)) }
+    _ = world.press("f+++")
+    for boat in boats {
+      for (made, is_drawn) in [(260, true), (210, false)] {
+        faint = boat.crest(:starboard, made, photo_tick)
+        expect 2.0 < faint.height < 4.0
+        world.app.game.look_at(faint.at)
+        picture = screen.picture_of(world.press(""))
+        (column, row) = screen.cursor_in(picture)
+        expect picture[row - 1..=row + 1].any(cells => cells[column].has_dots()) == is_drawn
+      }
+    }
+  }
+}
+
 test "until the verdict, notes on the culprit look like notes on any other boat" {
   set_time_limit(120s)
   var first = World(0), second = World(1)

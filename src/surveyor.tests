@@ -72,19 +72,24 @@ fn touches_twin(game: Game) -> Bool {
 }
 
 // The trail has dots all along it when the culprit is alone on the lake, so they're its own, and
-// the player's screen has every one of them, among the other boats and their names.
+// the player's screen has every one of them, among the other boats and their names, filtered or
+// not.
 fn expect_drawn(game: Game, trail: [Point]) {
   lake = game.mystery.lake
   culprit = lake.boats[game.mystery.culprit()]
   var crowded = past_briefing(game)
   var alone =
     past_briefing(Game.of(Mystery.of(Lake { ..lake, boats: [culprit] }), game.number, game.level))
+  var filtered = past_briefing(game)
   _ = press(edit crowded, "++")
+  _ = press(edit filtered, "++f")
   _ = press(edit alone, "++t")
   for stretch in trail.chunks(15) {
     crowded.game.look_at(stretch[0])
+    filtered.game.look_at(stretch[0])
     alone.game.look_at(stretch[0])
-    (shown, own) = (picture_of(press(edit crowded, "")), picture_of(press(edit alone, "")))
+    own = picture_of(press(edit alone, ""))
+    screens = [picture_of(press(edit crowded, "")), picture_of(press(edit filtered, ""))]
     camera = Camera(stretch[0], 2, 80, 20)
     (column, row) = camera.cell_of(stretch[0])
     symbols = [
@@ -97,7 +102,9 @@ fn expect_drawn(game: Game, trail: [Point]) {
       near = dots_around(camera.dot_of(at))
       lit = near.filter(((x, y)) => lit_cell(own, x, y) is not none)
       expect not lit.is_empty() or near.any(((x, y)) => symbols.has((x / 2, y / 4)))
-      expect lit.all(((x, y)) => lit_cell(shown, x, y) is not none)
+      for shown in screens {
+        expect lit.all(((x, y)) => lit_cell(shown, x, y) is not none)
+      }
     }
   }
 }
