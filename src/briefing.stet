@@ -46,13 +46,14 @@ const note_keys: [(Str, Str); 6] = [
   ("e", "after the verdict, go to the first stray"),
 ]
 
-const looking_keys: [(Str, Str); 6] = [
+const looking_keys: [(Str, Str); 7] = [
   ("←↑↓→ hjkl", "move, further with Shift"),
   ("+ -", "zoom in and out"),
   ("g", "go back to your home"),
   ("r", "put the ring on a crest, or off"),
   (", .", "wind the ring 1 s back or on"),
   ("< >", "the same, by 5 s"),
+  ("f", "filter out faint crests, or not"),
 ]
 
 const answering_keys: [(Str, Str); 6] = [

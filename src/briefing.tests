@@ -56,3 +56,9 @@ test "a screen that grows to hold it all shows it all" {
   _ = read_through(edit app, (60, 24))
   expect press(edit app, "", (100, 60)).text() == whole and not whole.contains("Page ")
 }
+
+test "the briefing lists f" {
+  var app = App { game: Game(7, :calm) }
+  pages = read_through(edit app, (each(60, 80), 24))
+  expect pages.any(page => squeezed(page).contains(" f filter out faint crests"))
+}

@@ -23,6 +23,7 @@ fn entries_for(game: Game) -> List<Entry> {
       entry("Enter", "accuse", 1),
       entry("?", "help", 0),
       entry("q", "quit", 4),
+      entry("f", "filter", 9),
     ]
     :studying => [
       entry(", <", "older", 1),
@@ -35,6 +36,7 @@ fn entries_for(game: Game) -> List<Entry> {
       entry("Enter", "accuse", 3),
       entry("?", "help", 0),
       entry("q", "quit", 5),
+      entry("f", "filter", 6),
     ]
     :confirming => [entry("y", "accuse", 0), entry("n", "keep looking", 0)]
     :closed(_) => {
@@ -44,6 +46,7 @@ fn entries_for(game: Game) -> List<Entry> {
         entry("t", "bare water", 4),
         entry("n", "next case", 0),
         entry("q", "quit", 2),
+        entry("f", "filter", 5),
       ]
       if not game.pins.is_empty() { entries.insert(2, entry("e", "check pins", 0)) }
       entries

@@ -33,3 +33,21 @@ test "the question and the replay have whole entries too" {
     expect shown == whole.filter(listed => shown.has(listed))
   }
 }
+
+test "f comes last wherever it works" {
+  (keys, works) = each(("", true), ("r", true), ("++ghhKkbx\r", false), ("++ghhKkbx\ry", true))
+  var app = past_briefing(Game(7, :calm))
+  _ = press(edit app, keys)
+  expect press(edit app, "", (200, 50)).text().trim().ends_with("q quit  f filter") == works
+}
+
+test "f never takes another entry's room" {
+  var app = past_briefing(Game(7, :calm))
+  _ = press(edit app, each("", "r", "++ghhKkbx\ry", "++pghhKkbx\ry"))
+  entries = entries_for(app.game)
+  others = entries.filter(listed => listed.key != "f")
+  for columns in 0..=140 {
+    expect fitting(entries, columns).filter(at => entries[at].key != "f")
+      == fitting(others, columns)
+  }
+}

@@ -6,9 +6,10 @@ import tasks
 import extra/tui
 
 // The keys that solve case 5, and what each group of them brings onto the screen.
-const solution: [(Str, Str); 10] = [
+const solution: [(Str, Str); 11] = [
   ("", "spilled the soup"),
   (" ", "At your home"),
+  ("f", "Case 5 · calm · filtered"),
   ("++r<<<<<,", "If the crest is 26 s old"),
   ("xrg", "Now name the boat"),
   ("p", "Pin 1: "),
@@ -16,7 +17,7 @@ const solution: [(Str, Str); 10] = [
   ("\ry", "Solved! It was Butterwick"),
   (">>>>>>>>> ", "This is your picture"),
   ("e", "No pin strayed from Butterwick's wake."),
-  ("n", "Case 6 · busy · 1 of 1 solved"),
+  ("n", "Case 6 · busy · 1 of 1 solved · filtered"),
 ]
 
 // Plays the program's output on `screen`, which is a terminal emulator, until that shows `text`.
