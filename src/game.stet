@@ -232,6 +232,8 @@ pub fn Game.toggle_bare(edit self) {
 }
 
 pub fn Game.toggle_filter(edit self) {
+  claim identical(self, Game { ..old self, is_filtered: not old @is_filtered, refusal: none })
+
   @is_filtered = not @is_filtered
   @refusal = none
 }
@@ -287,6 +289,7 @@ pub fn Game.verdicts(self) -> List<Verdict> {
 // number comes 0.
 pub fn Game.next(take self) -> Game {
   claim Mystery.culprit never called and Mystery.wave never called
+  claim result.is_filtered == old @is_filtered
 
   level = if @phase is :closed(:solved) { @level.harder() } else { @level }
   Game { ..Game(@number +% 1, level), earlier: @verdicts(), is_filtered: @is_filtered }

@@ -130,6 +130,20 @@ data Piece { height: F64, is_clutter: Bool }
 // nothing is clutter between a boat and a crest that could spill soup. That has to go for every
 // boat, or the filter would pick out the culprit.
 fn pieces_of(arm: [Crest]) -> List<Piece> {
+  claim result.size == arm.size - 1
+  claim every age, piece in result {
+    piece.is_clutter
+      == ((arm[age].height + arm[age + 1].height) / 2.0 < 4.0
+        and every older in age + 1..arm.size { not (arm[older].height >= 20.0) })
+  }
+
+  // A wave that could spill soup is never cut off from its boat.
+  claim every age, crest in arm {
+    if crest.height >= 20.0 {
+      every piece in result[..age] { not piece.is_clutter }
+    }
+  }
+
   spared = arm.find_last_where(crest => crest.height >= spill_height) else 0
   List.filled_by(arm.size - 1, age => {
     height = (arm[age].height + arm[age + 1].height) / 2.0
