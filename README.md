@@ -14,6 +14,7 @@ A boat trails two crests, which spread at 1.5 m/s and fade. A turn bends them, a
 - **Who?** Zoom in on your home, and follow its tall crest through the other wakes to the boat at its tip. The line under the picture gives the height and direction of the tallest crests at the cursor, which tells most crossing ones apart. If two read alike, yours is the one that keeps straight on.
 - **Where?** Put the ring on that crest, and wind it back until it just touches the same wake's other tall crest. Its center is where the boat was. With the center in the cursor's cell, `x` marks it at any zoom. To mark a place by eye, zoom in until a cell is no more than 10 m from corner to corner, which at 80 by 24 is ×4.
 - **Notes.** Pin crests as you follow the trail, and a highlighter line joins them to your home. Rule out the boats that you don't suspect. Notes don't count toward the verdict. After it, pins on the culprit's crests are green and strays are red, and `e` shows where you first went wrong.
+- **The filter.** `f` clears away the crests under 4 cm. It spares any stretch between a boat and a crest of its own that could spill soup, so the trail stays whole. The gauge, the ring and `p` still take the crests that it hides.
 
 | Key | What it does |
 |-|-|
@@ -27,6 +28,7 @@ A boat trails two crests, which spread at 1.5 m/s and fade. A turn bends them, a
 | `o` | Rule out the boat at the cursor, or rule it back in |
 | `b`, `x` | Name the boat at the cursor, and mark where it sped |
 | Enter | Accuse. You get one try |
+| `f` | Turn the filter on or off. It stays that way into the next case |
 | `t` | Show the bare water, with no names, marks or notes |
 | Space, `n` | After the verdict, play or pause the replay, and go to the next case |
 | `?`, `q` | Help, whose pages the arrows turn, and quit |
@@ -45,7 +47,8 @@ The numbers are those of the rules in NOTES.md.
 
 **3. The trail can be followed.**
 - Checked on every case, with a proof that no case skips the check: the trail is solid, smooth and not merged with another wake. The code that measures this is only tested.
-- Only tested: the trail's own dots are on the screen at ×4, and two scripts solve cases. The surveyor reads exact directions at any point, which a player can't, and is given generated cases. The detective has only the keys and a screen of 80 by 24 in full color, and is given 30 fixed cases, with waves from 16 to 60 seconds old. In one run on cases 2,001 to 2,400 of each level, it solved 1,193 of the 1,200. Crossing wakes threw it off in the other seven, which it solves when it starts one zoom closer.
+- Proved: the filter never picks a piece of crest that's between a boat and a point of 20 cm or more on that side of its wake.
+- Only tested: the trail's own dots are on the screen at ×4, with the filter on or off, and two scripts solve cases. The surveyor reads exact directions at any point, which a player can't, and is given generated cases. The detective has only the keys and a screen of 80 by 24 in full color, and is given 30 fixed cases, with waves from 16 to 60 seconds old, and three with faint trails and the filter on. In one unfiltered run on cases 2,001 to 2,400 of each level, it solved 1,193 of the 1,200. Crossing wakes threw it off in the other seven, which it solves when it starts one zoom closer.
 
 **4. Only the water gives the culprit away.**
 - Proved: from the deal until the verdict, nothing that draws the screen or handles a key reads the case's culprit or its wave, or calls the functions that find them.
@@ -74,5 +77,13 @@ The numbers are those of the rules in NOTES.md.
 **9. The first stray is shown, and the right boat is blamed.**
 - Proved: each pin is on a crest that its recorded boat really made. If any pin's boat isn't the culprit, the words for `e` name the first such pin, and its boat. With pins, `e` stops the replay on the picture.
 - Only tested: that those words reach the screen and the cursor goes to that pin, the words when none strayed, and the green and the red.
+
+**10. The filter only takes dots away.**
+- Proved: it picks just the pieces of crest that are under 4 cm at their middle and have no point of 20 cm or more behind them.
+- Only tested: the drawing. The filtered dots are compared with the separate model, at all six zooms and in the replay. On generated cases, played with and without the filter, it adds no dot and moves no name or mark, and turning it off gives the same screen, colors and all.
+
+**11. The filter changes no reading, note or verdict.**
+- Proved: turning it on or off changes nothing else in the game, except to clear a refusal. The next case keeps the setting.
+- Only tested: that the gauge and the other keys take no notice of it. The same keys, with and without the filter, have to give the same readings, notes and verdict.
 
 The rest is only tested: which key does what, the other text, the cursor's brackets, that the key row and the briefing fit the screen, and that the dealer finds a fair lake, in which boats keep clear of each other and the shore.
