@@ -34,20 +34,24 @@ A boat trails two crests, which spread at 1.5 m/s and fade. A turn bends them, a
 | `?`, `q` | Help, whose pages the arrows turn, and quit |
 
 ## How sure it is
-The numbers are those of the rules in NOTES.md.
+The numbers are those of the rules in NOTES.md. REVIEWS.md has the known bugs.
+
+Two gaps are shared. Where a proof says what a key does, it covers the action, and it's only tested that the key leads to that action. And where rules 2 and 9 say that a wave or a pin is on a crest, the proof picks out the right half second of crest, but placing the point along it is only tested.
 
 **1. Every crest is real.**
 - Proved: a wake has one point for each half second, worked out from the place and the speed that its boat had then.
 - Only tested: the direction in which a crest travels, the drawing and the gauge. On dealt lakes, at all six zooms and in the replay, the dots on a screen of 80 by 24 are compared with a separate model of the crests, for any that are extra or missing.
+- Known bug: close up, the gauge reads only the middle of a wide crest, and calls the rest calm water.
 
 **2. One boat spilled the soup, by speeding.**
 - Proved: a boat that always kept to the limit never spills the soup. A case's wave is on one of its culprit's crests, within 3.5 m of the middle of the home.
 - Checked on every case before it's dealt, with a proof that no case skips the check: that wave is at least 20 cm tall, and no other boat's is. The culprit was over the limit when it made it. The other boats' crests at the home come to less than 20 cm together, and none of 20 cm is within 8 m of its middle.
 - Only tested: that the search finds all the crests at the home, and adds up one boat's correctly, and that no other boat spills the soup earlier in the replay.
+- Known bug: in busy case 1945, another boat's wave just does, for one frame.
 
 **3. The trail can be followed.**
 - Checked on every case, with a proof that no case skips the check: the trail is solid, smooth and not merged with another wake. The code that measures this is only tested.
-- Proved: the filter never picks a piece of crest that's between a boat and a point of 20 cm or more on that side of its wake.
+- Proved: on each side of a wake, the filter never chooses to hide crest that's between the boat and a point of 20 cm or more.
 - Only tested: the trail's own dots are on the screen at ×4, with the filter on or off, and two scripts solve cases. The surveyor reads exact directions at any point, which a player can't, and is given generated cases. The detective has only the keys and a screen of 80 by 24 in full color, and is given 30 fixed cases, with waves from 16 to 60 seconds old, and three with faint trails and the filter on. In one unfiltered run on cases 2,001 to 2,400 of each level, it solved 1,193 of the 1,200. Crossing wakes threw it off in the other seven, which it solves when it starts one zoom closer.
 
 **4. Only the water gives the culprit away.**
@@ -57,21 +61,22 @@ The numbers are those of the rules in NOTES.md.
 - Only tested: on generated cases, five innocent boats have about the culprit's distance and heading from the home. On cases 1 to 300 of each level, picking the most typical boat finds the culprit no more than one time in four, and no fixed age or speed on the ring finds the place half the time.
 
 **5. The right boat and place win, and there's one try.**
-- Proved: if a boat is named and a place is marked when you accuse, confirming gives a verdict on just those. It's a win if and only if you chose the culprit, and a place within 10 m of where it was over the limit. Only a win's message begins with "Solved!". The verdict on a case never changes. If there's a boat in the cursor's cell, the one that's named is in that cell.
+- Proved: the verdict is on the boat and the place that you had chosen when you accused, and it never changes. You win if and only if they're the culprit, and a place within 10 m of where it was over the limit. Only a win's message begins with "Solved!".
+- Proved: if a boat's middle is in the cursor's cell, `b` names a boat in that cell. Otherwise it may name one nearby, and that choice is only tested.
 - Proved: `x` is refused on a cell of land. Elsewhere it marks the ring's center if that's in the cursor's cell. Failing that it marks the cursor, unless the cell is over 10 m from corner to corner and you can zoom in further. A refusal leaves the X as it was.
 - Only tested: that an X by eye in a cell where the culprit sped is a right place, on any but a tiny screen. That's tried from the corners of each such cell, on generated cases and screens, at every zoom.
 - Only tested: measuring to the nearest point at which the culprit was over the limit, the rest of each verdict's words, its color and the score, which cell a point is in, whether it's land, where the ring's center is, and that the marks and names on the screen are the ones that are judged.
 
 **6. The replay ends on the picture.**
-- Proved: until the verdict, the game stays at the moment of the picture. The replay is of the same lake, and left to play, it goes a step at a time and stops on that same moment.
-- Only tested: it starts before the culprit speeds. Its last frame, with the marks hidden, is the picture cell for cell, and it picks out the culprit's wake and where it sped.
+- Proved: until the verdict, the game stays at the moment of the picture. The replay is of the same lake. While it plays, each step goes half a second on, and it stops on the picture's moment.
+- Only tested: it plays by itself, and starts before the culprit speeds. Its last frame, with the marks hidden, is the picture cell for cell, and it picks out the culprit's wake and where it sped.
 
 **7. Notes give nothing away.**
 - Proved: until the verdict, nothing that draws the screen or handles a key asks whose a pinned crest is. `p` only pins a crest from the gauge's list for the cursor's cell.
 - Only tested: that this list is what the gauge prints, and that a pin is where the ring would go. The same notes on two lakes with different culprits have to give the same screens, apart from their crests.
 
 **8. Notes change neither the water nor the judging.**
-- Proved: no key for notes changes the lake or the X, and the verdict goes by the boat and the place alone. The boat that's named only changes if you rule it out, which leaves none, so the suspect is never ruled out. Pins and ruled-out boats don't change during the question or after the verdict.
+- Proved: `p`, `e`, `u` and `o` never change the lake or the X, and the verdict goes by the boat and the place alone. They leave your suspect alone too, except that ruling it out leaves no boat named. The suspect is never a boat that's ruled out. Pins and ruled-out boats don't change during the question or after the verdict.
 - Only tested: that pins and their line are on their spots and change no character, at every zoom and with any colors or none, and that ruling out dulls just the boat.
 
 **9. The first stray is shown, and the right boat is blamed.**
@@ -79,11 +84,12 @@ The numbers are those of the rules in NOTES.md.
 - Only tested: that those words reach the screen and the cursor goes to that pin, the words when none strayed, and the green and the red.
 
 **10. The filter only takes dots away.**
-- Proved: it picks just the pieces of crest that are under 4 cm at their middle and have no point of 20 cm or more behind them.
+- Proved: which crest it chooses to hide. That's each half second's piece that's under 4 cm at its middle, apart from those that rule 3 spares.
 - Only tested: the drawing. The filtered dots are compared with the separate model, at all six zooms and in the replay. On generated cases, played with and without the filter, it adds no dot and moves no name or mark, and turning it off gives the same screen, colors and all.
 
 **11. The filter changes no reading, note or verdict.**
-- Proved: turning it on or off changes nothing else in the game, except to clear a refusal. The next case keeps the setting.
+- Proved: turning it on or off leaves the lake, your notes, your answer and the verdict as they were. The next case keeps the setting.
 - Only tested: that the gauge and the other keys take no notice of it. The same keys, with and without the filter, have to give the same readings, notes and verdict.
+- Like any other key, `f` between two presses of `p` makes the second a new pin.
 
-The rest is only tested: which key does what, the other text, the cursor's brackets, that the key row and the briefing fit the screen, and that the dealer finds a fair lake, in which boats keep clear of each other and the shore.
+The rest is only tested: the other text, the cursor's brackets, that the key row and the briefing fit the screen, and that the dealer finds a fair lake, in which boats keep clear of each other and the shore.
