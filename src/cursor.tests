@@ -10,7 +10,10 @@ import ./lake { Lake }
 import ./measure { Ring }
 import ./names { name_of }
 import ./picture { Picture, arrow }
-import ./screen { Cell, cursor_in, gauge_of, past_briefing, picture_of, press, readings_in }
+import ./screen {
+  Cell, cursor_in, direction_of, gauge_of, message_of, past_briefing, picture_of, press,
+  readings_in,
+}
 import ./view { App }
 
 fn camera_of(app: App) -> Camera { Camera(app.game.cursor, app.game.zoom, 80, 20) }
@@ -166,4 +169,39 @@ test "the gauge and the keys go by the cursor's cell, as it's shown" (number: u3
   for at in [lake.home, edge_of_deck, boats[0], shore_beyond(lake, boats[0])] {
     expect_as_shown(edit app, at)
   }
+}
+
+test "close up, every cell across a wide crest reads as that crest" {
+  var app = past_briefing(Game(6, :calm))
+  _ = press(edit app, "+++++KKllll")
+  for _ in 0..7 {
+    expect between_brackets(edit app).has_dots()
+    [reading] = readings_in(gauge_of(press(edit app, ""))) else panic("it doesn't read one crest")
+    expect reading.height.is_near(56.0, 0.2) and reading.direction == direction_of("→")
+    _ = press(edit app, "h")
+  }
+
+  expect between_brackets(edit app).glyph == ' '
+  expect gauge_of(press(edit app, "")).ends_with(": calm water")
+}
+
+test "the ring is as exact from the edge of a wide crest as from its middle" {
+  var app = past_briefing(Game(6, :calm))
+  expect message_of(press(edit app, "+++++KKllll" + each("hh", "") + "r<<<<"))
+    == "If the crest is 20 s old, it came 30 m, from a boat doing 39 km/h"
+}
+
+test "p pins a wide crest from its edge, filtered or not, and the home reads as it did" {
+  var app = past_briefing(Game(7, :calm))
+  expect message_of(press(edit app, each("", "f") + "+++++Kllllllp")) == "Pin 1: 31.6 cm ↖"
+  expect gauge_of(press(edit app, "g")) == "At your home: crests of 31.2 cm ↖, 4.3 cm ↗, 1.9 cm →"
+}
+
+test "a crest that's drawn at the shore can be read, ringed and pinned" {
+  var app = past_briefing(Game(9, :calm))
+  [reading] =
+    readings_in(gauge_of(press(edit app, "LLLLLKk"))) else panic("it doesn't read one crest")
+  expect between_brackets(edit app).glyph == '⠉' and reading.height.is_near(2.3, 0.2)
+  expect message_of(press(edit app, "p")).starts_with("Pin 1: {reading.height} cm ")
+  expect message_of(press(edit app, "r")).starts_with("If the crest is 0 s old")
 }
