@@ -1,13 +1,17 @@
 // Compares what the game shows of a dealt lake with a plain model of its crests, which shares no
 // code with the wakes or their drawing.
+import extra/tui { Frame }
 import ./boat { photo_tick }
-import ./camera { Camera, max_zoom, whole }
-import ./deal { Level }
+import ./camera { Camera, Spot, max_zoom, whole }
+import ./deal { Level, deal }
 import ./game { Game }
 import ./geometry { Point, direction, distance, point }
 import ./lake { Lake }
+import ./measure { crests_at, crests_near }
+import ./picture { Picture }
 import ./screen { Cell, Reading, gauge_of, lit_cell, past_briefing, picture_of, press, readings_in }
 import ./view { App }
+import ./water { Crest }
 
 // The stretch of a crest that was made in one tick. Its height and direction are those at its
 // middle, and the height changes by `rise` from end to end.
@@ -82,14 +86,18 @@ fn Piece.dots_within(self, reach: F64) -> List<(Int, Int)> {
   dots
 }
 
+// The dots that a piece may light. It's 7 cm wide for each of its height, rounded up to whole dots.
+fn Piece.band(self, meters_per_dot: F64) -> List<(Int, Int)> {
+  width = max((0.07 * @height / meters_per_dot).ceil(), if @height < 15.0 { 1.0 } else { 2.0 })
+  @dots_within(width / 2.0 + 0.01)
+}
+
 // Each lit dot is on a hull or a crest, and is only as pale as a crest in its cell is tall.
 fn expect_nothing_else(shot: Shot, game: Game, pieces: [Piece]) {
   scale = shot.camera.meters_per_dot
   var on_crest = Set<(Int, Int)>(), tallest = Map<(Int, Int), F64>()
   for piece in pieces {
-    // A crest is 7 cm wide for each of its height, rounded up to whole dots.
-    width = max((0.07 * piece.height / scale).ceil(), if piece.height < 15.0 { 1.0 } else { 2.0 })
-    for (x, y) in piece.dots_within(width / 2.0 + 0.01) {
+    for (x, y) in piece.band(scale) {
       on_crest.add((x, y))
       edit height = tallest.get_or_insert((x.floor_div(2), y.floor_div(4)), 0.0)
       height = max(height, piece.height)
@@ -267,6 +275,89 @@ test "the gauge reads only real crests, and finds the one in the cursor's cell" 
   }
 
   expect checked > 10
+}
+
+// Whether a point is on the true line of the same crest as `pieces[start]`, which gets there
+// without going further from the cell than that piece is, or than the cell's corners are.
+fn Shot.leads_to(self, pieces: [Piece], start: Int, crest: Crest, spot: Spot) -> Bool {
+  (middle, end) = (@place(spot.middle()), @place(crest.at))
+  limit = max(pieces[start].distance_to(middle), point(1.0, 2.0).length()) + 0.001
+  for step in [-1, 1] {
+    var at = start
+    while pieces.get(at) is some(piece) and piece.distance_to(middle) <= limit {
+      if piece.distance_to(end) < 0.001 { return true }
+      at += step
+    }
+  }
+
+  false
+}
+
+// In each cell off the deck, the gauge takes every crest that lights a dot and every one whose line
+// passes close by, tallest first, and no others.
+fn expect_gauge_as_drawn(lake: Lake, camera: Camera) {
+  var frame = Frame.new((80, 20))
+  Picture(lake, photo_tick, camera).paint(edit frame, :true_color)
+  shot = Shot { cells: screen.cells_of(frame), camera }
+  pieces = shot.in_view(plain_pieces(lake, photo_tick))
+
+  // For each lit dot, the pieces that could have lit it.
+  var makers = Map<(Int, Int), List<Int>>(), cells = Set<(Int, Int)>()
+  for at, piece in pieces {
+    for (x, y) in piece.band(camera.meters_per_dot) {
+      if lit_cell(shot.cells, x, y) is none { continue }
+
+      makers.get_or_insert((x, y), []).push(at)
+      cells.extend([(x / 2, y / 4), (min(x / 2 + 1, 79), y / 4), (x / 2, max(y / 4 - 1, 0))])
+    }
+  }
+
+  for (column, row) in cells {
+    spot = Spot { camera, column, row }
+    if lake.is_deck(spot) or lake.is_land(spot) { continue }
+
+    // A hull's dots can't be told from a crest's.
+    if shot.cells[row][column].is_hull() and shot.cells[row][column].has_dots() { continue }
+
+    taken = crests_at(lake, spot, photo_tick)
+    dots = List.filled_by(8, at => (2 * column + at % 2, 4 * row + at / 2))
+    lit = dots.filter_map(dot => copy makers.get(dot))
+    for starts in lit {
+      expect starts.any(start => taken.any(crest => shot.leads_to(pieces, start, crest, spot)))
+    }
+
+    close_by = crests_near(lake, spot.middle(), camera.reach(), photo_tick)
+    expect close_by.all(crest => taken.has(crest)) and taken.map(crest => -crest.height).is_sorted()
+    for crest in taken {
+      expect close_by.has(crest)
+        or lit.any(starts => starts.any(start => shot.leads_to(pieces, start, crest, spot)))
+    }
+  }
+}
+
+test "off the deck, the gauge takes every crest that's drawn in a cell" (
+  number: u32,
+  level: Level,
+) {
+  set_time_limit(120s)
+  mystery = deal(number, level)
+  shore = mystery.lake.shore
+
+  // The culprit's wake has a wide crest, and the other is the one that gets furthest ashore.
+  culprit = mystery.lake.boats[mystery.culprit()]
+  inshore = mystery.lake.boats.min_by(boat => {
+    ends = plain_pieces(Lake { ..mystery.lake, boats: [boat] }, photo_tick)
+    ends.map(piece => shore.clearance(piece.to)).min() else panic("it has a wake")
+  }) else panic("there are boats")
+
+  lake = Lake { ..mystery.lake, boats: [culprit, inshore] }
+  by_shore = plain_pieces(lake, photo_tick).min_by(piece => shore.clearance(piece.to).abs())
+    else panic("there are crests")
+  for zoom in 0..=max_zoom {
+    for target in [lake.home, by_shore.to] {
+      expect_gauge_as_drawn(lake, Camera(target, zoom, 80, 20))
+    }
+  }
 }
 
 // For each of these cases, a lake is proposed in which one is.
