@@ -5,8 +5,9 @@ import ./game { Game }
 import ./geometry { Point, distance }
 import ./mystery { Mystery }
 import ./names { name_of }
-import ./picture { Picture, Stroke, dotted, hull_color }
+import ./picture { Picture, hull_color }
 import ./scenery { rgb }
+import ./stroke { Stroke, dotted }
 import ./verdict { is_stray }
 import ./water { Side }
 

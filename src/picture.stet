@@ -8,7 +8,8 @@ import ./geometry { Point, direction, point }
 import ./lake { Lake }
 import ./mystery { spill_height }
 import ./scenery { Rgb, rgb }
-import ./water { Crest, Fix, Side, solid_height, visible_height }
+import ./stroke { Stroke, each_dot, each_piece_dot, piece_height }
+import ./water { Crest, Fix, Side }
 
 const faint_crest = rgb(58, 104, 150)
 const plain_crest = rgb(110, 190, 225)
@@ -19,9 +20,6 @@ const dull_hull_color = rgb(128, 128, 128)
 const deck_color = rgb(170, 50, 50)
 
 const home_glyph = '⌂'
-
-// A crest is at least two dots wide from this height.
-const double_height = 15.0
 
 // The filter leaves out crests that are under this height.
 const filter_height = 4.0
@@ -101,28 +99,6 @@ fn Picture.locate(self, x: Int, y: Int) -> (Int, u8)? {
   (index, dot_bits[y.floor_mod(dots_down)][x.floor_mod(dots_across)])
 }
 
-// A line is `width` dots wide, and has one dot in every `spacing` along it.
-pub data Stroke { width: Int = 1, spacing: Int = 1 }
-
-pub const dotted = Stroke { spacing: 2 }
-
-// Calls `plot` with the dots of a line. It takes one step for each dot whose
-// middle the line passes, so the short pieces of a curve join up without gaps or lumps.
-fn each_dot(from: Point, to: Point, stroke: Stroke, plot: fn(Int, Int)) {
-  is_steep = (to.y - from.y).abs() > (to.x - from.x).abs()
-  (start, end) = if is_steep { (from.y, to.y) } else { (from.x, to.x) }
-  (side_start, side_end) = if is_steep { (from.x, to.x) } else { (from.y, to.y) }
-  for along in whole(min(start, end) + 0.5)..whole(max(start, end) + 0.5) {
-    if along % stroke.spacing != 0 { continue }
-
-    middle = side_start + (side_end - side_start) * (F64(along) + 0.5 - start) / (end - start)
-    first = whole(middle - F64(stroke.width - 1) / 2.0)
-    for aside in first..first + stroke.width {
-      if is_steep { plot(aside, along) } else { plot(along, aside) }
-    }
-  }
-}
-
 // A crest from one of its points to the next. The filter leaves it out if it `is_clutter`.
 data Piece { height: F64, is_clutter: Bool }
 
@@ -146,7 +122,7 @@ fn pieces_of(arm: [Crest]) -> List<Piece> {
 
   spared = arm.find_last_where(crest => crest.height >= spill_height) else 0
   List.filled_by(arm.size - 1, age => {
-    height = (arm[age].height + arm[age + 1].height) / 2.0
+    height = piece_height(arm[age], arm[age + 1])
     Piece { height, is_clutter: height < filter_height and age >= spared }
   })
 }
@@ -154,25 +130,8 @@ fn pieces_of(arm: [Crest]) -> List<Piece> {
 // Calls `plot` with each dot of a crest, and the piece that it's on.
 fn each_crest_dot(arm: [Crest], camera: Camera, plot: fn(Int, Int, Piece)) {
   for age, piece in pieces_of(arm) {
-    if piece.height < visible_height { continue }
-
-    (from, to) = (camera.dot_of(arm[age].at), camera.dot_of(arm[age + 1].at))
-    stroke = if piece.height < solid_height {
-      dotted
-    } else {
-      Stroke { width: crest_width(piece.height, camera) }
-    }
-
-    each_dot(from, to, stroke, (x, y) => plot(x, y, piece))
+    each_piece_dot(arm[age], arm[age + 1], camera, (x, y) => plot(x, y, piece))
   }
-}
-
-// In dots. A taller crest is wider, so that heights can be told apart without colors.
-fn crest_width(height: F64, camera: Camera) -> Int {
-  max(
-    whole(0.07 * height / camera.meters_per_dot + 0.7),
-    if height < double_height { 1 } else { 2 },
-  )
 }
 
 fn Picture.put_crest(edit self, x: Int, y: Int, piece: Piece) {

@@ -2,6 +2,7 @@ import random
 import ./boat { Boat, Burst, Plan, Turn, photo_tick }
 import ./geometry { distance }
 import ./traffic
+import ./water { solid_height }
 
 // One boat, which sped up and then swerved, and is now in the middle of the lake.
 fn lake_with_speeder(heading: F64) -> Lake {
