@@ -15,6 +15,7 @@
 9. The stray that I'm shown is the first, and the boat that's blamed really made its crest.
 10. The filter never adds or moves a dot, and turning it off brings back exactly the full picture.
 11. The filter never changes a reading, a note or a verdict.
+12. Off the deck, any crest that I can see in the cursor's cell is one that the gauge takes.
 
 And so that reading the water wins, and guessing doesn't:
 - The briefing's method solves a case from the screen alone, whether its wave is young or old.
@@ -25,10 +26,11 @@ And so that reading the water wins, and guessing doesn't:
 ## Other rules
 - The speed limit is 15 km/h, and it takes a crest of 20 cm within 3.5 m of the middle of the home to spill the soup.
 - A ripple's height goes by the square of its boat's speed, and falls steadily to nothing over 90 seconds. A crest is drawn broken below 2 cm, and not at all below 0.8 cm.
-- The line under the picture and the keys `r`, `p`, `b`, `o` and `x` go by what the cursor's cell shows: the home, a boat, water or land. The line and the ring take the crests that pass through that cell, or just outside it. On the home they take only those under its deck.
+- The line under the picture and the keys `r`, `p`, `b`, `o` and `x` go by what the cursor's cell shows: the home, a boat, water or land. The line, the ring and `p` take the crests whose line passes through that cell or just outside it, and any others that are drawn in it, however wide, or would be without the filter. Nothing is drawn under a boat's arrow. On the home they take only the crests under its deck.
+- A crest is read, ringed and pinned on its true line, even from the edge of its band.
 - `x` is refused on dry land. Otherwise it marks the ring's center if that's in the cursor's cell, however the ring is wound. Failing that it marks the cursor's exact point, but is refused where a cell is more than 10 m from corner to corner, except at the closest zoom. A refusal leaves any earlier X where it was.
 - A mark is right within 10 m of any point at which the culprit was over the limit, between its fixes as well as at them. No boat speeds twice, so there's one such stretch.
-- Crests end at the shore, and don't bounce off it, the home or other boats.
+- Crests end at the shore, and don't bounce off it, the home or other boats. The picture draws the shore in whole cells, and a crest that's drawn in a cell of water can be read there, even if its line is just ashore. Its ring or pin goes on that line, so from closer in it may be on land.
 - Crossing waves don't add up: they pass through each other unchanged. So that it can't matter, the other boats' waves at the home are too small to spill the soup even all together, counting each crest of a wake that has folded.
 - Another wake may cross the trail at 20 degrees or more, even with the same height and the same arrow on the gauge, so that only the dots tell them apart.
 - The levels have 24, 36 and 48 boats. A harder one also has more speeders, more wakes across the trail and older waves on average.

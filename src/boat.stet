@@ -129,6 +129,15 @@ spec fn Boat.is_on_piece(self, wave: Wave, start: Int, target: Point, now: Tick)
     )
 }
 
+// For each piece of one side of the wake, from the boat back, its nearest point to `target`.
+pub fn Boat.nearest_points(self, side: Side, target: Point, now: ShownTick) -> List<Crest> {
+  claim result.size == wake_ticks
+  claim every crest in result { @has_crest(crest, now) }
+
+  arm = @arm(side, now)
+  List.filled_by(wake_ticks, age => arm[age].nearest_toward(arm[age + 1], target))
+}
+
 // For each piece of the wake that comes within `reach` of `target`, its nearest point.
 pub fn Boat.waves_near(self, target: Point, reach: F64, now: ShownTick) -> List<Wave> {
   claim every wave in result {

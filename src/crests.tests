@@ -17,7 +17,12 @@ import ./water { Crest }
 // middle, and the height changes by `rise` from end to end.
 data Piece { from: Point, to: Point, height: F64, rise: F64, direction: Point }
 
+// The pieces that are tall enough to draw.
 fn plain_pieces(lake: Lake, now: Int, is_filtered: Bool = false) -> List<Piece> {
+  all_pieces(lake, now, is_filtered).filter(piece => piece.height >= 0.8)
+}
+
+fn all_pieces(lake: Lake, now: Int, is_filtered: Bool = false) -> List<Piece> {
   var pieces = List<Piece>()
   for boat in lake.boats {
     for side in [-1.0, 1.0] {
@@ -43,7 +48,7 @@ fn plain_pieces(lake: Lake, now: Int, is_filtered: Bool = false) -> List<Piece> 
     }
   }
 
-  pieces.filter(piece => piece.height >= 0.8)
+  pieces
 }
 
 fn Piece.distance_to(self, at: Point) -> F64 {
@@ -235,6 +240,18 @@ fn Piece.reads_as(self, reading: Reading) -> Bool {
     and reading.direction.dot(@direction) > 25.0.to_radians().cos()
 }
 
+// Whether the gauge may take a piece: its line passes close by a cell, or its band reaches into it.
+fn Piece.is_at(self, spot: Spot) -> Bool {
+  (camera, gap) = (spot.camera, @distance_to(spot.middle()))
+  if gap <= camera.cell_size().length() / 2.0 { return true }
+
+  // No band is as much as 10 m wide, unless that's just two dots.
+  gap < camera.cell_size().length() + 5.0
+    and Piece { ..self, from: camera.dot_of(@from), to: camera.dot_of(@to) }.band(
+      camera.meters_per_dot
+    ).any(((x, y)) => (x.floor_div(2), y.floor_div(4)) == (spot.column, spot.row))
+}
+
 test "the gauge reads only real crests, and finds the one in the cursor's cell" {
   set_time_limit(120s)
   var app = past_briefing(Game(4, each(Level.all)))
@@ -254,8 +271,7 @@ test "the gauge reads only real crests, and finds the one in the cursor's cell" 
     camera = Camera(piece.from, app.game.zoom, 80, 20)
     (column, row) = camera.cell_of(piece.from)
     middle = camera.middle_of(column, row)
-    in_reach =
-      pieces.filter(other => other.distance_to(middle) <= camera.cell_size().length() / 2.0)
+    in_reach = pieces.filter(other => other.is_at(Spot { camera, column, row }))
     for corner in [point(-0.49, -0.49), point(0.49, -0.49), point(0.49, 0.49)] {
       var trial = copy app
       trial.game.look_at(middle + corner * camera.cell_size())
@@ -299,13 +315,15 @@ fn expect_gauge_as_drawn(lake: Lake, camera: Camera) {
   var frame = Frame.new((80, 20))
   Picture(lake, photo_tick, camera).paint(edit frame, :true_color)
   shot = Shot { cells: screen.cells_of(frame), camera }
-  pieces = shot.in_view(plain_pieces(lake, photo_tick))
+
+  // A crest that's fading out is read a little further than its last whole piece.
+  pieces = shot.in_view(all_pieces(lake, photo_tick))
 
   // For each lit dot, the pieces that could have lit it.
   var makers = Map<(Int, Int), List<Int>>(), cells = Set<(Int, Int)>()
   for at, piece in pieces {
     for (x, y) in piece.band(camera.meters_per_dot) {
-      if lit_cell(shot.cells, x, y) is none { continue }
+      if piece.height < 0.8 or lit_cell(shot.cells, x, y) is none { continue }
 
       makers.get_or_insert((x, y), []).push(at)
       cells.extend([(x / 2, y / 4), (min(x / 2 + 1, 79), y / 4), (x / 2, max(y / 4 - 1, 0))])
@@ -335,11 +353,7 @@ fn expect_gauge_as_drawn(lake: Lake, camera: Camera) {
   }
 }
 
-test "off the deck, the gauge takes every crest that's drawn in a cell" (
-  number: u32,
-  level: Level,
-) {
-  set_time_limit(120s)
+fn expect_gauge_as_drawn_in(number: u32, level: Level) {
   mystery = deal(number, level)
   shore = mystery.lake.shore
 
@@ -358,6 +372,20 @@ test "off the deck, the gauge takes every crest that's drawn in a cell" (
       expect_gauge_as_drawn(lake, Camera(target, zoom, 80, 20))
     }
   }
+}
+
+test "off the deck, the gauge takes every crest that's drawn in a cell" (
+  number: u32,
+  level: Level,
+) {
+  set_time_limit(120s)
+  expect_gauge_as_drawn_in(number, level)
+}
+
+test "it takes both crests of a fold that turns just outside the cell, and the last of a fading one" {
+  set_time_limit(120s)
+  (number, level) = each((0, Level.regatta), (256, :calm))
+  expect_gauge_as_drawn_in(u32(number), level)
 }
 
 // For each of these cases, a lake is proposed in which one is.

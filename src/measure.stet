@@ -1,10 +1,11 @@
 // The player's instruments. They only tell what could be read off the picture, and never how old a
 // crest is. Whose it is stays sealed in a Sighting, for after the verdict.
-import ./boat { ShownTick, hull_length, passes }
+import ./boat { Boat, ShownTick, hull_length, passes, wake_ticks }
 import ./camera { Spot }
 import ./geometry { Point, distance }
 import ./lake { Lake, deck_reach }
-import ./water { Crest, ripple_speed, visible_height }
+import ./stroke { are_boats_arrows, is_drawn_in }
+import ./water { Crest, Side, ripple_speed, visible_height }
 
 // A crest that was found on the lake. `maker` is its boat's position among the lake's boats.
 pub type Sighting { pub readonly crest: Crest, maker: Size }
@@ -33,13 +34,70 @@ pub fn gauge_at(lake: Lake, spot: Spot, now: ShownTick) -> Gauge {
   Gauge { boat, listed: copy crests.first_items(room), has_more: crests.size > room }
 }
 
-// The crests in a cell, tallest first. On the home, it's just those under its deck, so that a near
-// miss isn't taken for the wave that hit.
+// The crests that pass close by a cell's middle or are drawn in it, tallest first. On the home,
+// it's just those under its deck, so that a near miss isn't taken for the wave that hit.
 fn sightings_at(lake: Lake, spot: Spot, now: ShownTick) -> List<Sighting> {
   if lake.is_deck(spot) { return sightings_near(lake, lake.home, deck_reach, now) }
   if lake.is_land(spot) { return [] }
 
-  sightings_near(lake, spot.middle(), spot.camera.reach(), now)
+  var sightings = sightings_near(lake, spot.middle(), spot.camera.reach(), now)
+  if are_boats_arrows(spot.camera) and lake.boats.any(boat => spot.holds(boat.track[now].at)) {
+    return sightings
+  }
+
+  for maker, boat in lake.boats {
+    for side in Side.all {
+      for crest in also_drawn(boat, side, spot, now, sightings) {
+        sightings.push(Sighting { crest, maker })
+      }
+    }
+  }
+
+  tallest_first(sightings)
+}
+
+// The crests on one side of a wake that are drawn in a cell, and haven't been `found` already, such
+// as the edge of a wide one or one at the shore. Each is given by a point on its true line.
+fn also_drawn(
+  boat: Boat,
+  side: Side,
+  spot: Spot,
+  now: ShownTick,
+  found: [Sighting],
+) -> List<Crest> {
+  claim every crest in result { boat.has_crest(crest, now) }
+
+  arm = boat.arm(side, now)
+  is_drawn = List.filled_by(wake_ticks, age => is_drawn_in(spot, arm[age], arm[age + 1]))
+  if not is_drawn.has(true) { return [] }
+
+  nearest = boat.nearest_points(side, spot.middle(), now)
+  gaps = nearest.map(crest => distance(crest.at, spot.middle()))
+  var crests = List<Crest>()
+  for ages in visits(gaps, spot.camera.reach()) {
+    if ages.any(age => found.any(sighting => sighting.crest == nearest[age])) { continue }
+
+    drawn = ages.filter(age => is_drawn[age])
+    if drawn.min_by(age => gaps[age]) is some(age) { crests.push(nearest[age]) }
+  }
+
+  crests
+}
+
+// Given how far each piece of a crest is from a cell, groups their positions into its visits there.
+// A crest that has folded makes several: it goes out of `reach`, and then comes nearer again.
+fn visits(gaps: [F64], reach: F64) -> List<List<Size>> {
+  var groups = List<List<Size>>()
+  for at, gap in gaps {
+    is_returning = at >= 2 and gaps[at - 1] > max(gap, reach) and gaps[at - 1] >= gaps[at - 2]
+    if at == 0 or is_returning { groups.push([at]) } else { groups[groups.size - 1].push(at) }
+  }
+
+  groups
+}
+
+fn tallest_first(sightings: [Sighting]) -> List<Sighting> {
+  sightings.sorted_by(sighting => -sighting.crest.height)
 }
 
 pub fn crests_at(lake: Lake, spot: Spot, now: ShownTick) -> List<Crest> {
@@ -62,7 +120,7 @@ pub fn sightings_near(lake: Lake, middle: Point, radius: F64, now: ShownTick) ->
     }
   }
 
-  sightings.sorted_by(sighting => -sighting.crest.height)
+  tallest_first(sightings)
 }
 
 pub fn crests_near(lake: Lake, middle: Point, radius: F64, now: ShownTick) -> List<Crest> {

@@ -1,5 +1,5 @@
-import ./boat { Boat, Plan, Turn, photo_tick }
-import ./camera { Camera }
+import ./boat { Boat, Burst, Plan, Turn, photo_tick }
+import ./camera { Camera, max_zoom }
 import ./deal { Level, deal }
 import ./geometry { point }
 import ./water { Side }
@@ -51,4 +51,31 @@ test "where a folded crest crosses itself, both parts are read" {
   inside = boat.arm(:starboard, photo_tick)
   expect inside[..55].all(crest => crests_near(lake, crest.at, 2.0, photo_tick).size >= 1)
   expect inside[..60].any(crest => crests_near(lake, crest.at, 2.0, photo_tick).size == 2)
+}
+
+test "a crest is read once in a cell, however many of its pieces are drawn there" (heading: u8) {
+  set_time_limit(120s)
+
+  // The boat goes straight, so its two crests are the only ones, and the fast stretch runs ashore.
+  plan = Plan { heading: F64(heading), cruise: 4.0, burst: Burst { peak: 240, speed: 13.0 } }
+  voyage = Boat(plan, point(0.0, 0.0))
+  tall = voyage.crest(:starboard, 240, photo_tick)
+  var lake = deal(1, :calm).lake, edge = point(0.0, 0.0)
+  while lake.shore.is_water(edge) { edge.y += 1.0 }
+  lake.boats = [voyage.shifted(edge - tall.at)]
+  for zoom in 0..=max_zoom {
+    camera = Camera(edge, zoom, 80, 20)
+    Spot { column, row, .. } = camera.spot_of(edge)
+    var found = 0
+    for at in 0..21 * 11 {
+      spot = Spot { camera, column: column - 10 + at % 21, row: row - 5 + at / 21 }
+      sides = crests_at(lake, spot, photo_tick)
+        .filter(crest => crest.height > 20.0)
+        .map(crest => crest.direction.cross(voyage.track[0].heading) > 0.0)
+      expect Set.of(sides).size == sides.size
+      found += sides.size
+    }
+
+    expect found > 0
+  }
 }

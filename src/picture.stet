@@ -8,7 +8,7 @@ import ./geometry { Point, direction, point }
 import ./lake { Lake }
 import ./mystery { spill_height }
 import ./scenery { Rgb, rgb }
-import ./stroke { Stroke, each_dot, each_piece_dot, piece_height }
+import ./stroke { Stroke, are_boats_arrows, each_dot, each_piece_dot, piece_height }
 import ./water { Crest, Fix, Side }
 
 const faint_crest = rgb(58, 104, 150)
@@ -159,7 +159,7 @@ fn Picture.light_crests(edit self) {
 
 // From far away a boat is an arrow, and close up it has a hull.
 fn Picture.draw_boat(edit self, number: Size, fix: Fix) {
-  if hull_length < 6.0 * @camera.meters_per_dot {
+  if are_boats_arrows(@camera) {
     @put_glyph(fix.at, arrow(fix.heading), hull_color)
     if @index_of(fix.at) is some(index) { @cells[index].boat = number }
     return

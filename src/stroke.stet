@@ -1,6 +1,8 @@
-// Which dots a line or a piece of crest lights.
-import ./camera { Camera, whole }
-import ./geometry { Point }
+// Which dots a line or a piece of crest lights. The picture and the gauge both go by this, so that
+// they agree on what's in a cell.
+import ./boat { hull_length }
+import ./camera { Camera, Spot, dots_across, dots_down, whole }
+import ./geometry { Point, distance }
 import ./water { Crest, solid_height, visible_height }
 
 // A crest is at least two dots wide from this height.
@@ -45,6 +47,25 @@ pub fn each_piece_dot(from: Crest, to: Crest, camera: Camera, plot: fn(Int, Int)
   each_dot(camera.dot_of(from.at), camera.dot_of(to.at), stroke, plot)
 }
 
+// Whether any dot of a piece of crest is in a cell.
+pub fn is_drawn_in(spot: Spot, from: Crest, to: Crest) -> Bool {
+  // Nearly all pieces are too far off to be worth drawing.
+  camera = spot.camera
+  width = F64(crest_width(piece_height(from, to), camera)) * camera.meters_per_dot
+  if distance(from.at, spot.middle()) > distance(from.at, to.at) + width + camera.reach() {
+    return false
+  }
+
+  var is_drawn = false
+  each_piece_dot(from, to, camera, (x, y) => {
+    if (x.floor_div(dots_across), y.floor_div(dots_down)) == (spot.column, spot.row) {
+      is_drawn = true
+    }
+  })
+
+  is_drawn
+}
+
 // In dots. A taller crest is wider, so that heights can be told apart without colors.
 fn crest_width(height: F64, camera: Camera) -> Int {
   max(
@@ -52,3 +73,6 @@ fn crest_width(height: F64, camera: Camera) -> Int {
     if height < double_height { 1 } else { 2 },
   )
 }
+
+// From far away a boat is an arrow, which takes the place of any dots in its cell.
+pub fn are_boats_arrows(camera: Camera) -> Bool { hull_length < 6.0 * camera.meters_per_dot }
