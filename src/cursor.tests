@@ -205,3 +205,16 @@ test "a crest that's drawn at the shore can be read, ringed and pinned" {
   expect message_of(press(edit app, "p")).starts_with("Pin 1: {reading.height} cm ")
   expect message_of(press(edit app, "r")).starts_with("If the crest is 0 s old")
 }
+
+test "after the cursor has touched an edge, each key still moves it by one cell" {
+  (size, start, there, back, (across, down)) =
+    each(((80, 24), "KKK+", "j", "k", (0, 1)), ((60, 24), "HHHHHHHHHHHH+", "l", "h", (1, 0)))
+  var app = past_briefing(Game(7, :calm))
+  (column, row) = cursor_in(picture_of(press(edit app, start, size)))
+  for (key, steps) in [(there, [1, 2, 3, 4, 5, 6, 7, 8]), (back, [7, 6, 5, 4, 3, 2, 1, 0])] {
+    for step in steps {
+      expect cursor_in(picture_of(press(edit app, key, size)))
+        == (column + step * across, row + step * down)
+    }
+  }
+}
