@@ -2,12 +2,13 @@
 // the picture and the keys have to go by what's between the brackets.
 import extra/tui { Frame }
 import ./boat { photo_tick }
-import ./camera { Camera, max_zoom }
+import ./camera { Camera, Zoom, max_zoom }
 import ./deal { Level }
 import ./game { Game, Refusal }
 import ./geometry { Point, direction, distance, point }
 import ./lake { Lake }
 import ./measure { Ring }
+import ./mystery { Mystery }
 import ./names { name_of }
 import ./picture { Picture, arrow }
 import ./screen {
@@ -216,5 +217,79 @@ test "after the cursor has touched an edge, each key still moves it by one cell"
       expect cursor_in(picture_of(press(edit app, key, size)))
         == (column + step * across, row + step * down)
     }
+  }
+}
+
+// A cell's column and row on the whole lake, which stay the same as the camera pans.
+fn lake_cell(at: Point, zoom: Zoom, size: (Int, Int)) -> (Int, Int) {
+  Camera { ..Camera(at, zoom, size.0, size.1 - 4), first_column: 0, first_row: 0 }.cell_of(at)
+}
+
+// A case with no boat but its culprit, which is quick to draw.
+fn quiet_game() -> Game {
+  mystery = Game(7, :calm).mystery
+  Game.of(
+    Mystery.of(Lake { ..mystery.lake, boats: [mystery.lake.boats[mystery.culprit()]] }),
+    7,
+    :calm,
+  )
+}
+
+const moving_keys: [(Str, Int, Int); 8] = [
+  ("h", -1, 0),
+  ("j", 0, 1),
+  ("k", 0, -1),
+  ("l", 1, 0),
+  ("H", -5, 0),
+  ("J", 0, 5),
+  ("K", 0, -5),
+  ("L", 5, 0),
+]
+
+type Columns = Int where 1 <= it <= 130
+type Rows = Int where 5 <= it <= 45
+
+test "a key moves the cursor just one cell, or five with Shift, unless the edge stops it" (
+  columns: Columns,
+  rows: Rows,
+  zoom: Zoom,
+) {
+  set_time_limit(120s)
+  size = (columns, rows)
+  var app = past_briefing(quiet_game())
+  _ = press(edit app, "+".repeat(zoom), size)
+  corner = point(600.0, 330.0)
+  ((left, top), (right, bottom)) = (lake_cell(-corner, zoom, size), lake_cell(corner, zoom, size))
+
+  // The corners and the middle of the lake are apt to be on a line between cells.
+  for start in [-corner, corner, point(0.0, 0.0), app.game.cursor] {
+    for (key, across, down) in moving_keys {
+      app.game.look_at(start)
+      for _ in 0..4 {
+        (column, row) = lake_cell(app.game.cursor, zoom, size)
+        _ = press(edit app, key, size)
+        expect lake_cell(app.game.cursor, zoom, size)
+          == ((column + across).clamp(left, right), (row + down).clamp(top, bottom))
+      }
+    }
+  }
+}
+
+test "from a corner, single steps reach every row and column of the picture" {
+  set_time_limit(120s)
+  (size, zoom) = (each((80, 24), (60, 24), (100, 30)), each(0..=2))
+  var app = past_briefing(quiet_game())
+  _ = press(edit app, "+".repeat(zoom), size)
+  corner = point(600.0, 330.0)
+  ((left, top), (right, bottom)) = (lake_cell(-corner, zoom, size), lake_cell(corner, zoom, size))
+  app.game.look_at(-corner)
+  for row in top + 1..=bottom {
+    _ = press(edit app, "\x1b[B", size)
+    expect lake_cell(app.game.cursor, zoom, size) == (left, row)
+  }
+
+  for column in left + 1..=right {
+    _ = press(edit app, "\x1b[C", size)
+    expect lake_cell(app.game.cursor, zoom, size) == (column, bottom)
   }
 }
