@@ -16,6 +16,7 @@
 10. The filter never adds or moves a dot, and turning it off brings back exactly the full picture.
 11. The filter never changes a reading, a note or a verdict.
 12. Off the deck, any crest that I can see in the cursor's cell is one that the gauge takes.
+13. The cursor can reach every cell of the picture, one step at a time.
 
 And so that reading the water wins, and guessing doesn't:
 - The briefing's method solves a case from the screen alone, whether its wave is young or old.
@@ -48,6 +49,7 @@ And so that reading the water wins, and guessing doesn't:
 - `t` hides the notes in the picture, and leaves the lines of text as they are. While I study, `p`, `e`, `u` and `o` end the bare view, even when they're refused.
 - A pin is true if its crest is the culprit's, on either side of the wake, and otherwise it strayed. After the verdict, pins and their line show only at the picture's moment, true pins green and strays red. A cell that holds both is red.
 - After the verdict, `e` stops the replay on the picture, ends the bare view, and goes to the first stray, or else the last pin. What it says stays until the cursor moves, through any zoom or step of the replay. With no pins it only says so, until the next key that works.
+- A key moves the cursor by exactly one cell, or five with Shift, unless the edge of the picture stops it. The picture is 1,200 by 660 m.
 - A bracket of the cursor is left out where it would cover the home's ⌂ or any part of a boat. If neither bracket shows, the cursor's cell is in reverse video.
 - The key row shows only whole entries, and leaves out the least needed first. While I study it always has `?`, given the 8 columns that takes, and from 80 columns it has `p`, `b`, `x` and Enter. Wherever `f` works, "f filter" comes last, in any room that the others leave.
 - All of the briefing can be read on a screen of 60 by 24 or more, in as many pages as it needs. It opens on the first. The arrows, `h` `j` `k` `l`, Page Up and Page Down turn them, and Space goes to the picture from any.

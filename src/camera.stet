@@ -92,3 +92,13 @@ pub fn Camera.spot_of(self, at: Point) -> Spot {
 pub fn Spot.middle(self) -> Point { @camera.middle_of(@column, @row) }
 
 pub fn Spot.holds(self, at: Point) -> Bool { @camera.cell_of(at) == (@column, @row) }
+
+// The same place in the cell that's so many columns and rows from the one that `at` is in.
+pub fn Camera.step(self, at: Point, across: Int, down: Int) -> Point {
+  (column, row) = @cell_of(at)
+  goal = Spot { camera: self, column: column + across, row: row + down }
+  moved = at + point(F64(across), F64(down)) * @cell_size()
+
+  // A point on the line between two cells may be rounded into either, so it's moved a hair inward.
+  if goal.holds(moved) { moved } else { moved.mix(goal.middle(), 0.000001) }
+}

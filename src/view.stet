@@ -5,7 +5,6 @@ import extra/tui { Frame, Key, Style }
 import ./briefing
 import ./camera { Camera }
 import ./game { Game }
-import ./geometry { Point, point }
 import ./key_row
 import ./mystery { is_answer_unseen }
 import ./overlay
@@ -19,14 +18,14 @@ const text_rows = 4
 const replay_frame = 100ms
 
 // How many cells the cursor moves with Shift.
-const stride = 5.0
+const stride = 5
 
-// Each direction's arrow, its letter and that letter with Shift.
-const moves: [(Key, Char, Char, Point); 4] = [
-  (:left, 'h', 'H', point(-1.0, 0.0)),
-  (:down, 'j', 'J', point(0.0, 1.0)),
-  (:up, 'k', 'K', point(0.0, -1.0)),
-  (:right, 'l', 'L', point(1.0, 0.0)),
+// Each direction's arrow, its letter, that letter with Shift, and its step in columns and rows.
+const moves: [(Key, Char, Char, Int, Int); 4] = [
+  (:left, 'h', 'H', -1, 0),
+  (:down, 'j', 'J', 0, 1),
+  (:up, 'k', 'K', 0, -1),
+  (:right, 'l', 'L', 1, 0),
 ]
 
 pub data App { game: Game, is_reading_briefing: Bool = true, briefing_page: Size = 0 }
@@ -130,11 +129,13 @@ fn review(edit game: Game, camera: Camera) {
 fn is_typed(letter: Char) -> Bool { ui.is_pressed(:char(letter)) }
 
 fn look_around(edit game: Game, camera: Camera) {
-  for (arrow, letter, capital, toward) in moves {
-    step = toward * camera.cell_size()
-    if ui.is_pressed(arrow) or is_typed(letter) { game.look_at(game.cursor + step) }
+  for (arrow, letter, capital, across, down) in moves {
+    if ui.is_pressed(arrow) or is_typed(letter) {
+      game.look_at(camera.step(game.cursor, across, down))
+    }
+
     if ui.is_pressed(arrow, mods: :shift) or is_typed(capital) {
-      game.look_at(game.cursor + step * stride)
+      game.look_at(camera.step(game.cursor, across * stride, down * stride))
     }
   }
 

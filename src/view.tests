@@ -1,5 +1,6 @@
 // A Session runs the view with no terminal.
 import ./boat { Boat, photo_tick }
+import ./geometry { Point, point }
 import ./names { name_of }
 import ./deal { Level }
 
