@@ -1,7 +1,7 @@
 import ./boat { wake_ticks }
 import ./camera { max_zoom }
 import ./deal { Level, deal }
-import ./screen { direction_of, readings_in }
+import ./screen { direction_of, message_of, past_briefing, press, readings_in }
 import ./trail { Trail }
 
 test "every boat in the picture reads as its own name, speed and heading, within the limit" {
@@ -76,4 +76,22 @@ test "the replay scolds just when the speed that it gives is over the limit" (nu
     expect said.is_near(speed, 1.0)
     expect (said > 15.0) == (speed > 15.0) and (said > 15.0) == line.ends_with("! The limit is 15.")
   }
+}
+
+test "at 60 columns, the title makes room for the whole scale" {
+  var app = past_briefing(Game(54321, :regatta))
+  expect press(edit app, "").text().starts_with(" Whose Wake Was That · Case 54321 · regatta  ")
+  for zoom, (cells, meters) in [(10, 200), (10, 100), (10, 50), (8, 20), (16, 20), (16, 10)] {
+    top = press(edit app, if zoom == 0 { "" } else { "+" }, (60, 24)).text().lines()[0].trim()
+    expect top.starts_with("Case 54321 · regatta  ")
+    expect top.ends_with(" ×{1 << zoom}  {"━".repeat(cells)} {meters} m")
+  }
+}
+
+test "at 60 columns, the ring's line keeps its speed" {
+  var app = past_briefing(Game(7, :calm))
+  expect message_of(press(edit app, "r<<<<<<<<,"))
+    == "If the crest is 41 s old, it came 62 m, from a boat doing 35 km/h"
+  expect message_of(press(edit app, "", (60, 24)))
+    == "If 41 s old, it came 62 m, from a boat doing 35 km/h"
 }
