@@ -95,3 +95,68 @@ test "at 60 columns, the ring's line keeps its speed" {
   expect message_of(press(edit app, "", (60, 24)))
     == "If 41 s old, it came 62 m, from a boat doing 35 km/h"
 }
+
+type Columns = Int where 60 <= it <= 90
+type Rows = Int where 5 <= it <= 60
+
+// With this many columns, no line of text has to give way.
+const wide = 120
+
+test "from 60 columns, the scale is whole, and the title gives way no more than it must" (
+  number: u32,
+  columns: Columns,
+  rows: Rows,
+  is_filtered: Bool,
+  is_closed: Bool,
+) {
+  set_time_limit(120s)
+  var app = past_briefing(Game.of(deal(1, :calm), each(number, 4_294_967_295), :regatta))
+  app.game.look_at(app.game.mystery.lake.boats[0].track[photo_tick].at)
+  if is_filtered { _ = press(edit app, "f") }
+  if is_closed { _ = press(edit app, "++bx\ry-----") }
+  full: Text = press(edit app, "", (wide, 5)).text().cut_text("×").0.trim()
+  brief = full.trim_prefix("Whose Wake Was That · ")
+  for _ in 0..=max_zoom {
+    whole_scale = scale(app.game, Camera(app.game.cursor, app.game.zoom, columns, rows - 4))
+    top = press(edit app, "", (columns, rows)).text().lines()[0].trim()
+    expect top.ends_with(" {whole_scale}")
+
+    // There's a blank column at each end of the line.
+    (shown, room) = (top.trim_suffix(whole_scale).trim(), columns - 3 - whole_scale.char_count())
+    if full.char_count() <= room {
+      expect shown == full
+    } else if brief.char_count() <= room {
+      expect shown == brief
+    } else {
+      expect shown.ends_with("…") and brief.starts_with(shown.trim_suffix("…"))
+      expect shown.char_count() >= room - 1
+    }
+
+    app.game.zoom_in()
+  }
+}
+
+// The numbers in a line, each with the word after it.
+fn figures_in(line: Str) -> List<Text> {
+  words = line.words().list()
+  List
+    .filled_by(words.size - 1, at => "{words[at]} {words[at + 1].trim_suffix(",")}")
+    .filter(pair => pair[0].is_digit())
+}
+
+test "the ring's line gives its age, distance and speed, and is only shortened if it must be" (
+  number: u32,
+  seconds: i8,
+) {
+  set_time_limit(120s)
+  var app = past_briefing(Game(number, :calm))
+  _ = press(edit app, "r")
+  app.game.wind_back(seconds)
+  full = message_of(press(edit app, "", (wide, 24)))
+  expect figures_in(full).map(pair => pair.cut(' ').1 else "") == ["s", "m", "km/h"]
+  for columns in [24, 40, 52, 53, 54, 55, 60, 62, 63, 64, 65, 66, 67, 68] {
+    line = message_of(press(edit app, "", (columns, 24)))
+    expect figures_in(line) == figures_in(full) and not line.contains("…")
+    expect (line == full) == (1 + full.char_count() <= columns)
+  }
+}
