@@ -55,4 +55,6 @@ And so that reading the water wins, and guessing doesn't:
 - All of the briefing can be read on a screen of 60 by 24 or more, in as many pages as it needs. It opens on the first. The arrows, `h` `j` `k` `l`, Page Up and Page Down turn them, and Space goes to the picture from any.
 - `f` turns the filter on or off, while I study and after the verdict. It doesn't pause the replay or affect `t`, and like any key that works it clears a refusal. The filter starts off, and stays as I left it from case to case.
 - The filter leaves out crests where they're under 4 cm at the moment shown, going by the middle of each half second's piece. On each side of a wake, it spares all that's between the boat and a crest of 20 cm or more. A piece that's left out has no foam, and tints nothing in the replay.
-- With the filter on, the title leaves out the game's name and ends in " · filtered".
+- With the filter on, the title leaves out the game's name and ends in " · filtered", unless it's cut short.
+- From 60 columns up, the zoom, the whole scale bar and its length always show, with a space before them. The title gives way: it drops the game's name first, and is then cut short.
+- The ring's line always gives its age, distance and speed with their units, on any screen of 24 columns or more. If the full sentence doesn't fit, it begins "If 41 s old", and failing that it's just the three figures.

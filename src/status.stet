@@ -20,20 +20,23 @@ fn in_km_per_hour(speed: F64) -> Text {
   "{if speed > speed_limit { max(nearest, shown_limit + 1) } else { nearest }} km/h"
 }
 
-pub fn title(game: Game) -> Text {
+// The game's name is left out if it would take the title past `room` columns.
+pub fn title(game: Game, room: Size) -> Text {
   var parts: List<Text> = ["Case {game.number}", game.level.name]
   verdicts = game.verdicts()
   if not verdicts.is_empty() {
     parts.push("{verdicts.count(verdict => verdict is :solved)} of {verdicts.size} solved")
   }
 
-  if game.is_filtered {
-    parts.push("filtered")
-  } else if verdicts.is_empty() {
-    parts.insert(0, "Whose Wake Was That")
-  }
+  if game.is_filtered { parts.push("filtered") }
 
-  parts.join(" · ")
+  brief = parts.join(" · ")
+  full = "Whose Wake Was That · {brief}"
+  if verdicts.is_empty() and not game.is_filtered and full.char_count() <= room {
+    full
+  } else {
+    brief
+  }
 }
 
 // The zoom, and a bar of a round length.
@@ -73,8 +76,14 @@ fn listed(gauge: Gauge) -> Text {
   "{if gauge.listed.size == 1 { "a crest" } else { "crests" }} of {readings}"
 }
 
-pub fn ring_reading(ring: Ring) -> Text {
-  "If the crest is {ring.age} s old, it came {rounded(ring.radius())} m, from a boat doing {in_km_per_hour(ring.speed())}"
+// In as many words as fit in `room` columns.
+pub fn ring_reading(ring: Ring, room: Int) -> Text {
+  (age, way, speed) = ("{ring.age} s", "{rounded(ring.radius())} m", in_km_per_hour(ring.speed()))
+  wordings = [
+    "If the crest is {age} old, it came {way}, from a boat doing {speed}",
+    "If {age} old, it came {way}, from a boat doing {speed}",
+  ]
+  wordings.first_where(line => line.char_count() <= room) else "{age}, {way}, {speed}"
 }
 
 // The player's answer so far, or their last pin, or what they have to find.

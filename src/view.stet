@@ -62,16 +62,11 @@ pub fn show(edit app: App, palette: ColorSupport) {
 fn show_game(edit game: Game, palette: ColorSupport) {
   ui.with_size((columns, rows) => {
     camera = Camera(game.cursor, game.zoom, columns, max(rows - text_rows, 0))
-    ui.row(padding: (1, 0), () => {
-      ui.label(status.title(game), style: Style { bold: true })
-      ui.spacer()
-      ui.label(status.scale(game, camera))
-    })
-
+    show_top_line(game, camera, columns)
     ui.canvas((edit frame) => draw_lake(edit frame, game, camera, palette))
     is_closed = game.phase is :closed(_)
     ui.label(" {if is_closed { status.narration(game) } else { status.reading(game, camera) }}")
-    show_message(game)
+    show_message(game, columns)
     key_row.show(game, columns)
     match game.phase {
       :studying => study(edit game, camera)
@@ -81,7 +76,17 @@ fn show_game(edit game: Game, palette: ColorSupport) {
   })
 }
 
-fn show_message(game: Game) {
+// The title gets the room that's left by the scale, the space before it and a margin at each end.
+fn show_top_line(game: Game, camera: Camera, columns: Size) {
+  scale = status.scale(game, camera)
+  room = max(columns - scale.char_count() - 3, 0)
+  ui.row(gap: 1, padding: (1, 0), () => {
+    ui.label(status.title(game, room), style: Style { bold: true }, width: :fixed(room))
+    ui.label(scale)
+  })
+}
+
+fn show_message(game: Game, columns: Size) {
   if game.refusal is some(refusal) { return say(refusal.message, :yellow) }
 
   match game.phase {
@@ -89,7 +94,7 @@ fn show_message(game: Game) {
     :closed(_) if game.is_reviewing_pins => say(status.pin_review(game), :yellow)
     :closed(verdict) =>
       say(status.outcome(game, verdict), if verdict is :solved { :green } else { :red })
-    :studying if game.ring is some(ring) => say(status.ring_reading(ring), :green)
+    :studying if game.ring is some(ring) => say(status.ring_reading(ring, columns - 1), :green)
     :studying => say(status.progress(game), :usual)
   }
 }
