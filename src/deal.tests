@@ -211,3 +211,67 @@ test "guilty or not, speeders vary widely in speed and age, and a harder level's
     easier_age = age
   }
 }
+
+// The tallest of a boat's crests within 3.5 m of the home in any frame of the replay, from fifty
+// points on each piece that passes nearby.
+fn tallest_in_replay(boat: Boat, home: Point) -> F64 {
+  var tallest = 0.0
+  for now in wake_ticks..=photo_tick {
+    for made in now - wake_ticks..now {
+      // A crest is on its ripple, and no piece is 20 m long.
+      if (distance(boat.track[made].at, home) - 0.75 * F64(now - made)).abs() > 25.0 { continue }
+
+      for side in Side.all {
+        (from, to) = (boat.crest(side, made, now), boat.crest(side, made + 1, now))
+        if distance(from.at, home) > 25.0 { continue }
+
+        for step in 0..=50 {
+          part = F64(step) / 50.0
+          if distance(from.at.mix(to.at, part), home) > 3.5 { continue }
+
+          tallest = max(tallest, from.height + (to.height - from.height) * part)
+        }
+      }
+    }
+  }
+
+  tallest
+}
+
+fn expect_no_earlier_spill(mystery: Mystery) {
+  for number, boat in mystery.lake.boats {
+    expect (tallest_in_replay(boat, mystery.lake.home) >= 20.0) == (number == mystery.culprit())
+  }
+}
+
+// For each of these, a lake is proposed in which the tip of another boat's tall crest clips the
+// deck. After the first two, it's only tall at the edge of the deck.
+test "no other boat's wave spills the soup in any frame of these replays" {
+  set_time_limit(120s)
+  expect_no_earlier_spill(
+    each(
+      deal(1945, :busy),
+      deal(11729, :regatta),
+      deal(1338, :regatta),
+      deal(2948, :busy),
+      deal(4856, :calm),
+    )
+  )
+}
+
+test "a case with no such wave keeps its lake" {
+  (number, level, total) = each(
+    (6, Level.calm, -12452.01),
+    (7, :calm, 27184.02),
+    (9, :calm, -51966.08),
+    (1944, :busy, 9975.03),
+    (1946, :busy, 106266.07),
+    (54321, :regatta, 143896.58),
+  )
+  var sum = 0.0
+  for at, boat in deal(number, level).lake.boats {
+    sum += boat.track[photo_tick].at.x * F64(at + 1)
+  }
+
+  expect sum.is_near(total, 0.01)
+}
