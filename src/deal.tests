@@ -259,6 +259,11 @@ test "no other boat's wave spills the soup in any frame of these replays" {
   )
 }
 
+test "nor does one in any other replay" (number: u32, level: Level) {
+  set_time_limit(120s)
+  expect_no_earlier_spill(deal(number, level))
+}
+
 test "a case with no such wave keeps its lake" {
   (number, level, total) = each(
     (6, Level.calm, -12452.01),

@@ -1,11 +1,11 @@
 // What makes a lake a fair mystery. Nothing here knows how lakes are made up, and a Mystery can
 // only come from `Mystery.of`, which finds the culprit from the water itself.
-import ./boat { Boat, ShownTick, Wave, passes, photo_tick, speed_limit }
+import ./boat { Boat, ShownTick, Wave, passes, photo_tick, speed_limit, wake_ticks }
 import ./geometry { Point, distance }
 import ./lake { Lake, deck_reach }
 import ./measure { Sighting }
 import ./trail { Trail }
-import ./water
+import ./water { Side }
 
 // A crest this tall spills the soup. In centimeters.
 pub const spill_height = 20.0
@@ -34,6 +34,17 @@ pub fn spills_soup(home: Point, boat: Boat) -> Bool {
   claim if boat.is_lawful() { not result }
 
   height_at(home, boat, photo_tick) >= spill_height
+}
+
+// At no moment that can be shown is any piece of a boat's wake 20 cm tall under the deck.
+spec fn never_spills(home: Point, boat: Boat) -> Bool {
+  every now in wake_ticks..=photo_tick {
+    every made in now - wake_ticks..now {
+      every side: Side {
+        not (boat.crest(side, made, now).tallest_within(boat.crest(side, made + 1, now), home, 3.5) >= 20.0)
+      }
+    }
+  }
 }
 
 // All of a boat's crests that are under the deck in the picture, added up. A wake that has folded
@@ -74,6 +85,8 @@ pub type Mystery { pub readonly lake: Lake, culprit: Size, wave: Wave }
   claim innocent_total(@lake, @culprit, @lake.boats.size) < 20.0
   // Nor is another boat's tall crest so near that it would be drawn on the deck.
   claim others_miss_clearly(@lake, @culprit)
+  // No other boat's wave spills the soup in any frame of the replay.
+  claim every number, boat in @lake.boats { number == @culprit or never_spills(@lake.home, boat) }
   // Every boat is behaving in the picture.
   claim every boat in @lake.boats { boat.track[photo_tick].speed <= 15.0 / 3.6 }
   claim can_follow(@lake, @culprit, @wave)

@@ -3,7 +3,7 @@
 // At every instant a boat starts a ripple, which spreads as a circle at a steady rate and fades.
 // Boats outrun their ripples, so the circles pile up along two crests, one on each side. Each
 // circle touches each crest at one point, and that's all that can be seen of it.
-import ./geometry { Point }
+import ./geometry { Point, distance }
 
 // Speeds are in meters a second, heights in centimeters and ages in seconds.
 pub const ripple_speed = 1.5
@@ -71,4 +71,21 @@ pub fn Crest.nearest_toward(self, next: Crest, target: Point) -> Crest {
     direction: @direction.mix(next.direction, part).normalize_or_zero(),
     height: @height + (next.height - @height) * part,
   }
+}
+
+// The greatest height that's within `reach` of `target` on the piece of crest from here to `next`.
+// That's 0 if none of the piece is.
+pub fn Crest.tallest_within(self, next: Crest, target: Point, reach: F64) -> F64 {
+  claim if 0.0 <= @height <= 10.5 and 0.0 <= next.height <= 10.5 { not (result >= 11.0) }
+
+  if distance(@nearest_toward(next, target).at, target) > reach { return 0.0 }
+
+  (low, high) = if @height <= next.height { (self, next) } else { (next, self) }
+  if distance(high.at, target) <= reach { return high.height }
+
+  // It's tallest where it goes out of reach, on the way to its higher end.
+  (piece, offset) = (high.at - low.at, target - low.at)
+  beyond = max(reach * reach * piece.length_squared() - piece.cross(offset).powi(2), 0.0).sqrt()
+  part = ((offset.dot(piece) + beyond) / piece.length_squared()).clamp(0.0, 1.0)
+  low.height + (high.height - low.height) * part
 }
