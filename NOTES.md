@@ -17,6 +17,7 @@
 11. The filter never changes a reading, a note or a verdict.
 12. Off the deck, any crest that I can see in the cursor's cell is one that the gauge takes.
 13. The cursor can reach every cell of the picture, one step at a time.
+14. In no frame of a replay does another boat's wave spill my soup.
 
 And so that reading the water wins, and guessing doesn't:
 - The briefing's method solves a case from the screen alone, whether its wave is young or old.
@@ -37,7 +38,7 @@ And so that reading the water wins, and guessing doesn't:
 - The levels have 24, 36 and 48 boats. A harder one also has more speeders, more wakes across the trail and older waves on average.
 - A speeder, guilty or not, was at its fastest 16 to 52 seconds before the picture on calm, 20 to 56 on busy and 24 to 60 on regatta. Its top speed is anything up to 50 km/h that leaves a crest of at least 22 cm in the picture, so from 24 km/h for the youngest wave and 38 for the oldest.
 - At least five innocent boats are within 15% of the culprit's distance from the home, and head away from it at the same angle, to within 15 degrees and on either side.
-- No other boat's wave spills the soup earlier in the replay. In the picture, no other crest of 20 cm is within 8 m of the middle of the home, so none is drawn on the deck.
+- In the replay, no point of another boat's crest is 20 cm tall within 3.5 m of the middle of the home, even at the very edge of the deck. In the picture, no other crest of 20 cm is within 8 m of the middle of the home, so none is drawn on the deck.
 - `n` goes to the next case number, a level harder if the last was solved. The score lasts until the program ends, and nothing is saved.
 - The replay runs at five times life speed, and can be wound back to 70 seconds before the picture. It starts 15 seconds before the wave was made, or at those 70 seconds if that's later, and always before the culprit speeds.
 - A boat's name is written beside it from ×4, where that covers no crest, even one that's filtered out. It's always shown under the picture when the cursor is on the boat, unless the cursor is on the home too. That line then has room for only the tallest crest.

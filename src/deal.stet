@@ -98,7 +98,7 @@ fn find_place(edit rng: Rng, role: Role, lake: Lake, plot: Plot) -> Boat? {
     boat = audition(edit rng, role, lake.home, plot)
     if lake.has_room_for(boat)
         and not plot.trail.is_hidden_by(boat)
-        and is_innocent(boat, lake.home) {
+        and seems_innocent(boat, lake.home) {
       return boat
     }
   }
@@ -121,9 +121,9 @@ fn audition(edit rng: Rng, role: Role, home: Point, plot: Plot) -> Boat {
   }
 }
 
-// The replay mustn't show another boat's wave spilling the soup first. A crest takes longer than 6
-// ticks to pass under the deck.
-fn is_innocent(boat: Boat, home: Point) -> Bool {
+// A quick look for a wave that would spill the soup earlier in the replay. `Mystery.of` catches the
+// few that it misses. Looking harder here would give many fair cases a new lake.
+fn seems_innocent(boat: Boat, home: Point) -> Bool {
   if not boat.has_sped() { return true }
 
   for ago in 0..=photo_tick - wake_ticks by 6 {

@@ -1,6 +1,6 @@
 // What makes a lake a fair mystery. Nothing here knows how lakes are made up, and a Mystery can
 // only come from `Mystery.of`, which finds the culprit from the water itself.
-import ./boat { Boat, ShownTick, Wave, passes, photo_tick, speed_limit, wake_ticks }
+import ./boat { Boat, ShownTick, Tick, Wave, passes, photo_tick, speed_limit, wake_ticks }
 import ./geometry { Point, distance }
 import ./lake { Lake, deck_reach }
 import ./measure { Sighting }
@@ -38,12 +38,57 @@ pub fn spills_soup(home: Point, boat: Boat) -> Bool {
 
 // At no moment that can be shown is any piece of a boat's wake 20 cm tall under the deck.
 spec fn never_spills(home: Point, boat: Boat) -> Bool {
+  opaque
   every now in wake_ticks..=photo_tick {
-    every made in now - wake_ticks..now {
-      every side: Side {
-        not (boat.crest(side, made, now).tallest_within(boat.crest(side, made + 1, now), home, 3.5) >= 20.0)
-      }
+    every made in now - wake_ticks..now { not is_tall_on_deck(home, boat, made, now) }
+  }
+}
+
+// This is about the piece on each side that was made in the half second after `made`. A boat only
+// has crests while it outruns its ripples.
+spec fn is_tall_on_deck(home: Point, boat: Boat, made: Tick, now: Tick) -> Bool {
+  opaque
+  boat.track[made].speed > 1.5 and boat.track[made + 1].speed > 1.5 and any side: Side {
+    boat.crest(side, made, now).tallest_within(boat.crest(side, made + 1, now), home, 3.5) >= 20.0
+  }
+}
+
+// The tip of a tall crest can clip the edge of the deck for just one frame, so this tries them all.
+fn ever_spills(home: Point, boat: Boat) -> Bool {
+  claim result != never_spills(home, boat)
+
+  for now in wake_ticks..photo_tick + 1 {
+    for made in now - wake_ticks..now {
+      if piece_spills(home, boat, made, now) { return true }
     }
+  }
+
+  false
+}
+
+fn piece_spills(home: Point, boat: Boat, made: Tick, now: Tick) -> Bool {
+  require now - wake_ticks <= made < now
+  claim result == is_tall_on_deck(home, boat, made, now)
+
+  // Only speeding makes a tall crest.
+  if boat.track[made].speed <= speed_limit and boat.track[made + 1].speed <= speed_limit {
+    proof lawful_piece_is_low(home, boat, :port_side, made, now)
+    proof lawful_piece_is_low(home, boat, :starboard, made, now)
+    return false
+  }
+
+  Side.all.any(side => {
+    (older, newer) = (boat.crest(side, made, now), boat.crest(side, made + 1, now))
+    older.tallest_within(newer, home, deck_reach) >= spill_height
+  })
+}
+
+proof fn lawful_piece_is_low(home: Point, boat: Boat, side: Side, made: Tick, now: Tick) {
+  require now - wake_ticks <= made < now
+  claim if 1.5 < boat.track[made].speed <= speed_limit
+      and 1.5 < boat.track[made + 1].speed <= speed_limit {
+    not (boat.crest(side, made, now).tallest_within(boat.crest(side, made + 1, now), home, 3.5)
+      >= 20.0)
   }
 }
 
@@ -68,6 +113,7 @@ pub type Unfair =
   | miss_too_near
   | caught_speeding
   | trail_lost
+  | spilled_earlier
 
 // `culprit` is a position in the lake's boats, and `wave` is the one that spilled the soup.
 pub type Mystery { pub readonly lake: Lake, culprit: Size, wave: Wave }
@@ -102,6 +148,9 @@ pub fn Mystery.of(take lake: Lake) -> Mystery {
   }
 
   if not can_follow(lake, culprit, wave) { fail Unfair.trail_lost }
+  for number, boat in lake.boats {
+    if number != culprit and ever_spills(lake.home, boat) { fail Unfair.spilled_earlier }
+  }
 
   Mystery { lake, culprit, wave }
 }

@@ -130,3 +130,14 @@ test "no other boat's crest may pass for the twin" {
     reaching(twin.at + twin.direction * 60.0, impostor),
   ]) fails :trail_lost
 }
+
+test "no other boat's tall wave may have passed under the deck, at any moment that can be shown" {
+  (passed, is_fair) = each((300, false), (wake_ticks, false), (wake_ticks - 10, true))
+  boat = Boat(Plan { ..cruising(1.5), burst: Burst { peak: passed - 80, speed: 10.0 } }, home)
+  earlier = boat.shifted(home - boat.crest(:starboard, passed - 80, passed).at)
+  if is_fair {
+    expect mystery_of([speeder, earlier]) succeeds
+  } else {
+    expect mystery_of([speeder, earlier]) fails :spilled_earlier
+  }
+}
