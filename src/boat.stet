@@ -135,7 +135,16 @@ pub fn Boat.nearest_points(self, side: Side, target: Point, now: ShownTick) -> L
   claim every crest in result { @has_crest(crest, now) }
 
   arm = @arm(side, now)
-  List.filled_by(wake_ticks, age => arm[age].nearest_toward(arm[age + 1], target))
+  var points = List<Crest>()
+  for age in 0..wake_ticks {
+    invariant points.size == age and every crest in points { @has_crest(crest, now) }
+
+    crest = arm[age].nearest_toward(arm[age + 1], target)
+    prove @has_made(Wave { crest, side, made: now - age }, target, now)
+    points.push(crest)
+  }
+
+  points
 }
 
 // For each piece of the wake that comes within `reach` of `target`, its nearest point.

@@ -37,6 +37,8 @@ pub fn gauge_at(lake: Lake, spot: Spot, now: ShownTick) -> Gauge {
 // The crests that pass close by a cell's middle or are drawn in it, tallest first. On the home,
 // it's just those under its deck, so that a near miss isn't taken for the wave that hit.
 fn sightings_at(lake: Lake, spot: Spot, now: ShownTick) -> List<Sighting> {
+  claim every sighting in result { sighting.is_real(lake, now) }
+
   if lake.is_deck(spot) { return sightings_near(lake, lake.home, deck_reach, now) }
   if lake.is_land(spot) { return [] }
 
@@ -46,14 +48,20 @@ fn sightings_at(lake: Lake, spot: Spot, now: ShownTick) -> List<Sighting> {
   }
 
   for maker, boat in lake.boats {
+    invariant every sighting in sightings { sighting.is_real(lake, now) }
+
     for side in Side.all {
+      invariant every sighting in sightings { sighting.is_real(lake, now) }
+
       for crest in also_drawn(boat, side, spot, now, sightings) {
+        invariant every sighting in sightings { sighting.is_real(lake, now) }
+
         sightings.push(Sighting { crest, maker })
       }
     }
   }
 
-  tallest_first(sightings)
+  sightings.sorted_by(sighting => -sighting.crest.height)
 }
 
 // The crests on one side of a wake that are drawn in a cell, and haven't been `found` already, such
@@ -96,10 +104,6 @@ fn visits(gaps: [F64], reach: F64) -> List<List<Size>> {
   groups
 }
 
-fn tallest_first(sightings: [Sighting]) -> List<Sighting> {
-  sightings.sorted_by(sighting => -sighting.crest.height)
-}
-
 pub fn crests_at(lake: Lake, spot: Spot, now: ShownTick) -> List<Crest> {
   sightings_at(lake, spot, now).map(sighting => sighting.crest)
 }
@@ -120,7 +124,7 @@ pub fn sightings_near(lake: Lake, middle: Point, radius: F64, now: ShownTick) ->
     }
   }
 
-  tallest_first(sightings)
+  sightings.sorted_by(sighting => -sighting.crest.height)
 }
 
 pub fn crests_near(lake: Lake, middle: Point, radius: F64, now: ShownTick) -> List<Crest> {
