@@ -137,8 +137,6 @@ pub fn Boat.nearest_points(self, side: Side, target: Point, now: ShownTick) -> L
   arm = @arm(side, now)
   var points = List<Crest>()
   for age in 0..wake_ticks {
-    invariant points.size == age and every crest in points { @has_crest(crest, now) }
-
     crest = arm[age].nearest_toward(arm[age + 1], target)
     prove @has_made(Wave { crest, side, made: now - age }, target, now)
     points.push(crest)

@@ -51,11 +51,7 @@ fn sightings_at(lake: Lake, spot: Spot, now: ShownTick) -> List<Sighting> {
     invariant every sighting in sightings { sighting.is_real(lake, now) }
 
     for side in Side.all {
-      invariant every sighting in sightings { sighting.is_real(lake, now) }
-
       for crest in also_drawn(boat, side, spot, now, sightings) {
-        invariant every sighting in sightings { sighting.is_real(lake, now) }
-
         sightings.push(Sighting { crest, maker })
       }
     }
