@@ -39,43 +39,58 @@ pub fn spills_soup(home: Point, boat: Boat) -> Bool {
 // At no moment that can be shown is any piece of a boat's wake 20 cm tall under the deck.
 spec fn never_spills(home: Point, boat: Boat) -> Bool {
   opaque
-  every now in wake_ticks..=photo_tick {
-    every made in now - wake_ticks..now { not is_tall_on_deck(home, boat, made, now) }
+  every made in 0..photo_tick {
+    every now: ShownTick { not is_tall_on_deck(home, boat, made, now) }
   }
 }
 
-// This is about the piece on each side that was made in the half second after `made`. A boat only
-// has crests while it outruns its ripples.
+// This is about the piece on each side that was made in the half second after `made`. It lasts as
+// long as a ripple does, and a boat only has crests while it outruns its ripples.
 spec fn is_tall_on_deck(home: Point, boat: Boat, made: Tick, now: Tick) -> Bool {
   opaque
-  boat.track[made].speed > 1.5 and boat.track[made + 1].speed > 1.5 and any side: Side {
-    boat.crest(side, made, now).tallest_within(boat.crest(side, made + 1, now), home, 3.5) >= 20.0
-  }
+  made < now <= made + wake_ticks
+    and boat.track[made].speed > 1.5
+    and boat.track[made + 1].speed > 1.5
+    and any side: Side {
+      boat.crest(side, made, now).tallest_within(boat.crest(side, made + 1, now), home, 3.5) >= 20.0
+    }
 }
 
 // The tip of a tall crest can clip the edge of the deck for just one frame, so this tries them all.
 fn ever_spills(home: Point, boat: Boat) -> Bool {
   claim result != never_spills(home, boat)
 
-  for now in wake_ticks..photo_tick + 1 {
-    for made in now - wake_ticks..now {
-      if piece_spills(home, boat, made, now) { return true }
+  for made in 0..photo_tick {
+    if piece_ever_spills(home, boat, made) { return true }
+  }
+
+  false
+}
+
+fn piece_ever_spills(home: Point, boat: Boat, made: Tick) -> Bool {
+  require made < photo_tick
+  claim result == any now: ShownTick { is_tall_on_deck(home, boat, made, now) }
+
+  // Only speeding makes a tall crest.
+  if boat.track[made].speed <= speed_limit and boat.track[made + 1].speed <= speed_limit {
+    prove every now: ShownTick { not is_tall_on_deck(home, boat, made, now) } by {
+      lawful_piece_is_low(home, boat, :port_side, made, now)
+      lawful_piece_is_low(home, boat, :starboard, made, now)
     }
+
+    return false
+  }
+
+  for now in max(made + 1, wake_ticks)..min(made + wake_ticks, photo_tick) + 1 {
+    if piece_spills(home, boat, made, now) { return true }
   }
 
   false
 }
 
 fn piece_spills(home: Point, boat: Boat, made: Tick, now: Tick) -> Bool {
-  require now - wake_ticks <= made < now
+  require made < now <= made + wake_ticks
   claim result == is_tall_on_deck(home, boat, made, now)
-
-  // Only speeding makes a tall crest.
-  if boat.track[made].speed <= speed_limit and boat.track[made + 1].speed <= speed_limit {
-    proof lawful_piece_is_low(home, boat, :port_side, made, now)
-    proof lawful_piece_is_low(home, boat, :starboard, made, now)
-    return false
-  }
 
   Side.all.any(side => {
     (older, newer) = (boat.crest(side, made, now), boat.crest(side, made + 1, now))
@@ -84,8 +99,8 @@ fn piece_spills(home: Point, boat: Boat, made: Tick, now: Tick) -> Bool {
 }
 
 proof fn lawful_piece_is_low(home: Point, boat: Boat, side: Side, made: Tick, now: Tick) {
-  require now - wake_ticks <= made < now
-  claim if 1.5 < boat.track[made].speed <= speed_limit
+  claim if made < now <= made + wake_ticks
+      and 1.5 < boat.track[made].speed <= speed_limit
       and 1.5 < boat.track[made + 1].speed <= speed_limit {
     not (boat.crest(side, made, now).tallest_within(boat.crest(side, made + 1, now), home, 3.5)
       >= 20.0)
