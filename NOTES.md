@@ -1,7 +1,8 @@
 # Notes
 
 ## Open questions about the spec
-- May the filter cut the trail? In 43 of the first 100 regatta cases, part of the trail from the home to the culprit is under 4 cm, for up to 100 m. Leaving that out would break rule 3, and sparing only the culprit's would break rule 4. So here the filter spares every stretch between a boat and a crest of its own of 20 cm or more, which is about 3% of the faint crest on those lakes. The alternative is to leave those out too, and have rule 3 hold only with the filter off.
+- Is the land beside the picture part of it? At ×1 the picture's 1,200 by 660 m seldom fill the screen, and the rest is drawn as more land: five columns on each side at 80 by 24. Here the cursor stops at the picture's edge, so rule 13 leaves those cells out. The alternative is to let it go on to the edge of the screen.
+- Should the 8 m gap around the home be exact? It goes by the nearest point of each half second's piece of crest. In about one case in 200, such as regatta 90, another point of a piece is over 20 cm and within the 8 m, though not under the deck. Making it exact would give those cases new lakes.
 
 ## Rules that must always hold
 1. Every crest that I see was made by a real boat, at the place and the speed that it really had.
@@ -38,13 +39,14 @@ And so that reading the water wins, and guessing doesn't:
 - The levels have 24, 36 and 48 boats. A harder one also has more speeders, more wakes across the trail and older waves on average.
 - A speeder, guilty or not, was at its fastest 16 to 52 seconds before the picture on calm, 20 to 56 on busy and 24 to 60 on regatta. Its top speed is anything up to 50 km/h that leaves a crest of at least 22 cm in the picture, so from 24 km/h for the youngest wave and 38 for the oldest.
 - At least five innocent boats are within 15% of the culprit's distance from the home, and head away from it at the same angle, to within 15 degrees and on either side.
-- In the replay, no point of another boat's crest is 20 cm tall within 3.5 m of the middle of the home, even at the very edge of the deck. In the picture, no other crest of 20 cm is within 8 m of the middle of the home, so none is drawn on the deck.
+- In the replay, no point of another boat's crest is 20 cm tall within 3.5 m of the middle of the home, even at the very edge of the deck. In the picture, no other piece of crest is 20 cm tall where it's nearest the middle of the home, if that's within 8 m, so none is drawn on the deck.
 - `n` goes to the next case number, a level harder if the last was solved. The score lasts until the program ends, and nothing is saved.
 - The replay runs at five times life speed, and can be wound back to 70 seconds before the picture. It starts 15 seconds before the wave was made, or at those 70 seconds if that's later, and always before the culprit speeds.
 - A boat's name is written beside it from ×4, where that covers no crest, even one that's filtered out. It's always shown under the picture when the cursor is on the boat, unless the cursor is on the home too. That line then has room for only the tallest crest.
 - `p` pins a crest where a ring would go. Pressed again it goes round just the crests that the gauge lists: three at most, or one beside a boat. Any other key between, even one that does nothing, makes the next `p` a new pin.
 - With the ring off and no boat named, the message line gives the last pin's reading, whether or not there's an X.
 - Pins and their line color only the background of a cell, so nothing in it is added, hidden or changed. The line passes under the ⌂, and is an underline on the rest of the deck, which keeps its color. A pin colors the deck too. With no colors, the line is underlined and a pin is in reverse video.
+- `b` and `o` may take a boat that's close by, from the home's cell too, where the gauge names none.
 - `o` is refused where `b` is. A boat that's ruled out is drawn dull, in the replay too, and the gauge says "ruled out" in place of its speed and heading. Ruling out the suspect leaves no boat named, and naming a boat rules it back in.
 - Notes can't be changed while an accusation waits to be confirmed, or after the verdict. They outlast a withdrawn accusation, and the next case starts with none.
 - `t` hides the notes in the picture, and leaves the lines of text as they are. While I study, `p`, `e`, `u` and `o` end the bare view, even when they're refused.
@@ -52,10 +54,11 @@ And so that reading the water wins, and guessing doesn't:
 - After the verdict, `e` stops the replay on the picture, ends the bare view, and goes to the first stray, or else the last pin. What it says stays until the cursor moves, through any zoom or step of the replay. With no pins it only says so, until the next key that works.
 - A key moves the cursor by exactly one cell, or five with Shift, unless the edge of the picture stops it. The picture is 1,200 by 660 m.
 - A bracket of the cursor is left out where it would cover the home's ⌂ or any part of a boat. If neither bracket shows, the cursor's cell is in reverse video.
+- The suspect's `»` and `«` may cover the ⌂.
 - The key row shows only whole entries, and leaves out the least needed first. While I study it always has `?`, given the 8 columns that takes, and from 80 columns it has `p`, `b`, `x` and Enter. Wherever `f` works, "f filter" comes last, in any room that the others leave.
 - All of the briefing can be read on a screen of 60 by 24 or more, in as many pages as it needs. It opens on the first. The arrows, `h` `j` `k` `l`, Page Up and Page Down turn them, and Space goes to the picture from any.
 - `f` turns the filter on or off, while I study and after the verdict. It doesn't pause the replay or affect `t`, and like any key that works it clears a refusal. The filter starts off, and stays as I left it from case to case.
-- The filter leaves out crests where they're under 4 cm at the moment shown, going by the middle of each half second's piece. On each side of a wake, it spares all that's between the boat and a crest of 20 cm or more. A piece that's left out has no foam, and tints nothing in the replay.
+- The filter leaves out crests where they're under 4 cm at the moment shown, going by the middle of each half second's piece. On each side of a wake, it spares all that's between the boat and a crest of its own of 20 cm or more. That goes for every boat, so it never cuts the trail. A piece that's left out has no foam, and tints nothing in the replay.
 - With the filter on, the title leaves out the game's name and ends in " · filtered", unless it's cut short.
 - From 60 columns up, the zoom, the whole scale bar and its length always show, with a space before them. The title gives way: it drops the game's name first, and is then cut short.
 - The ring's line always gives its age, distance and speed with their units, on any screen of 24 columns or more. If the full sentence doesn't fit, it begins "If 41 s old", and failing that it's just the three figures.

@@ -34,20 +34,18 @@ A boat trails two crests, which spread at 1.5 m/s and fade. A turn bends them, a
 | `?`, `q` | Help, whose pages the arrows turn, and quit |
 
 ## How sure it is
-The numbers are those of the rules in NOTES.md. REVIEWS.md has the known bugs.
+The numbers are those of the rules in NOTES.md.
 
 Two gaps are shared. Where a proof says what a key does, it covers the action, and it's only tested that the key leads to that action. And where rules 2 and 9 say that a wave or a pin is on a crest, the proof picks out the right half second of crest, but placing the point along it is only tested.
 
 **1. Every crest is real.**
 - Proved: a wake has one point for each half second, worked out from the place and the speed that its boat had then.
 - Only tested: the direction in which a crest travels, the drawing and the gauge. On dealt lakes, at all six zooms and in the replay, the dots on a screen of 80 by 24 are compared with a separate model of the crests, for any that are extra or missing.
-- Known bug: close up, the gauge reads only the middle of a wide crest, and calls the rest calm water.
 
 **2. One boat spilled the soup, by speeding.**
 - Proved: a boat that always kept to the limit never spills the soup. A case's wave is on one of its culprit's crests, within 3.5 m of the middle of the home.
-- Checked on every case before it's dealt, with a proof that no case skips the check: that wave is at least 20 cm tall, and no other boat's is. The culprit was over the limit when it made it. The other boats' crests at the home come to less than 20 cm together, and none of 20 cm is within 8 m of its middle.
-- Only tested: that the search finds all the crests at the home, and adds up one boat's correctly, and that no other boat spills the soup earlier in the replay.
-- Known bug: in busy case 1945, another boat's wave just does, for one frame.
+- Checked on every case before it's dealt, with a proof that no case skips the check: that wave is at least 20 cm tall, and no other boat's is. The culprit was over the limit when it made it. The other boats' crests at the home come to less than 20 cm together, and no piece of theirs that comes within 8 m of its middle is 20 cm tall at its nearest.
+- Only tested: that the search finds all the crests at the home, and adds up one boat's correctly.
 
 **3. The trail can be followed.**
 - Checked on every case, with a proof that no case skips the check: the trail is solid, smooth and not merged with another wake. The code that measures this is only tested.
@@ -92,4 +90,15 @@ Two gaps are shared. Where a proof says what a key does, it covers the action, a
 - Only tested: that the gauge and the other keys take no notice of it. The same keys, with and without the filter, have to give the same readings, notes and verdict.
 - Like any other key, `f` between two presses of `p` makes the second a new pin.
 
-The rest is only tested: the other text, the cursor's brackets, that the key row and the briefing fit the screen, and that the dealer finds a fair lake, in which boats keep clear of each other and the shore.
+**12. The gauge takes any crest that you can see.**
+- Proved: each crest that it lists is one that a boat really made.
+- Only tested: that none is missed. On pairs of wakes from generated cases, at all six zooms, by the home and by the shore, each lit dot off the deck and clear of a hull has to be on a crest that the gauge takes, at a point on its true line.
+
+**13. The cursor can reach every cell.**
+- Only tested: on generated screens and zooms, each key moves it by just its own step until the edge stops it. On three screens, from ×1 to ×4, single steps visit every row and column.
+
+**14. No other boat spills the soup in the replay.**
+- Checked on every case, with a proof that no case skips the check, and that it misses no frame and no piece of a wake: no other boat's crest is 20 cm tall within 3.5 m of the middle of the home.
+- Only tested: finding the tallest point of a piece within that distance.
+
+The rest is only tested: that the scale and the ring's figures stay whole from 60 columns up, the other text, the cursor's brackets, that the key row and the briefing fit the screen, and that the dealer finds a fair lake, in which boats keep clear of each other and the shore.

@@ -1,4 +1,5 @@
 # Reviews
+Bugs 1 to 4 below have been fixed, and the questions for the owner are settled in NOTES.md.
 
 ## 2027-01-08, at 9f80104
 Keys are typed in the built program, at 80 by 24 unless another size is given.
