@@ -30,7 +30,7 @@ And so that reading the water wins, and guessing doesn't:
 - The speed limit is 15 km/h, and it takes a crest of 20 cm within 3.5 m of the middle of the home to spill the soup.
 - A ripple's height goes by the square of its boat's speed, and falls steadily to nothing over 90 seconds. A crest is drawn broken below 2 cm, and not at all below 0.8 cm.
 - The line under the picture and the keys `r`, `p`, `b`, `o` and `x` go by what the cursor's cell shows: the home, a boat, water or land. The line, the ring and `p` take the crests whose line passes through that cell or just outside it, and any others that are drawn in it, however wide, or would be without the filter. Nothing is drawn under a boat's arrow. On the home they take only the crests under its deck.
-- A crest is read, ringed and pinned on its true line, even from the edge of its band.
+- A crest is read, ringed and pinned on its true line, even from the edge of its band. A fold that turns in the cursor's cell, or just outside it, reads as one crest.
 - `x` is refused on dry land. Otherwise it marks the ring's center if that's in the cursor's cell, however the ring is wound. Failing that it marks the cursor's exact point, but is refused where a cell is more than 10 m from corner to corner, except at the closest zoom. A refusal leaves any earlier X where it was.
 - A mark is right within 10 m of any point at which the culprit was over the limit, between its fixes as well as at them. No boat speeds twice, so there's one such stretch.
 - Crests end at the shore, and don't bounce off it, the home or other boats. The picture draws the shore in whole cells, and a crest that's drawn in a cell of water can be read there, even if its line is just ashore. Its ring or pin goes on that line, so from closer in it may be on land.

@@ -36,7 +36,7 @@ A boat trails two crests, which spread at 1.5 m/s and fade. A turn bends them, a
 ## How sure it is
 The numbers are those of the rules in NOTES.md.
 
-Two gaps are shared. Where a proof says what a key does, it covers the action, and it's only tested that the key leads to that action. And where rules 2 and 9 say that a wave or a pin is on a crest, the proof picks out the right half second of crest, but placing the point along it is only tested.
+Two gaps are shared. Where a proof says what a key does, it covers the action, and it's only tested that the key leads to that action. And where rules 2, 9 and 12 say that a wave or a pin is on a crest, the proof picks out the right half second of crest, but placing the point along it is only tested.
 
 **1. Every crest is real.**
 - Proved: a wake has one point for each half second, worked out from the place and the speed that its boat had then.
@@ -50,7 +50,7 @@ Two gaps are shared. Where a proof says what a key does, it covers the action, a
 **3. The trail can be followed.**
 - Checked on every case, with a proof that no case skips the check: the trail is solid, smooth and not merged with another wake. The code that measures this is only tested.
 - Proved: on each side of a wake, the filter never chooses to hide crest that's between the boat and a point of 20 cm or more.
-- Only tested: the trail's own dots are on the screen at ×4, with the filter on or off, and two scripts solve cases. The surveyor reads exact directions at any point, which a player can't, and is given generated cases. The detective has only the keys and a screen of 80 by 24 in full color, and is given 30 fixed cases, with waves from 16 to 60 seconds old, and three with faint trails and the filter on. In one unfiltered run on cases 2,001 to 2,400 of each level, it solved 1,193 of the 1,200. Crossing wakes threw it off in the other seven, which it solves when it starts one zoom closer.
+- Only tested: the trail's own dots are on the screen at ×4, with the filter on or off, and two scripts solve cases. The surveyor reads exact directions at any point, which a player can't, and is given generated cases. The detective has only the keys and a screen of 80 by 24 in full color, and is given 30 fixed cases, with waves from 16 to 60 seconds old, and three with faint trails and the filter on. In one unfiltered run on 886 cases from all three levels, numbered between 2,001 and 2,400, it solved 883. Crossing wakes threw it off in the other three, which it solves when it starts one zoom closer.
 
 **4. Only the water gives the culprit away.**
 - Proved: from the deal until the verdict, nothing that draws the screen or handles a key reads the case's culprit or its wave, or calls the functions that find them.
