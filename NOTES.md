@@ -1,9 +1,5 @@
 # Notes
 
-## Open questions about the spec
-- Is the land beside the picture part of it? At ×1 the picture's 1,200 by 660 m seldom fill the screen, and the rest is drawn as more land: five columns on each side at 80 by 24. Here the cursor stops at the picture's edge, so rule 13 leaves those cells out. The alternative is to let it go on to the edge of the screen.
-- Should the 8 m gap around the home be exact? It goes by the nearest point of each half second's piece of crest. In about one case in 200, such as regatta 90, another point of a piece is over 20 cm and within the 8 m, though not under the deck. Making it exact would give those cases new lakes.
-
 ## Rules that must always hold
 1. Every crest that I see was made by a real boat, at the place and the speed that it really had.
 2. Exactly one boat made a wave strong enough to spill my soup at that moment, and it was speeding when it did.
@@ -39,7 +35,7 @@ And so that reading the water wins, and guessing doesn't:
 - The levels have 24, 36 and 48 boats. A harder one also has more speeders, more wakes across the trail and older waves on average.
 - A speeder, guilty or not, was at its fastest 16 to 52 seconds before the picture on calm, 20 to 56 on busy and 24 to 60 on regatta. Its top speed is anything up to 50 km/h that leaves a crest of at least 22 cm in the picture, so from 24 km/h for the youngest wave and 38 for the oldest.
 - At least five innocent boats are within 15% of the culprit's distance from the home, and head away from it at the same angle, to within 15 degrees and on either side.
-- In the replay, no point of another boat's crest is 20 cm tall within 3.5 m of the middle of the home, even at the very edge of the deck. In the picture, no other piece of crest is 20 cm tall where it's nearest the middle of the home, if that's within 8 m, so none is drawn on the deck.
+- In the replay, no point of another boat's crest is 20 cm tall within 3.5 m of the middle of the home, even at the very edge of the deck. In the picture, no other piece of crest is 20 cm tall where it's nearest the middle of the home, if that's within 8 m. That gap goes by each piece's nearest point alone.
 - `n` goes to the next case number, a level harder if the last was solved. The score lasts until the program ends, and nothing is saved.
 - The replay runs at five times life speed, and can be wound back to 70 seconds before the picture. It starts 15 seconds before the wave was made, or at those 70 seconds if that's later, and always before the culprit speeds.
 - A boat's name is written beside it from ×4, where that covers no crest, even one that's filtered out. It's always shown under the picture when the cursor is on the boat, unless the cursor is on the home too. That line then has room for only the tallest crest.
@@ -52,7 +48,7 @@ And so that reading the water wins, and guessing doesn't:
 - `t` hides the notes in the picture, and leaves the lines of text as they are. While I study, `p`, `e`, `u` and `o` end the bare view, even when they're refused.
 - A pin is true if its crest is the culprit's, on either side of the wake, and otherwise it strayed. After the verdict, pins and their line show only at the picture's moment, true pins green and strays red. A cell that holds both is red.
 - After the verdict, `e` stops the replay on the picture, ends the bare view, and goes to the first stray, or else the last pin. What it says stays until the cursor moves, through any zoom or step of the replay. With no pins it only says so, until the next key that works.
-- A key moves the cursor by exactly one cell, or five with Shift, unless the edge of the picture stops it. The picture is 1,200 by 660 m.
+- A key moves the cursor by exactly one cell, or five with Shift, unless the edge of the picture stops it. The picture is 1,200 by 660 m, and the cursor stops there even where the screen shows land beyond it.
 - A bracket of the cursor is left out where it would cover the home's ⌂ or any part of a boat. If neither bracket shows, the cursor's cell is in reverse video.
 - The suspect's `»` and `«` may cover the ⌂.
 - The key row shows only whole entries, and leaves out the least needed first. While I study it always has `?`, given the 8 columns that takes, and from 80 columns it has `p`, `b`, `x` and Enter. Wherever `f` works, "f filter" comes last, in any room that the others leave.
