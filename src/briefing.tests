@@ -1,5 +1,5 @@
 import ./game { Game }
-import ./screen { press }
+import ./screen { gauge_of, press }
 import ./view { App }
 
 // Every page, as → brings them up.
@@ -61,4 +61,18 @@ test "the briefing lists f" {
   var app = App { game: Game(7, :calm) }
   pages = read_through(edit app, (each(60, 80), 24))
   expect pages.any(page => squeezed(page).contains(" f filter out faint crests"))
+}
+
+test "Space, Enter, Escape and ? each close the briefing" {
+  var app = App { game: Game(7, :calm) }
+  expect gauge_of(press(edit app, each(" ", "\r", "\x1b", "?")))
+    == "At your home: crests of 31.2 cm ↖, 4.3 cm ↗, 1.9 cm →"
+}
+
+test "Page Down and Page Up turn the briefing's pages" {
+  var app = App { game: Game(7, :calm) }
+  (down, up) = ("\x1b[6~", "\x1b[5~")
+  for (key, page) in [("", 1), (down, 2), (down, 3), (down, 3), (up, 2)] {
+    expect press(edit app, key, (60, 24)).text().contains("Page {page} of 3")
+  }
 }

@@ -207,6 +207,21 @@ test "a crest that's drawn at the shore can be read, ringed and pinned" {
   expect message_of(press(edit app, "r")).starts_with("If the crest is 0 s old")
 }
 
+test "a pin on a crest at the shore keeps its reading where, close up, it's on land" {
+  var app = past_briefing(Game(9, :calm))
+  frame = press(edit app, "LLLLLKkp+++++e")
+  expect gauge_of(frame) == "485 m from home: dry land" and message_of(frame) == "Pin 1: 2.3 cm ↑"
+}
+
+test "the cursor stops at the edge of the picture, though the screen shows land beyond it" {
+  var app = past_briefing(Game(7, :calm))
+  for (key, column, meters) in [("L", 74, 570), ("H", 5, 630)] {
+    frame = press(edit app, key.repeat(20))
+    expect cursor_in(picture_of(frame)).0 == column
+    expect gauge_of(frame) == "{meters} m from home: dry land"
+  }
+}
+
 test "after the cursor has touched an edge, each key still moves it by one cell" {
   (size, start, there, back, (across, down)) =
     each(((80, 24), "KKK+", "j", "k", (0, 1)), ((60, 24), "HHHHHHHHHHHH+", "l", "h", (1, 0)))

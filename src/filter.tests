@@ -3,7 +3,9 @@ import extra/tui { Frame }
 import ./camera { max_zoom }
 import ./deal { Level }
 import ./game { Game }
-import ./screen { Cell, cursor_in, gauge_of, message_of, past_briefing, picture_of, press }
+import ./screen {
+  Cell, cursor_in, gauge_of, message_of, past_briefing, picture_of, press, title_of,
+}
 import ./view { App }
 
 // Marigold is the culprit.
@@ -14,8 +16,6 @@ fn case_7() -> App {
 }
 
 const accuse = "gLLLLLKKKkkkbgr<<<<<<<<,x\r"
-
-fn title_of(frame: Frame) -> Text { frame.text().lines()[0].cut_text("×").0.trim() }
 
 fn cursor_cell(frame: Frame) -> Cell {
   picture = picture_of(frame)

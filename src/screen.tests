@@ -88,6 +88,9 @@ pub fn Cell.paleness(self) -> Int {
   if @style.color is :rgb(red, _, _) { red } else { 0 }
 }
 
+// The top line, without the zoom and the scale.
+pub fn title_of(frame: Frame) -> Text { frame.text().lines()[0].cut_text("×").0.trim() }
+
 // The line under the picture, which says what's at the cursor.
 pub fn gauge_of(frame: Frame) -> Text { frame.text().lines()[21].trim() }
 

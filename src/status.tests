@@ -96,6 +96,11 @@ test "at 60 columns, the ring's line keeps its speed" {
     == "If 41 s old, it came 62 m, from a boat doing 35 km/h"
 }
 
+test "at 40 and 24 columns, the ring's line is just its three figures" {
+  var app = past_briefing(Game(7, :calm))
+  expect message_of(press(edit app, "r<<<<<<<<,", (each(40, 24), 24))) == "41 s, 62 m, 35 km/h"
+}
+
 type Columns = Int where 60 <= it <= 90
 type Rows = Int where 5 <= it <= 60
 

@@ -3,6 +3,7 @@ import ./boat { Boat, photo_tick }
 import ./geometry { Point, point }
 import ./names { name_of }
 import ./deal { Level }
+import ./screen { message_of, past_briefing, press, title_of }
 
 type Player { app: App, session: ui.Session }
 
@@ -52,7 +53,7 @@ fn Player.bare_pictures(edit self) -> List<List<List<tui.Run>>> {
   pictures
 }
 
-// Types these keys, and returns the screen.
+// Types these keys, and returns the shown.
 fn Player.press(edit self, keys: Str) -> Frame {
   @session.send_keys(keys)
   edit app = @app
@@ -61,14 +62,19 @@ fn Player.press(edit self, keys: Str) -> Frame {
 
 test "the screen shows the shore, the cursor on the home and the keys" {
   var player = Player()
-  screen = player.press("").text()
-  expect screen.contains("♣") and screen.contains("[⌂]") and screen.contains("q quit")
+  shown = player.press("").text()
+  expect shown.contains("♣") and shown.contains("[⌂]") and shown.contains("q quit")
 }
 
 test "zooming stops at both ends" {
   var player = Player()
   expect player.press("++++++++").text().contains("×32")
   expect player.press("--------").text().contains("×1")
+}
+
+test "= zooms in as + does" {
+  var equals = past_briefing(Game(7, :calm)), plus = past_briefing(Game(7, :calm))
+  expect press(edit equals, "==").runs() == press(edit plus, "++").runs()
 }
 
 test "arrows and letters move the cursor, but never out of the picture" {
@@ -100,6 +106,14 @@ test "the right boat and place solve the case, once the accusation is confirmed"
   expect player.press("\ry").text().contains("Solved! It was {name}")
 }
 
+test "Escape withdraws an accusation" {
+  var app = past_briefing(Game(7, :calm))
+  expect message_of(press(edit app, "==ghhKkbx\r"))
+    == "Accuse Kingfisher of speeding at the X? You get one try."
+  expect message_of(press(edit app, "\x1b"))
+    == "You say that Kingfisher sped at the X. Enter makes the accusation."
+}
+
 test "each verdict has its own words, and only a win is green, scores and leads to a harder case" {
   (is_right_boat, is_right_place, words) = each(
     (true, true, "Solved! It was Butterwick, right where you said. They owe you soup."),
@@ -126,11 +140,11 @@ test "each verdict has its own words, and only a win is green, scores and leads 
 
   is_win = is_right_boat and is_right_place
   for keys in ["y", ">".repeat(20)] {
-    screen = player.press(keys)
-    expect screen.text().lines()[22].trim() == words
-    expect screen.runs()[22][0].style.color == if is_win { :green } else { :red }
-    expect screen.text().contains("Solved!") == is_win
-    expect screen.text().contains("Case 5 · calm · {if is_win { 1 } else { 0 }} of 1 solved")
+    shown = player.press(keys)
+    expect shown.text().lines()[22].trim() == words
+    expect shown.runs()[22][0].style.color == if is_win { :green } else { :red }
+    expect shown.text().contains("Solved!") == is_win
+    expect shown.text().contains("Case 5 · calm · {if is_win { 1 } else { 0 }} of 1 solved")
   }
 
   next = if is_win { "Case 6 · busy · 1 of 1 solved" } else { "Case 6 · calm · 0 of 1 solved" }
@@ -162,8 +176,8 @@ test "zooming out to a boat takes away the message that there's none" {
   var player = Player()
   player.app.game.look_at(player.culprit().track[photo_tick].at + point(15.0, 0.0))
   expect player.press("+++++b").text().contains("There's no boat")
-  screen = player.press("-----").text()
-  expect screen.contains("km/h") and not screen.contains("There's no boat")
+  shown = player.press("-----").text()
+  expect shown.contains("km/h") and not shown.contains("There's no boat")
 }
 
 test "the replay ends on the picture that was studied, cell for cell" {
@@ -216,8 +230,8 @@ test "the replay's last line gives the speed at which the wave was made" {
 
   // In this case the wave is from the height of the burst.
   top_speed = player.culprit().track.map(fix => fix.speed * 3.6).max() else panic("it has a track")
-  screen = player.press("\ry" + ">".repeat(20)).text()
-  expect screen.contains("The wave Butterwick made at {top_speed.round()} km/h hits your home.")
+  shown = player.press("\ry" + ">".repeat(20)).text()
+  expect shown.contains("The wave Butterwick made at {top_speed.round()} km/h hits your home.")
 }
 
 test "time stands still until the case is closed" {
@@ -238,6 +252,19 @@ test "solving a case leads to a harder one, and failing to another as hard" {
 
   player.point_out(player.culprit().track[photo_tick].at, player.app.game.mystery.lake.home)
   expect player.press("\ryn").text().contains("Case 3 · busy · 1 of 2 solved")
+}
+
+test "solving a regatta case leads to another regatta case" {
+  var app = past_briefing(Game(1, :regatta))
+  expect message_of(press(edit app, "++gHHHHHHhhJJJbgr<<<<<<<,,,,x\ry"))
+    == "Solved! It was Bobbin, right where you said. They owe you soup."
+  expect title_of(press(edit app, "n")) == "Case 2 · regatta · 1 of 1 solved"
+}
+
+test "after the last case number comes case 0" {
+  var app = past_briefing(Game(4_294_967_295, :calm))
+  expect message_of(press(edit app, "kkb++x\ry")) == "Wrong boat, wrong place. It was Halcyon."
+  expect title_of(press(edit app, "n")) == "Case 0 · calm · 0 of 1 solved"
 }
 
 test "the briefing fits a small screen, and its keys don't reach the game" {
@@ -275,8 +302,8 @@ test "any keys, on a screen of any size, leave a game that can be drawn" (steps:
   }
 
   player.session.resize((80, 24))
-  screen = player.press("").text()
-  expect screen.contains("Press Space") or screen.contains("Case ")
+  shown = player.press("").text()
+  expect shown.contains("Press Space") or shown.contains("Case ")
 }
 
 test "a tiny screen is drawn and played on" {
