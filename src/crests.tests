@@ -9,7 +9,9 @@ import ./geometry { Point, direction, distance, point }
 import ./lake { Lake }
 import ./measure { crests_at, crests_near }
 import ./picture { Picture }
-import ./screen { Cell, Reading, gauge_of, lit_cell, past_briefing, picture_of, press, readings_in }
+import ./screen {
+  Cell, Reading, camera_of, gauge_of, lit_cell, past_briefing, picture_of, press, readings_in,
+}
 import ./view { App }
 import ./water { Crest }
 
@@ -63,7 +65,7 @@ data Shot { cells: List<List<Cell>>, camera: Camera }
 
 fn shoot(edit app: App) -> Shot {
   cells = picture_of(press(edit app, ""))
-  Shot { cells, camera: Camera(app.game.cursor, app.game.zoom, 80, 20) }
+  Shot { cells, camera: camera_of(app.game) }
 }
 
 // In dots from the top left corner.

@@ -12,28 +12,21 @@ import ./mystery { Mystery }
 import ./names { name_of }
 import ./picture { Picture, arrow }
 import ./screen {
-  Cell, cursor_in, direction_of, gauge_of, message_of, past_briefing, picture_of, press,
-  readings_in,
+  camera_of, cursor_cell, cursor_in, direction_of, gauge_of, message_after, message_of,
+  past_briefing, picture_of, press, readings_in,
 }
 import ./view { App }
-
-fn camera_of(app: App) -> Camera { Camera(app.game.cursor, app.game.zoom, 80, 20) }
-
-fn between_brackets(edit app: App) -> Cell {
-  (column, row) = camera_of(app).cell_of(app.game.cursor)
-  picture_of(press(edit app, ""))[row][column]
-}
 
 test "from far out, b names the boat between the brackets, and not one in the next cell" {
   var app = past_briefing(Game(117, :calm))
   gauge = gauge_of(press(edit app, "Hjjj"))
   culprit = app.game.mystery.lake.boats[app.game.mystery.culprit()].track[photo_tick].at
-  expect camera_of(app).cell_of(culprit) == camera_of(app).cell_of(app.game.cursor)
+  expect camera_of(app.game).cell_of(culprit) == camera_of(app.game).cell_of(app.game.cursor)
   expect app.game.mystery.lake.boats.any(boat => {
     distance(boat.track[photo_tick].at, app.game.cursor) < distance(culprit, app.game.cursor)
   })
 
-  expect between_brackets(edit app).is_hull()
+  expect cursor_cell(press(edit app, "")).is_hull()
   expect gauge.contains(": Otter, doing ")
   expect press(edit app, "b").text().contains("You suspect Otter.")
 }
@@ -42,7 +35,7 @@ test "with the home between the brackets, the ring goes on its wave, and not on 
   var app = past_briefing(Game(4, :busy))
   wave = readings_in(gauge_of(press(edit app, "")))[0]
   expect press(edit app, "++l--").text().contains("[⌂←")
-  (lake, camera) = (app.game.mystery.lake, camera_of(app))
+  (lake, camera) = (app.game.mystery.lake, camera_of(app.game))
   nearby = measure.crests_near(lake, camera.spot_of(lake.home).middle(), camera.reach(), photo_tick)
   expect nearby[0].height > wave.height + 10.0
   _ = press(edit app, "r")
@@ -52,7 +45,7 @@ test "with the home between the brackets, the ring goes on its wave, and not on 
 test "a cell by the shore that shows a crest isn't called dry land" {
   var app = past_briefing(Game(7, :calm))
   gauge = gauge_of(press(edit app, "lllJjj"))
-  expect between_brackets(edit app).has_dots()
+  expect cursor_cell(press(edit app, "")).has_dots()
   expect not app.game.mystery.lake.shore.is_water(app.game.cursor)
   expect not readings_in(gauge).is_empty()
   expect press(edit app, "x").text().contains("Zoom in to mark the place")
@@ -70,13 +63,13 @@ test "from on or beside a boat or the home, the cursor can be seen and hides nei
   lake = app.game.mystery.lake
   for at in [lake.home] + lake.boats.first_items(3).map(boat => boat.track[photo_tick].at) {
     for step in -2..=2 {
-      app.game.look_at(at + point(F64(step), 0.0) * camera_of(app).cell_size())
+      app.game.look_at(at + point(F64(step), 0.0) * camera_of(app.game).cell_size())
       picture = picture_of(press(edit app, ""))
-      (column, row) = camera_of(app).cell_of(app.game.cursor)
+      (column, row) = camera_of(app.game).cell_of(app.game.cursor)
       expect cursor_in(picture) == (column, row)
 
       var frame = Frame.new((80, 20))
-      Picture(lake, photo_tick, camera_of(app)).paint(edit frame, :true_color)
+      Picture(lake, photo_tick, camera_of(app.game)).paint(edit frame, :true_color)
       for (beside, bracket) in [(column - 1, '['), (column + 1, ']')] {
         (shown, under) = (picture[row][beside], screen.cells_of(frame)[row][beside])
         expect if under.is_hull() or under.glyph == '⌂' {
@@ -116,8 +109,8 @@ fn response_at(take app: App, at: Point) -> Response {
 // Tries the cell that a point is in, from its middle and from two opposite corners.
 fn expect_as_shown(edit app: App, at: Point) {
   app.game.look_at(at)
-  shown = between_brackets(edit app)
-  (lake, camera) = (app.game.mystery.lake, camera_of(app))
+  shown = cursor_cell(press(edit app, ""))
+  (lake, camera) = (app.game.mystery.lake, camera_of(app.game))
   (column, row) = camera.cell_of(at)
   middle = camera.middle_of(column, row)
   response = response_at(app, middle)
@@ -176,25 +169,25 @@ test "close up, every cell across a wide crest reads as that crest" {
   var app = past_briefing(Game(6, :calm))
   _ = press(edit app, "+++++KKllll")
   for _ in 0..7 {
-    expect between_brackets(edit app).has_dots()
+    expect cursor_cell(press(edit app, "")).has_dots()
     [reading] = readings_in(gauge_of(press(edit app, ""))) else panic("it doesn't read one crest")
     expect reading.height.is_near(56.0, 0.2) and reading.direction == direction_of("→")
     _ = press(edit app, "h")
   }
 
-  expect between_brackets(edit app).glyph == ' '
+  expect cursor_cell(press(edit app, "")).glyph == ' '
   expect gauge_of(press(edit app, "")).ends_with(": calm water")
 }
 
 test "the ring is as exact from the edge of a wide crest as from its middle" {
   var app = past_briefing(Game(6, :calm))
-  expect message_of(press(edit app, "+++++KKllll" + each("hh", "") + "r<<<<"))
+  expect message_after(edit app, "+++++KKllll" + each("hh", "") + "r<<<<")
     == "If the crest is 20 s old, it came 30 m, from a boat doing 39 km/h"
 }
 
 test "p pins a wide crest from its edge, filtered or not, and the home reads as it did" {
   var app = past_briefing(Game(7, :calm))
-  expect message_of(press(edit app, each("", "f") + "+++++Kllllllp")) == "Pin 1: 31.6 cm ↖"
+  expect message_after(edit app, each("", "f") + "+++++Kllllllp") == "Pin 1: 31.6 cm ↖"
   expect gauge_of(press(edit app, "g")) == "At your home: crests of 31.2 cm ↖, 4.3 cm ↗, 1.9 cm →"
 }
 
@@ -202,9 +195,9 @@ test "a crest that's drawn at the shore can be read, ringed and pinned" {
   var app = past_briefing(Game(9, :calm))
   [reading] =
     readings_in(gauge_of(press(edit app, "LLLLLKk"))) else panic("it doesn't read one crest")
-  expect between_brackets(edit app).glyph == '⠉' and reading.height.is_near(2.3, 0.2)
-  expect message_of(press(edit app, "p")).starts_with("Pin 1: {reading.height} cm ")
-  expect message_of(press(edit app, "r")).starts_with("If the crest is 0 s old")
+  expect cursor_cell(press(edit app, "")).glyph == '⠉' and reading.height.is_near(2.3, 0.2)
+  expect message_after(edit app, "p").starts_with("Pin 1: {reading.height} cm ")
+  expect message_after(edit app, "r").starts_with("If the crest is 0 s old")
 }
 
 test "a pin on a crest at the shore keeps its reading where, close up, it's on land" {

@@ -1,26 +1,12 @@
 // The filter, as it's worked and seen through the keys and the screen.
 import extra/tui { Frame }
 import ./camera { max_zoom }
+import ./cases { accuse_marigold, case_7 }
 import ./deal { Level }
 import ./game { Game }
 import ./screen {
-  Cell, cursor_in, gauge_of, message_of, past_briefing, picture_of, press, title_of,
-}
-import ./view { App }
-
-// Marigold is the culprit.
-fn case_7() -> App {
-  var app = App { game: Game(7, :calm) }
-  _ = press(edit app, " ++")
-  app
-}
-
-const accuse = "gLLLLLKKKkkkbgr<<<<<<<<,x\r"
-
-fn cursor_cell(frame: Frame) -> Cell {
-  picture = picture_of(frame)
-  (column, row) = cursor_in(picture)
-  picture[row][column]
+  Cell, cursor_cell, gauge_of, message_after, message_of, past_briefing, picture_of, press,
+  title_of,
 }
 
 // A bit for each dot that's lit.
@@ -78,7 +64,7 @@ test "the gauge, the ring and p still take a crest that's filtered out" {
   filtered = press(edit app, "fgL")
   expect cursor_cell(filtered).glyph == ' '
   expect gauge_of(filtered) == "22 m from home: a crest of 2.5 cm ↑"
-  expect message_of(press(edit app, "r"))
+  expect message_after(edit app, "r")
     == "If the crest is 0 s old, it came 0 m, from a boat doing 7 km/h"
   pinned = press(edit app, "rp")
   expect message_of(pinned) == "Pin 1: 2.5 cm ↑"
@@ -99,9 +85,9 @@ test "f and t don't affect each other" {
 
 test "f does nothing during the question, doesn't stop the replay, and lasts into the next case" {
   var app = case_7()
-  asked = press(edit app, "f{accuse}")
+  asked = press(edit app, "f{accuse_marigold}")
   expect press(edit app, "f").runs() == asked.runs()
-  expect message_of(press(edit app, "y")).starts_with("Solved!")
+  expect message_after(edit app, "y").starts_with("Solved!")
   for title in ["Case 7 · calm · 1 of 1 solved", "Case 7 · calm · 1 of 1 solved · filtered"] {
     expect title_of(press(edit app, "f")) == title
     expect app.game.is_playing
@@ -119,9 +105,10 @@ test "f does nothing in the briefing" {
 
 test "f clears a refusal, but not the verdict on the pins" {
   var app = case_7()
-  expect message_of(press(edit app, "e")) == "There are no pins."
-  expect message_of(press(edit app, "f")).starts_with("It takes a 20 cm wave")
-  expect message_of(press(edit app, "gLKp{accuse}yef")) == "No pin strayed from Marigold's wake."
+  expect message_after(edit app, "e") == "There are no pins."
+  expect message_after(edit app, "f").starts_with("It takes a 20 cm wave")
+  expect message_after(edit app, "gLKp{accuse_marigold}yef")
+    == "No pin strayed from Marigold's wake."
 }
 
 test "all through a case, the filter only takes dots away" (number: u32, level: Level) {

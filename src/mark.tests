@@ -1,10 +1,10 @@
 // What `x` marks, and whether an X that's where the culprit sped is judged to be.
 import ./boat { Boat, photo_tick }
-import ./camera { Camera, max_zoom }
+import ./camera { max_zoom }
 import ./deal { Level }
 import ./game { Game }
 import ./geometry { Point, direction, distance, point }
-import ./screen { cursor_in, past_briefing, picture_of, press }
+import ./screen { camera_of, cursor_cell, message_after, past_briefing, press }
 import ./verdict { judge }
 import ./view { App }
 
@@ -13,14 +13,14 @@ fn culprit_of(game: Game) -> Boat { game.mystery.lake.boats[game.mystery.culprit
 // Names the culprit and accuses it, and returns what the screen says to that.
 fn accuse_culprit(take app: App) -> Text {
   app.game.look_at(culprit_of(app.game).track[photo_tick].at)
-  press(edit app, "b\ry").text().lines()[22].trim()
+  message_after(edit app, "b\ry")
 }
 
 test "from far out, an X in the very cell where the wave was made doesn't lose" {
   var app = past_briefing(Game(10, :calm))
   _ = press(edit app, "hhhkx")
   origin = culprit_of(app.game).track[app.game.mystery.wave().made].at
-  expect Camera(app.game.cursor, 0, 80, 20).spot_of(app.game.cursor).holds(origin)
+  expect camera_of(app.game).spot_of(app.game.cursor).holds(origin)
   expect speeding_points(culprit_of(app.game)).all(at => distance(at, app.game.cursor) > 15.0)
   expect not accuse_culprit(app).contains("didn't speed where you said")
 }
@@ -44,7 +44,7 @@ fn speeding_points(boat: Boat) -> List<Point> {
 fn expect_true_marks_win(take game: Game, columns: Size, rows: Size) {
   points = speeding_points(culprit_of(game))
   for zoom in 0..=max_zoom {
-    camera = Camera(game.cursor, zoom, columns, rows - 4)
+    camera = camera_of(game, (columns, rows))
     for (column, row) in Set.of(points.map(at => camera.cell_of(at))) {
       for corner in [point(-1.0, -1.0), point(-1.0, 1.0), point(1.0, -1.0), point(1.0, 1.0)] {
         var trial = copy game
@@ -80,18 +80,6 @@ test "an X that's taken in a cell where the culprit sped is right, on any but a 
 
 const zoom_in_first = "Zoom in to mark the place, or use the ring."
 
-// Types these keys, and returns the line that a refusal would be on.
-fn message_after(edit app: App, keys: Str) -> Text {
-  press(edit app, keys).text().lines()[22].trim()
-}
-
-// Types these keys, and returns what the cursor's cell then shows.
-fn glyph_at_cursor(edit app: App, keys: Str) -> Char {
-  picture = picture_of(press(edit app, keys))
-  (column, row) = cursor_in(picture)
-  picture[row][column].glyph
-}
-
 test "by eye, x is refused at ×1 and ×2, and an earlier X stays" (number: u32, level: Level) {
   set_time_limit(120s)
   var app = past_briefing(Game(number, level))
@@ -100,7 +88,7 @@ test "by eye, x is refused at ×1 and ×2, and an earlier X stays" (number: u32,
   }
 
   expect message_after(edit app, "+") != zoom_in_first
-  expect glyph_at_cursor(edit app, "x") == 'X'
+  expect cursor_cell(press(edit app, "x")).glyph == 'X'
 
   place = app.game.cursor
   for keys in ["-hhx", "-hx"] {
@@ -118,7 +106,7 @@ test "at ×1, x takes the ring's center, but only from its cell" (number: u32, l
     expect message_after(edit moved, "{key}x") == zoom_in_first and moved.game.mark is none
   }
 
-  expect glyph_at_cursor(edit app, "x") == 'X'
+  expect cursor_cell(press(edit app, "x")).glyph == 'X'
   expect accuse_culprit(app).starts_with("Solved!")
 }
 
@@ -126,7 +114,7 @@ test "it's the ring's center that's marked, wherever in its cell the cursor is" 
   var app = past_briefing(Game(1, :calm))
   _ = press(edit app, "+".repeat(each(0..=max_zoom)) + "r<<<")
   center = app.game.cursor
-  middle = Camera(center, app.game.zoom, 80, 20).spot_of(center).middle()
+  middle = camera_of(app.game).spot_of(center).middle()
   app.game.look_at(middle)
   _ = press(edit app, "x")
   expect middle != center and app.game.mark == center
@@ -141,7 +129,7 @@ test "the closest zoom takes an X on any screen, though on a tiny one its cells 
   (columns, rows, is_tiny) = each((10, 8, false), (9, 24, true), (80, 7, true), (1, 5, true))
   var game = Game(1, :calm)
   for _ in 0..max_zoom { game.zoom_in() }
-  camera = Camera(game.cursor, max_zoom, columns, rows - 4)
+  camera = camera_of(game, (columns, rows))
   game.mark_place(camera)
   expect game.mark == game.cursor and (camera.cell_size().length() > 10.0) == is_tiny
 }

@@ -1,22 +1,17 @@
 // Notes, as they're made and read through the keys and the screen.
 import colors { ColorSupport }
-import extra/tui { Frame }
+import extra/tui
 import ./boat { photo_tick }
-import ./camera { Camera, max_zoom }
+import ./camera { max_zoom }
+import ./cases { case_7 }
 import ./deal { Level }
 import ./game { Game }
 import ./geometry { Point, distance }
-import ./screen { Cell, gauge_of, message_of, on_terminal, past_briefing, picture_of, press }
-import ./view { App }
-
-// Marigold is the culprit.
-fn case_7() -> App {
-  var app = App { game: Game(7, :calm) }
-  _ = press(edit app, " ++")
-  app
+import ./screen {
+  Cell, camera_of, gauge_of, message_after, message_of, on_terminal, past_briefing, picture_of,
+  press,
 }
-
-fn message_after(edit app: App, keys: Str) -> Text { message_of(press(edit app, keys)) }
+import ./view { App }
 
 test "p goes round the crests that the gauge lists, and u takes the pin away" {
   var app = case_7()
@@ -136,7 +131,7 @@ test "pins and their line show in any colors, on their spots, and change nothing
   var plain = unpinned(app)
   (with_pins, without) =
     (picture_on(edit app, size, palette), picture_on(edit plain, size, palette))
-  camera = Camera(app.game.cursor, app.game.zoom, size.0, size.1 - 4)
+  camera = camera_of(app.game, size)
   home = app.game.mystery.lake.home
   stops = [home] + app.game.pins.map(pin => pin.crest.at)
   pin_cells = stops[1..].map(at => camera.cell_of(at))
@@ -237,7 +232,7 @@ test "a boat that's ruled out is dull in any colors, and nothing else changes" {
   boat = app.game.mystery.lake.boats[app.game.ruled_out[0]].track[photo_tick].at
   app.game.look_at(boat)
   plain.game.look_at(boat)
-  camera = Camera(boat, app.game.zoom, 80, 20)
+  camera = camera_of(app.game)
   colored = picture_of(press(edit plain, ""))
 
   palette = each(ColorSupport.true_color, :ansi256, :ansi16, :no_color)

@@ -1,9 +1,7 @@
 import ./boat { photo_tick }
 import ./camera { Camera }
 import ./geometry { point }
-import ./screen { Cell, past_briefing, picture_of, press }
-
-fn camera_of(game: Game) -> Camera { Camera(game.cursor, game.zoom, 80, 20) }
+import ./screen { Cell, camera_of, past_briefing, picture_of, press }
 
 // The middle of each cell of the picture that passes a test, on the lake.
 fn places_where(picture: [List<Cell>], camera: Camera, is_wanted: fn(Cell) -> Bool) -> List<Point> {

@@ -3,6 +3,7 @@ import colors { ColorSupport }
 import math { tau }
 import extra/term_ui as ui
 import extra/tui { Frame, Style }
+import ./camera { Camera }
 import ./deal { Level }
 import ./game { Game }
 import ./geometry { Point, direction }
@@ -18,6 +19,14 @@ pub fn press(
   var session = ui.Session.new(size)
   session.send_keys(keys)
   session.render((edit provider) => with ui.View = edit provider { view.show(edit app, palette) })
+}
+
+// Types these keys, and returns the line under the gauge.
+pub fn message_after(edit app: App, keys: Str) -> Text { message_of(press(edit app, keys)) }
+
+// The part of the lake that a screen of this size shows, between its four rows of text.
+pub fn camera_of(game: Game, size: (Int, Int) = (80, 24)) -> Camera {
+  Camera(game.cursor, game.zoom, size.0, size.1 - 4)
 }
 
 pub fn past_briefing(take game: Game) -> App { App { game, is_reading_briefing: false } }
@@ -77,6 +86,12 @@ pub fn cursor_in(picture: [List<Cell>]) -> (Int, Int) {
   }
 
   panic("there's no cursor")
+}
+
+pub fn cursor_cell(frame: Frame) -> Cell {
+  picture = picture_of(frame)
+  (column, row) = cursor_in(picture)
+  picture[row][column]
 }
 
 pub fn Cell.is_hull(self) -> Bool { @style.color == :rgb(255, 170, 80) }

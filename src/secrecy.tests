@@ -4,15 +4,15 @@
 import random
 import extra/tui { Frame }
 import ./boat { Boat, Burst, Plan, photo_tick }
-import ./camera { Camera }
 import ./game { Game }
 import ./geometry { Point, distance, point }
 import ./lake { Lake }
 import ./mystery { Mystery }
-import ./screen { cells_of }
+import ./screen { camera_of, cells_of }
 import ./shore { Shore }
 import ./view { App }
 import ./water { Side }
+import ./camera
 
 const home = point(-70.0, -40.0)
 const burst = Burst { peak: 240, speed: 10.0 }
@@ -57,7 +57,7 @@ fn World.old_crests(self) -> List<Point> {
 fn expect_alike(edit first: World, edit second: World, keys: Str) {
   (left, right) = (cells_of(first.press(keys)), cells_of(second.press(keys)))
   game = first.app.game
-  camera = Camera(game.cursor, game.zoom, 80, 20)
+  camera = camera_of(game)
   crests = first.old_crests() + second.old_crests()
 
   // Points of a crest are up to 7 m apart, and a tall one is wide.

@@ -1,7 +1,9 @@
 import ./boat { wake_ticks }
 import ./camera { max_zoom }
 import ./deal { Level, deal }
-import ./screen { direction_of, message_of, past_briefing, press, readings_in }
+import ./screen {
+  camera_of, direction_of, message_after, message_of, past_briefing, press, readings_in,
+}
 import ./trail { Trail }
 
 test "every boat in the picture reads as its own name, speed and heading, within the limit" {
@@ -20,7 +22,7 @@ test "every boat in the picture reads as its own name, speed and heading, within
 test "the scale bar is as long as it says, to the nearest cell" {
   var game = Game(1, :calm)
   for _ in 0..=max_zoom {
-    camera = Camera(game.cursor, game.zoom, 80, 20)
+    camera = camera_of(game)
     text = scale(game, camera)
     [_, bar, meters, "m"] = text.words().list() else panic("it says {text}")
     length = F64(2 * bar.char_count()) * camera.meters_per_dot
@@ -90,7 +92,7 @@ test "at 60 columns, the title makes room for the whole scale" {
 
 test "at 60 columns, the ring's line keeps its speed" {
   var app = past_briefing(Game(7, :calm))
-  expect message_of(press(edit app, "r<<<<<<<<,"))
+  expect message_after(edit app, "r<<<<<<<<,")
     == "If the crest is 41 s old, it came 62 m, from a boat doing 35 km/h"
   expect message_of(press(edit app, "", (60, 24)))
     == "If 41 s old, it came 62 m, from a boat doing 35 km/h"
@@ -122,7 +124,7 @@ test "from 60 columns, the scale is whole, and the title gives way no more than 
   full: Text = press(edit app, "", (wide, 5)).text().cut_text("×").0.trim()
   brief = full.trim_prefix("Whose Wake Was That · ")
   for _ in 0..=max_zoom {
-    whole_scale = scale(app.game, Camera(app.game.cursor, app.game.zoom, columns, rows - 4))
+    whole_scale = scale(app.game, camera_of(app.game, (columns, rows)))
     top = press(edit app, "", (columns, rows)).text().lines()[0].trim()
     expect top.ends_with(" {whole_scale}")
 

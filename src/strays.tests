@@ -1,25 +1,21 @@
 // What the pins show once the case is closed.
 import extra/tui { Frame }
 import ./boat { Boat, photo_tick }
-import ./camera { Camera }
+import ./cases { accuse_marigold, case_7 }
 import ./deal { Level }
 import ./game { Game }
 import ./geometry { distance }
 import ./names { name_of }
-import ./screen { message_of, on_terminal, past_briefing, picture_of, press }
+import ./screen { camera_of, message_after, on_terminal, past_briefing, picture_of, press }
 import ./view { App }
 import ./water { Crest, Side }
 
-const win = "gLLLLLKKKkkkbgr<<<<<<<<,x\ry"
-
-// Marigold is the culprit.
+// Case 7, won after making these notes.
 fn case_7_won(notes: Str) -> App {
-  var app = App { game: Game(7, :calm) }
-  expect message_after(edit app, " ++{notes}{win}").starts_with("Solved! It was Marigold")
+  var app = case_7()
+  expect message_after(edit app, "{notes}{accuse_marigold}y").starts_with("Solved! It was Marigold")
   app
 }
-
-fn message_after(edit app: App, keys: Str) -> Text { message_of(press(edit app, keys)) }
 
 const green: tui.Color = :rgb(0, 140, 0)
 const red: tui.Color = :rgb(200, 0, 0)
@@ -28,7 +24,7 @@ const red: tui.Color = :rgb(200, 0, 0)
 fn pin_colors(game: Game, frame: Frame) -> List<tui.Color> {
   picture = picture_of(frame)
   game.pins.map(pin => {
-    (column, row) = Camera(game.cursor, game.zoom, 80, 20).cell_of(pin.crest.at)
+    (column, row) = camera_of(game).cell_of(pin.crest.at)
     picture[row][column].style.background
   })
 }

@@ -8,7 +8,7 @@ import ./geometry { Point, distance }
 import ./lake { Lake }
 import ./measure
 import ./mystery { Mystery }
-import ./screen { lit_cell, past_briefing, picture_of, press }
+import ./screen { camera_of, lit_cell, past_briefing, picture_of, press }
 import ./water { Crest, ripple_speed }
 
 // In meters.
@@ -114,12 +114,11 @@ fn dots_around(dot: Point) -> List<(Int, Int)> {
   List.filled_by(9, index => (whole(dot.x) + index % 3 - 1, whole(dot.y) + index / 3 - 1))
 }
 
-fn camera_of(game: Game) -> Camera { Camera(game.cursor, 3, 80, 20) }
-
 fn solve(number: u32, level: Level) {
   var game = Game(number, level)
   trail = find_trail(game.mystery.lake)
   expect_drawn(game, trail)
+  for _ in 0..3 { game.zoom_in() }
   game.toggle_ring(camera_of(game))
   game.wind_back(15)
   while not touches_twin(game) {

@@ -3,7 +3,7 @@ import ./boat { Boat, photo_tick }
 import ./geometry { Point, point }
 import ./names { name_of }
 import ./deal { Level }
-import ./screen { message_of, past_briefing, press, title_of }
+import ./screen { message_after, past_briefing, press, title_of }
 
 type Player { app: App, session: ui.Session }
 
@@ -108,9 +108,9 @@ test "the right boat and place solve the case, once the accusation is confirmed"
 
 test "Escape withdraws an accusation" {
   var app = past_briefing(Game(7, :calm))
-  expect message_of(press(edit app, "==ghhKkbx\r"))
+  expect message_after(edit app, "==ghhKkbx\r")
     == "Accuse Kingfisher of speeding at the X? You get one try."
-  expect message_of(press(edit app, "\x1b"))
+  expect message_after(edit app, "\x1b")
     == "You say that Kingfisher sped at the X. Enter makes the accusation."
 }
 
@@ -256,14 +256,14 @@ test "solving a case leads to a harder one, and failing to another as hard" {
 
 test "solving a regatta case leads to another regatta case" {
   var app = past_briefing(Game(1, :regatta))
-  expect message_of(press(edit app, "++gHHHHHHhhJJJbgr<<<<<<<,,,,x\ry"))
+  expect message_after(edit app, "++gHHHHHHhhJJJbgr<<<<<<<,,,,x\ry")
     == "Solved! It was Bobbin, right where you said. They owe you soup."
   expect title_of(press(edit app, "n")) == "Case 2 · regatta · 1 of 1 solved"
 }
 
 test "after the last case number comes case 0" {
   var app = past_briefing(Game(4_294_967_295, :calm))
-  expect message_of(press(edit app, "kkb++x\ry")) == "Wrong boat, wrong place. It was Halcyon."
+  expect message_after(edit app, "kkb++x\ry") == "Wrong boat, wrong place. It was Halcyon."
   expect title_of(press(edit app, "n")) == "Case 0 · calm · 0 of 1 solved"
 }
 
