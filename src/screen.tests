@@ -17,6 +17,16 @@ pub fn press(
   palette: ColorSupport = :true_color,
 ) -> Frame {
   var session = ui.Session.new(size)
+  press_in(edit session, edit app, keys, palette)
+}
+
+// This is `press` for a test that keeps one session, so that it can let time pass or resize it.
+pub fn press_in(
+  edit session: ui.Session,
+  edit app: App,
+  keys: Str,
+  palette: ColorSupport = :true_color,
+) -> Frame {
   session.send_keys(keys)
   session.render((edit provider) => with ui.View = edit provider { view.show(edit app, palette) })
 }
@@ -31,7 +41,8 @@ pub fn camera_of(game: Game, size: (Int, Int) = (80, 24)) -> Camera {
 
 pub fn past_briefing(take game: Game) -> App { App { game, is_reading_briefing: false } }
 
-// A game that can only be reached through its keys and its screen.
+// A game that can only be reached through its keys and its screen, so that the detective can't
+// peek.
 pub type Seat { app: App }
 
 pub fn Seat.new(number: u32, level: Level) -> Seat {

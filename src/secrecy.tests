@@ -2,17 +2,16 @@
 // and a different culprit. The claim on `view.show` rules out a look at the answer. This also
 // catches a clue that's taken straight from a boat's track.
 import random
-import extra/tui { Frame }
 import ./boat { Boat, Burst, Plan, photo_tick }
 import ./game { Game }
 import ./geometry { Point, distance, point }
 import ./lake { Lake }
 import ./mystery { Mystery }
-import ./screen { camera_of, cells_of }
+import ./screen { camera_of, cells_of, cursor_in, past_briefing, picture_of, press }
 import ./shore { Shore }
 import ./view { App }
 import ./water { Side }
-import ./camera
+import ./camera { max_zoom }
 
 const home = point(-70.0, -40.0)
 const burst = Burst { peak: 240, speed: 10.0 }
@@ -30,9 +29,7 @@ fn voyage(heading: F64, target: Point, has_sped: Bool) -> Boat {
   lawful.shifted(speeder.track[photo_tick].at - lawful.track[photo_tick].at)
 }
 
-type World { app: App }
-
-fn World.new(culprit: Size) -> World {
+fn case_with_culprit(culprit: Size) -> App {
   var rng = random.new(1)
   boats: List<Boat> = [
     voyage(0.0, home, culprit == 0),
@@ -41,24 +38,22 @@ fn World.new(culprit: Size) -> World {
   ]
   mystery = Mystery.of(Lake { shore: Shore.random(edit rng), home, boats })
   expect mystery.culprit() == culprit
-  World { app: screen.past_briefing(Game.of(mystery, 1, :calm)) }
+  past_briefing(Game.of(mystery, 1, :calm))
 }
 
-fn World.press(edit self, keys: Str) -> Frame { screen.press(edit @app, keys) }
-
-fn World.old_crests(self) -> List<Point> {
-  @app.game.mystery.lake.boats.flat_map(boat => {
+fn old_crests(game: Game) -> List<Point> {
+  game.mystery.lake.boats.flat_map(boat => {
     Side.all.flat_map(side => boat.arm(side, photo_tick)[calm_ticks..].map(crest => crest.at))
   })
 }
 
 // The two screens may differ only in the water at the older crests, and in the gauge's reading of
 // it.
-fn expect_alike(edit first: World, edit second: World, keys: Str) {
-  (left, right) = (cells_of(first.press(keys)), cells_of(second.press(keys)))
-  game = first.app.game
+fn expect_alike(edit first: App, edit second: App, keys: Str) {
+  (left, right) = (cells_of(press(edit first, keys)), cells_of(press(edit second, keys)))
+  game = first.game
   camera = camera_of(game)
-  crests = first.old_crests() + second.old_crests()
+  crests = old_crests(first.game) + old_crests(second.game)
 
   // Points of a crest are up to 7 m apart, and a tall one is wide.
   reach = 5.0 + 1.5 * camera.reach()
@@ -79,26 +74,25 @@ fn expect_alike(edit first: World, edit second: World, keys: Str) {
 
 test "until the verdict, only the water tells a culprit from a boat that never sped" {
   set_time_limit(120s)
-  var first = World(0), second = World(1)
+  var first = case_with_culprit(0), second = case_with_culprit(1)
   suspect = each(0..3)
-  zoom = each(0..=camera.max_zoom)
+  zoom = each(0..=max_zoom)
   expect_alike(edit first, edit second, "+".repeat(zoom))
 
   // From far out the first x is refused, so it takes a closer look.
   marking: Text = if zoom < 2 { "x++x--" } else { "x" }
 
   // The mark goes where the suspect sped on one lake, and didn't on the other.
-  track =
-    copy (if suspect == 1 { second } else { first }).app.game.mystery.lake.boats[suspect].track
+  track = copy (if suspect == 1 { second } else { first }).game.mystery.lake.boats[suspect].track
   for (tick, keys) in [(burst.peak, marking), (photo_tick, "btt??\rn\r")] {
-    first.app.game.look_at(track[tick].at)
-    second.app.game.look_at(track[tick].at)
+    first.game.look_at(track[tick].at)
+    second.game.look_at(track[tick].at)
     expect_alike(edit first, edit second, "")
     for key in keys.chars { expect_alike(edit first, edit second, "{key}") }
   }
 
-  expect first.press("y").text().contains("Solved!") == (suspect == 0)
-  expect second.press("y").text().contains("Solved!") == (suspect == 1)
+  expect press(edit first, "y").text().contains("Solved!") == (suspect == 0)
+  expect press(edit second, "y").text().contains("Solved!") == (suspect == 1)
 }
 
 test "the filter spares as much of an innocent speeder's wake as of the culprit's" {
@@ -113,15 +107,15 @@ test "the filter spares as much of an innocent speeder's wake as of the culprit'
   for culprit, at in homes {
     mystery = Mystery.of(Lake { shore, home: at, boats })
     expect mystery.culprit() == culprit
-    var world = World { app: screen.past_briefing(Game.of(mystery, 1, :calm)) }
-    _ = world.press("f+++")
+    var app = past_briefing(Game.of(mystery, 1, :calm))
+    _ = press(edit app, "f+++")
     for boat in boats {
       for (made, is_drawn) in [(260, true), (210, false)] {
         faint = boat.crest(:starboard, made, photo_tick)
         expect 2.0 < faint.height < 4.0
-        world.app.game.look_at(faint.at)
-        picture = screen.picture_of(world.press(""))
-        (column, row) = screen.cursor_in(picture)
+        app.game.look_at(faint.at)
+        picture = picture_of(press(edit app, ""))
+        (column, row) = cursor_in(picture)
         expect picture[row - 1..=row + 1].any(cells => cells[column].has_dots()) == is_drawn
       }
     }
@@ -130,22 +124,22 @@ test "the filter spares as much of an innocent speeder's wake as of the culprit'
 
 test "until the verdict, notes on the culprit look like notes on any other boat" {
   set_time_limit(120s)
-  var first = World(0), second = World(1)
+  var first = case_with_culprit(0), second = case_with_culprit(1)
   boat = each(0, 1)
-  expect_alike(edit first, edit second, "+".repeat(each(0..=camera.max_zoom)))
+  expect_alike(edit first, edit second, "+".repeat(each(0..=max_zoom)))
 
   // The gauge reads the same on both lakes here, since these crests are new and no older one is
   // near.
-  voyager = copy first.app.game.mystery.lake.boats[boat]
+  voyager = copy first.game.mystery.lake.boats[boat]
   for (at, keys) in [
     (voyager.crest(:starboard, photo_tick - 15, photo_tick).at, "ppe"),
     (voyager.crest(:port_side, photo_tick - 20, photo_tick).at, "pge"),
     (voyager.track[photo_tick].at, "ottuob"),
   ] {
-    first.app.game.look_at(at)
-    second.app.game.look_at(at)
+    first.game.look_at(at)
+    second.game.look_at(at)
     for key in keys.chars { expect_alike(edit first, edit second, "{key}") }
   }
 
-  expect first.app.game.pins.size == 1 and second.app.game.pins.size == 1
+  expect first.game.pins.size == 1 and second.game.pins.size == 1
 }

@@ -1,39 +1,32 @@
-// A Session runs the view with no terminal.
+// Whole cases, as they're played through the keys and the screen.
 import ./boat { Boat, photo_tick }
+import ./deal { Level }
 import ./geometry { Point, point }
 import ./names { name_of }
-import ./deal { Level }
-import ./screen { message_after, past_briefing, press, title_of }
+import ./screen { message_after, message_of, past_briefing, press, press_in, title_of }
 
-type Player { app: App, session: ui.Session }
-
-fn Player.new(number: u32 = 1, level: Level = :calm) -> Player {
-  app = App { game: Game(number, level), is_reading_briefing: false }
-  Player { app, session: ui.Session.new((80, 24)) }
-}
-
-fn Player.culprit(self) -> Boat { @app.game.mystery.lake.boats[@app.game.mystery.culprit()] }
+fn culprit_of(game: Game) -> Boat { game.mystery.lake.boats[game.mystery.culprit()] }
 
 // Names the boat at one point, and zooms in to mark another.
-fn Player.point_out(edit self, boat: Point, place: Point) {
-  @app.game.look_at(boat)
-  _ = @press("b")
-  @app.game.look_at(place)
-  for _ in 0..camera.max_zoom { @app.game.zoom_in() }
-  _ = @press("x")
+fn point_out(edit app: App, boat: Point, place: Point, size: (Int, Int) = (80, 24)) {
+  app.game.look_at(boat)
+  _ = press(edit app, "b", size)
+  app.game.look_at(place)
+  for _ in 0..camera.max_zoom { app.game.zoom_in() }
+  _ = press(edit app, "x", size)
 }
 
-fn Player.point_out_truth(edit self) {
-  track = @culprit().track
-  @point_out(track[photo_tick].at, track[@app.game.mystery.wave().made].at)
+fn point_out_truth(edit app: App, size: (Int, Int) = (80, 24)) {
+  track = culprit_of(app.game).track
+  point_out(edit app, track[photo_tick].at, track[app.game.mystery.wave().made].at, size)
 }
 
 // Lets the replay run until it stops by itself, and returns how many frames that took.
-fn Player.watch(edit self) -> Int {
+fn watch(edit session: ui.Session, edit app: App) -> Int {
   var frames = 0
-  while @app.game.is_playing {
-    @session.advance(replay_frame)
-    _ = @press("")
+  while app.game.is_playing {
+    session.advance(replay_frame)
+    _ = press_in(edit session, edit app, "")
     frames += 1
   }
 
@@ -41,35 +34,28 @@ fn Player.watch(edit self) -> Int {
 }
 
 // Every cell of the picture with its colors, from the home at each zoom, with no marks over it.
-fn Player.bare_pictures(edit self) -> List<List<List<tui.Run>>> {
-  _ = @press("tg-----")
+fn bare_pictures(edit app: App) -> List<List<List<tui.Run>>> {
+  _ = press(edit app, "tg-----")
   var pictures = List<List<List<tui.Run>>>()
   for _ in 0..=camera.max_zoom {
-    pictures.push(copy @press("").runs()[1..21])
-    _ = @press("+")
+    pictures.push(copy press(edit app, "").runs()[1..21])
+    _ = press(edit app, "+")
   }
 
-  _ = @press("t")
+  _ = press(edit app, "t")
   pictures
 }
 
-// Types these keys, and returns the shown.
-fn Player.press(edit self, keys: Str) -> Frame {
-  @session.send_keys(keys)
-  edit app = @app
-  @session.render((edit provider) => with ui.View = edit provider { show(edit app, :true_color) })
-}
-
 test "the screen shows the shore, the cursor on the home and the keys" {
-  var player = Player()
-  shown = player.press("").text()
+  var app = past_briefing(Game(1, :calm))
+  shown = press(edit app, "").text()
   expect shown.contains("♣") and shown.contains("[⌂]") and shown.contains("q quit")
 }
 
 test "zooming stops at both ends" {
-  var player = Player()
-  expect player.press("++++++++").text().contains("×32")
-  expect player.press("--------").text().contains("×1")
+  var app = past_briefing(Game(1, :calm))
+  expect press(edit app, "++++++++").text().contains("×32")
+  expect press(edit app, "--------").text().contains("×1")
 }
 
 test "= zooms in as + does" {
@@ -78,32 +64,32 @@ test "= zooms in as + does" {
 }
 
 test "arrows and letters move the cursor, but never out of the picture" {
-  var player = Player()
-  _ = player.press("")
-  start = player.app.game.cursor
-  _ = player.press("\x1b[Cj")
-  expect player.app.game.cursor.x > start.x and player.app.game.cursor.y > start.y
-  _ = player.press("H".repeat(30) + "\x1b[1;2A".repeat(30))
-  expect player.app.game.cursor == point(-600.0, -330.0)
+  var app = past_briefing(Game(1, :calm))
+  _ = press(edit app, "")
+  start = app.game.cursor
+  _ = press(edit app, "\x1b[Cj")
+  expect app.game.cursor.x > start.x and app.game.cursor.y > start.y
+  _ = press(edit app, "H".repeat(30) + "\x1b[1;2A".repeat(30))
+  expect app.game.cursor == point(-600.0, -330.0)
 }
 
 test "the ring goes on the wave at the home, and the cursor follows it back" {
-  var player = Player()
-  home = player.app.game.cursor
-  expect player.press("").text().contains("At your home: crests of ")
-  expect player.press("r<<<,,.").text().contains("If the crest is 16 s old, it came 24 m")
-  expect geometry.distance(player.app.game.cursor, home).is_near(24.0, 0.1)
-  expect not player.press("rg").text().contains("If the crest") and player.app.game.cursor == home
+  var app = past_briefing(Game(1, :calm))
+  home = app.game.cursor
+  expect press(edit app, "").text().contains("At your home: crests of ")
+  expect press(edit app, "r<<<,,.").text().contains("If the crest is 16 s old, it came 24 m")
+  expect geometry.distance(app.game.cursor, home).is_near(24.0, 0.1)
+  expect not press(edit app, "rg").text().contains("If the crest") and app.game.cursor == home
 }
 
 test "the right boat and place solve the case, once the accusation is confirmed" {
-  var player = Player()
-  name = name_of(player.app.game.mystery.culprit())
-  player.point_out_truth()
-  expect player.press("\r").text().contains("Accuse {name} of speeding at the X?")
-  expect player.press("n").text().contains("You say that {name} sped at the X.")
-  expect player.press("y").text().contains("You say that")
-  expect player.press("\ry").text().contains("Solved! It was {name}")
+  var app = past_briefing(Game(1, :calm))
+  name = name_of(app.game.mystery.culprit())
+  point_out_truth(edit app)
+  expect press(edit app, "\r").text().contains("Accuse {name} of speeding at the X?")
+  expect press(edit app, "n").text().contains("You say that {name} sped at the X.")
+  expect press(edit app, "y").text().contains("You say that")
+  expect press(edit app, "\ry").text().contains("Solved! It was {name}")
 }
 
 test "Escape withdraws an accusation" {
@@ -121,97 +107,99 @@ test "each verdict has its own words, and only a win is green, scores and leads 
     (false, true, "You found the place, but not the boat. It was Butterwick."),
     (false, false, "Wrong boat, wrong place. It was Butterwick."),
   )
-  var player = Player(5)
-  mystery = player.app.game.mystery
+  var app = past_briefing(Game(5, :calm))
+  mystery = app.game.mystery
   (boat, name) = if is_right_boat {
-    (player.culprit(), "Butterwick")
+    (culprit_of(app.game), "Butterwick")
   } else {
     (mystery.lake.boats[0], "Heron")
   }
 
   place = if is_right_place {
-    player.culprit().track[mystery.wave().made].at
+    culprit_of(app.game).track[mystery.wave().made].at
   } else {
     mystery.lake.home
   }
 
-  player.point_out(boat.track[photo_tick].at, place)
-  expect player.press("\r").text().contains("Accuse {name} of speeding at the X?")
+  point_out(edit app, boat.track[photo_tick].at, place)
+  expect press(edit app, "\r").text().contains("Accuse {name} of speeding at the X?")
 
   is_win = is_right_boat and is_right_place
   for keys in ["y", ">".repeat(20)] {
-    shown = player.press(keys)
-    expect shown.text().lines()[22].trim() == words
+    shown = press(edit app, keys)
+    expect message_of(shown) == words
     expect shown.runs()[22][0].style.color == if is_win { :green } else { :red }
     expect shown.text().contains("Solved!") == is_win
     expect shown.text().contains("Case 5 · calm · {if is_win { 1 } else { 0 }} of 1 solved")
   }
 
   next = if is_win { "Case 6 · busy · 1 of 1 solved" } else { "Case 6 · calm · 0 of 1 solved" }
-  expect player.press("n").text().contains(next)
+  expect press(edit app, "n").text().contains(next)
 }
 
 test "a wrong accusation is final" {
-  var player = Player()
-  player.point_out(player.culprit().track[photo_tick].at, player.app.game.mystery.lake.home)
-  expect player.press("\ry").text().contains("didn't speed where you said")
-  player.point_out_truth()
-  expect player.press("\ry").text().contains("didn't speed where you said")
+  var app = past_briefing(Game(1, :calm))
+  point_out(edit app, culprit_of(app.game).track[photo_tick].at, app.game.mystery.lake.home)
+  expect press(edit app, "\ry").text().contains("didn't speed where you said")
+  point_out_truth(edit app)
+  expect press(edit app, "\ry").text().contains("didn't speed where you said")
 }
 
 test "a key that can't do anything says why" {
-  var player = Player()
-  expect player.press("\r").text().contains("First name a boat")
-  player.app.game.look_at(player.culprit().track[photo_tick].at)
-  expect player.press("b\r").text().contains("First mark where it sped")
-  player.app.game.look_at(point(600.0, 330.0))
-  expect player.press("b").text().contains("There's no boat")
-  expect player.press("x").text().contains("No boat sped on dry land")
-  expect player.press("r").text().contains("The ring needs a crest")
-  expect player.app.game.suspect == player.app.game.mystery.culprit()
-    and player.app.game.mark is none
+  var app = past_briefing(Game(1, :calm))
+  expect press(edit app, "\r").text().contains("First name a boat")
+  app.game.look_at(culprit_of(app.game).track[photo_tick].at)
+  expect press(edit app, "b\r").text().contains("First mark where it sped")
+  app.game.look_at(point(600.0, 330.0))
+  expect press(edit app, "b").text().contains("There's no boat")
+  expect press(edit app, "x").text().contains("No boat sped on dry land")
+  expect press(edit app, "r").text().contains("The ring needs a crest")
+  expect app.game.suspect == app.game.mystery.culprit() and app.game.mark is none
 }
 
 test "zooming out to a boat takes away the message that there's none" {
-  var player = Player()
-  player.app.game.look_at(player.culprit().track[photo_tick].at + point(15.0, 0.0))
-  expect player.press("+++++b").text().contains("There's no boat")
-  shown = player.press("-----").text()
+  var app = past_briefing(Game(1, :calm))
+  app.game.look_at(culprit_of(app.game).track[photo_tick].at + point(15.0, 0.0))
+  expect press(edit app, "+++++b").text().contains("There's no boat")
+  shown = press(edit app, "-----").text()
   expect shown.contains("km/h") and not shown.contains("There's no boat")
 }
 
 test "the replay ends on the picture that was studied, cell for cell" {
-  var player = Player(each(1, 2), each(:calm, :regatta))
-  _ = player.press(each("", "f"))
-  studied = player.bare_pictures()
-  player.point_out_truth()
-  _ = player.press("\ry")
-  expect player.bare_pictures() != studied
+  var app = past_briefing(Game(each(1, 2), each(:calm, :regatta)))
+  var session = ui.Session.new((80, 24))
+  _ = press_in(edit session, edit app, each("", "f"))
+  studied = bare_pictures(edit app)
+  point_out_truth(edit app)
+  _ = press_in(edit session, edit app, "\ry")
+  expect bare_pictures(edit app) != studied
 
-  ticks_left = photo_tick - player.app.game.now
-  expect player.watch() == ticks_left and ticks_left > 60
-  expect player.press("").text().contains("This is your picture.")
-  expect player.bare_pictures() == studied
+  ticks_left = photo_tick - app.game.now
+  expect watch(edit session, edit app) == ticks_left and ticks_left > 60
+  expect press_in(edit session, edit app, "").text().contains("This is your picture.")
+  expect bare_pictures(edit app) == studied
 }
 
 test "the replay shows the culprit speeding, and can be paused, stepped and played again" {
-  var player = Player()
-  player.point_out_truth()
-  expect player.press("\ry").text().contains("Space pause")
-  expect player.press(" ").text().contains("Space play")
-  expect player.press(">>>").text().contains("km/h! The limit is 15.")
-  expect player.press(">>").text().contains("again, but its wave rolls on.")
-  expect player.press("<".repeat(20)).text().contains("70.0 s earlier")
-  expect player.press(">".repeat(20)).text().contains("This is your picture.")
-  expect player.press(",").text().contains("1.0 s earlier")
-  expect player.press(". ").text().contains("Space pause") and player.watch() > 60
+  var app = past_briefing(Game(1, :calm))
+  var session = ui.Session.new((80, 24))
+  point_out_truth(edit app)
+  expect press_in(edit session, edit app, "\ry").text().contains("Space pause")
+  expect press_in(edit session, edit app, " ").text().contains("Space play")
+  expect press_in(edit session, edit app, ">>>").text().contains("km/h! The limit is 15.")
+  expect press_in(edit session, edit app, ">>").text().contains("again, but its wave rolls on.")
+  expect press_in(edit session, edit app, "<".repeat(20)).text().contains("70.0 s earlier")
+  expect press_in(edit session, edit app, ">".repeat(20)).text().contains("This is your picture.")
+  expect press_in(edit session, edit app, ",").text().contains("1.0 s earlier")
+  expect press_in(edit session, edit app, ". ").text().contains("Space pause")
+    and watch(edit session, edit app) > 60
 }
 
 fn expect_replay_from_before_burst(number: u32, level: Level) {
-  var player = Player(number, level)
-  player.point_out_truth()
-  _ = player.press("\ry")
-  expect player.culprit().track[..=player.app.game.now].all(fix => fix.speed * 3.6 <= 15.0)
+  var app = past_briefing(Game(number, level))
+  point_out_truth(edit app)
+  _ = press(edit app, "\ry")
+  expect culprit_of(app.game).track[..=app.game.now].all(fix => fix.speed * 3.6 <= 15.0)
 }
 
 test "the replay starts before the culprit speeds" (number: u32, level: Level) {
@@ -225,33 +213,34 @@ test "it does for the oldest wave too" {
 }
 
 test "the replay's last line gives the speed at which the wave was made" {
-  var player = Player(5)
-  player.point_out_truth()
+  var app = past_briefing(Game(5, :calm))
+  point_out_truth(edit app)
 
   // In this case the wave is from the height of the burst.
-  top_speed = player.culprit().track.map(fix => fix.speed * 3.6).max() else panic("it has a track")
-  shown = player.press("\ry" + ">".repeat(20)).text()
+  top_speed =
+    culprit_of(app.game).track.map(fix => fix.speed * 3.6).max() else panic("it has a track")
+  shown = press(edit app, "\ry" + ">".repeat(20)).text()
   expect shown.contains("The wave Butterwick made at {top_speed.round()} km/h hits your home.")
 }
 
 test "time stands still until the case is closed" {
-  var player = Player()
-  before = player.press("")
-  player.session.advance(10s)
-  expect player.press(" ,<").runs() == before.runs()
+  var app = past_briefing(Game(1, :calm))
+  var session = ui.Session.new((80, 24))
+  before = press_in(edit session, edit app, "")
+  session.advance(10s)
+  expect press_in(edit session, edit app, " ,<").runs() == before.runs()
 }
 
 test "solving a case leads to a harder one, and failing to another as hard" {
-  var player = Player()
-  expect player.press("n").text().contains("Case 1 · calm")
-  player.point_out_truth()
-  expect player.press("\ry").text().contains("Case 1 · calm · 1 of 1 solved")
-  expect player.press("n").text().contains("Case 2 · busy · 1 of 1 solved")
-  expect player.app.game.mystery.lake == Game(2, :busy).mystery.lake
-    and player.app.game.suspect is none
+  var app = past_briefing(Game(1, :calm))
+  expect press(edit app, "n").text().contains("Case 1 · calm")
+  point_out_truth(edit app)
+  expect press(edit app, "\ry").text().contains("Case 1 · calm · 1 of 1 solved")
+  expect press(edit app, "n").text().contains("Case 2 · busy · 1 of 1 solved")
+  expect app.game.mystery.lake == Game(2, :busy).mystery.lake and app.game.suspect is none
 
-  player.point_out(player.culprit().track[photo_tick].at, player.app.game.mystery.lake.home)
-  expect player.press("\ryn").text().contains("Case 3 · busy · 1 of 2 solved")
+  point_out(edit app, culprit_of(app.game).track[photo_tick].at, app.game.mystery.lake.home)
+  expect press(edit app, "\ryn").text().contains("Case 3 · busy · 1 of 2 solved")
 }
 
 test "solving a regatta case leads to another regatta case" {
@@ -268,19 +257,19 @@ test "after the last case number comes case 0" {
 }
 
 test "the briefing fits a small screen, and its keys don't reach the game" {
-  var player = Player()
-  before = player.press("")
-  page = player.press("?").text()
+  var app = past_briefing(Game(1, :calm))
+  before = press(edit app, "")
+  page = press(edit app, "?").text()
   expect page.contains("spilled the soup")
     and page.contains("Press Space")
     and not page.contains("…")
-  expect player.press("+lrx ").runs() == before.runs()
+  expect press(edit app, "+lrx ").runs() == before.runs()
 }
 
 test "a mark that's made on bare water is shown" {
-  var player = Player()
-  expect player.press("++LLtx").text().contains("[X]")
-  expect not player.press("t").text().contains("[X]")
+  var app = past_briefing(Game(1, :calm))
+  expect press(edit app, "++LLtx").text().contains("[X]")
+  expect not press(edit app, "t").text().contains("[X]")
 }
 
 const every_key = "hjklHJKL+-gtfr,.<>peuobx\ryn ?"
@@ -290,40 +279,46 @@ type Step = key(u8) | resize(Side, Side) | wait | point_out_truth | accuse
 
 test "any keys, on a screen of any size, leave a game that can be drawn" (steps: List<Step>) {
   set_time_limit(120s)
-  var player = Player()
+  var app = past_briefing(Game(1, :calm))
+  var size = (80, 24), session = ui.Session.new(size)
   for step in steps.first_items(30) {
     match step {
-      :key(choice) => _ = player.press("{Char(every_key[choice % every_key.size])}")
-      :resize(columns, rows) => player.session.resize((columns, rows / 3))
-      :wait => player.session.advance(replay_frame)
-      :point_out_truth => player.point_out_truth()
-      :accuse => _ = player.press("\ry")
+      :key(choice) =>
+        _ = press_in(edit session, edit app, "{Char(every_key[choice % every_key.size])}")
+      :resize(columns, rows) => {
+        size = (columns, rows / 3)
+        session.resize(size)
+      }
+      :wait => session.advance(replay_frame)
+      :point_out_truth => point_out_truth(edit app, size)
+      :accuse => _ = press_in(edit session, edit app, "\ry")
     }
   }
 
-  player.session.resize((80, 24))
-  shown = player.press("").text()
+  session.resize((80, 24))
+  shown = press_in(edit session, edit app, "").text()
   expect shown.contains("Press Space") or shown.contains("Case ")
 }
 
 test "a tiny screen is drawn and played on" {
-  var player = Player()
-  player.session.resize((each(0, 1, 2, 7), each(0, 1, 4, 5, 6)))
-  _ = player.press("lj+++++r<<Kx-----Hb")
+  var app = past_briefing(Game(1, :calm))
+  size = (each(0, 1, 2, 7), each(0, 1, 4, 5, 6))
+  var session = ui.Session.new(size)
+  _ = press_in(edit session, edit app, "lj+++++r<<Kx-----Hb")
 
   // From far out, one cell of such a screen holds most of the lake.
-  _ = player.press("+++++")
-  player.point_out_truth()
-  _ = player.press("\ry")
-  player.session.resize((80, 24))
-  expect player.press("").text().contains("Solved!")
+  _ = press_in(edit session, edit app, "+++++")
+  point_out_truth(edit app, size)
+  _ = press_in(edit session, edit app, "\ry")
+  session.resize((80, 24))
+  expect press_in(edit session, edit app, "").text().contains("Solved!")
 }
 
 test "the longest name fits every line of a small screen" {
-  var player = Player(25, :regatta)
-  expect name_of(player.app.game.mystery.culprit()).size == 12
-  player.point_out_truth()
+  var app = past_briefing(Game(25, :regatta))
+  expect name_of(app.game.mystery.culprit()).size == 12
+  point_out_truth(edit app)
   for keys in ["", "\r", "y", ">>>", ">>", ">".repeat(20)] {
-    expect not player.press(keys).text().contains("…")
+    expect not press(edit app, keys).text().contains("…")
   }
 }
