@@ -194,7 +194,7 @@ fn expect_nothing_missing(shot: Shot, game: Game, pieces: [Piece]) {
 fn expect_true_to_life(edit app: App) {
   (lake, now) = (app.game.mystery.lake, app.game.now)
   pieces = plain_pieces(lake, now, app.game.is_filtered)
-  boat = lake.boats[app.game.mystery.culprit()]
+  boat = app.game.mystery.culprit_boat()
   tallest = pieces.filter(piece => lake.shore.is_water(piece.from)).max_by(piece => piece.height)
     else panic("there are crests")
   nearest = pieces.min_by(piece => piece.distance_to(lake.home)) else panic("there are crests")
@@ -360,7 +360,7 @@ fn expect_gauge_as_drawn_in(number: u32, level: Level) {
   shore = mystery.lake.shore
 
   // The culprit's wake has a wide crest, and the other is the one that gets furthest ashore.
-  culprit = mystery.lake.boats[mystery.culprit()]
+  culprit = mystery.culprit_boat()
   inshore = mystery.lake.boats.min_by(boat => {
     ends = plain_pieces(Lake { ..mystery.lake, boats: [boat] }, photo_tick)
     ends.map(piece => shore.clearance(piece.to)).min() else panic("it has a wake")

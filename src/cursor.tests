@@ -20,7 +20,7 @@ import ./view { App }
 test "from far out, b names the boat between the brackets, and not one in the next cell" {
   var app = past_briefing(Game(117, :calm))
   gauge = gauge_of(press(edit app, "Hjjj"))
-  culprit = app.game.mystery.lake.boats[app.game.mystery.culprit()].track[photo_tick].at
+  culprit = app.game.mystery.culprit_boat().track[photo_tick].at
   expect camera_of(app.game).cell_of(culprit) == camera_of(app.game).cell_of(app.game.cursor)
   expect app.game.mystery.lake.boats.any(boat => {
     distance(boat.track[photo_tick].at, app.game.cursor) < distance(culprit, app.game.cursor)
@@ -236,11 +236,7 @@ fn lake_cell(at: Point, zoom: Zoom, size: (Int, Int)) -> (Int, Int) {
 // A case with no boat but its culprit, which is quick to draw.
 fn quiet_game() -> Game {
   mystery = Game(7, :calm).mystery
-  Game.of(
-    Mystery.of(Lake { ..mystery.lake, boats: [mystery.lake.boats[mystery.culprit()]] }),
-    7,
-    :calm,
-  )
+  Game.of(Mystery.of(Lake { ..mystery.lake, boats: [mystery.culprit_boat()] }), 7, :calm)
 }
 
 const moving_keys: [(Str, Int, Int); 8] = [

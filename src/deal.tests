@@ -32,7 +32,7 @@ test "one boat spilled the soup, by speeding, and now they all behave" (number: 
   lake = mystery.lake
   expect lake.boats.size == level.boats
   expect lake.boats.count(boat => boat.has_sped()) == [4, 7, 11][Int(level)]
-  expect lake.boats[mystery.culprit()].track[mystery.wave().made].speed * 3.6 > 24.0
+  expect mystery.culprit_boat().track[mystery.wave().made].speed * 3.6 > 24.0
   for index, boat in lake.boats {
     expect boat.track[photo_tick].speed * 3.6 <= 15.0
     if index == mystery.culprit() {

@@ -244,7 +244,7 @@ fn Game.opening(self) -> ShownTick { max(@mystery.wave().made - lead_in, wake_ti
 // Zooms in as far as shows the home, and the culprit all through the replay.
 fn Game.frame_story(edit self) {
   var low = @mystery.lake.home, high = low
-  for fix in @mystery.lake.boats[@mystery.culprit()].track[@opening()..] {
+  for fix in @mystery.culprit_boat().track[@opening()..] {
     (low, high) = (low.min(fix.at), high.max(fix.at))
   }
 

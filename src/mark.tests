@@ -8,20 +8,19 @@ import ./screen { camera_of, cursor_cell, message_after, past_briefing, press }
 import ./verdict { judge }
 import ./view { App }
 
-fn culprit_of(game: Game) -> Boat { game.mystery.lake.boats[game.mystery.culprit()] }
-
 // Names the culprit and accuses it, and returns what the screen says to that.
 fn accuse_culprit(take app: App) -> Text {
-  app.game.look_at(culprit_of(app.game).track[photo_tick].at)
+  app.game.look_at(app.game.mystery.culprit_boat().track[photo_tick].at)
   message_after(edit app, "b\ry")
 }
 
 test "from far out, an X in the very cell where the wave was made doesn't lose" {
   var app = past_briefing(Game(10, :calm))
   _ = press(edit app, "hhhkx")
-  origin = culprit_of(app.game).track[app.game.mystery.wave().made].at
+  origin = app.game.mystery.culprit_boat().track[app.game.mystery.wave().made].at
   expect camera_of(app.game).spot_of(app.game.cursor).holds(origin)
-  expect speeding_points(culprit_of(app.game)).all(at => distance(at, app.game.cursor) > 15.0)
+  expect speeding_points(app.game.mystery.culprit_boat())
+    .all(at => distance(at, app.game.cursor) > 15.0)
   expect not accuse_culprit(app).contains("didn't speed where you said")
 }
 
@@ -42,7 +41,7 @@ fn speeding_points(boat: Boat) -> List<Point> {
 
 // Presses x from each corner of each cell that the culprit sped in, at every zoom.
 fn expect_true_marks_win(take game: Game, columns: Size, rows: Size) {
-  points = speeding_points(culprit_of(game))
+  points = speeding_points(game.mystery.culprit_boat())
   for zoom in 0..=max_zoom {
     camera = camera_of(game, (columns, rows))
     for (column, row) in Set.of(points.map(at => camera.cell_of(at))) {
@@ -140,7 +139,7 @@ test "a mark is right just when it's within 10 m of where the culprit was over t
 ) {
   set_time_limit(120s)
   game = Game(number, level)
-  points = speeding_points(culprit_of(game))
+  points = speeding_points(game.mystery.culprit_boat())
 
   // Around both ends of the stretch, and places between its fixes.
   for part in 0..=8 {
@@ -160,7 +159,7 @@ test "a mark is right just when it's within 10 m of where the culprit was over t
 
 test "a mark that's 9 m off solves the case, and one that's 11 m off doesn't" {
   var app = past_briefing(Game(1, each(Level.all)))
-  fix = culprit_of(app.game).track[app.game.mystery.wave().made]
+  fix = app.game.mystery.culprit_boat().track[app.game.mystery.wave().made]
   (meters, words) = each((9.0, "Solved!"), (11.0, ", but it didn't speed where you said."))
   app.game.look_at(fix.at + fix.heading.perpendicular() * meters)
   _ = press(edit app, "++x")

@@ -15,7 +15,7 @@ test "at the true age, the ring on the home's wave shows where the culprit was a
 
   // The reading is of the point that's nearest the middle of the deck, which may not be the
   // tallest.
-  boat = lake.boats[mystery.culprit()]
+  boat = mystery.culprit_boat()
   waves = boat.waves_near(lake.home, 0.01, photo_tick)
   made = waves.max_by(wave => wave.crest.height)?.made else panic("no crest is at the home")
   ring = Ring { crest: crests[0], age: (photo_tick - made) / 2 }

@@ -175,6 +175,9 @@ pub fn Mystery.culprit(self) -> Size { @culprit }
 
 pub fn Mystery.wave(self) -> Wave { @wave }
 
+// This calls `culprit`, and doesn't read the field, so that such a claim sees it too.
+pub fn Mystery.culprit_boat(self) -> read Boat { @lake.boats[@culprit()] }
+
 // Nothing has asked for the answer, worked it out again, or asked whether a boat has sped or whose
 // a crest is.
 pub spec fn is_answer_unseen() -> Bool {

@@ -41,7 +41,7 @@ fn draw_ring(edit picture: Picture, center: Point, rim: Point) {
 
 // The culprit's wake and path, and the one ripple that will reach the home.
 fn draw_truth(edit picture: Picture, mystery: Mystery, now: ShownTick) {
-  boat = mystery.lake.boats[mystery.culprit()]
+  boat = mystery.culprit_boat()
   for side in Side.all { picture.tint(boat.arm(side, now), guilty_wake_color) }
 
   wave = mystery.wave()

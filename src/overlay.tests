@@ -17,7 +17,7 @@ fn places_where(picture: [List<Cell>], camera: Camera, is_wanted: fn(Cell) -> Bo
 
 test "the X and the suspect's brackets stay on what will be judged, as the cursor moves on" {
   var app = past_briefing(Game(5, :calm))
-  boat = app.game.mystery.lake.boats[app.game.mystery.culprit()].track[photo_tick].at
+  boat = app.game.mystery.culprit_boat().track[photo_tick].at
   place = boat + point(10.0, 30.0)
   app.game.look_at(boat)
   _ = press(edit app, "++b")
@@ -57,7 +57,7 @@ test "the name beside a boat is the one that it's accused by" {
 
 test "the replay picks out the culprit's wake, and draws in red just where it sped" {
   var app = past_briefing(Game(each(1, 5), :calm))
-  boat = copy app.game.mystery.lake.boats[app.game.mystery.culprit()]
+  boat = copy app.game.mystery.culprit_boat()
 
   // It shows the truth, whoever was accused.
   app.game.look_at(app.game.mystery.lake.boats[0].track[photo_tick].at)

@@ -137,7 +137,7 @@ pub fn pin_review(game: Game) -> Text {
 // What's happening at this moment of the replay.
 pub fn narration(game: Game) -> Text {
   (wave, name) = (game.mystery.wave(), name_of(game.mystery.culprit()))
-  boat = game.mystery.lake.boats[game.mystery.culprit()]
+  boat = game.mystery.culprit_boat()
   if game.now == photo_tick {
     top_speed = in_km_per_hour(boat.track[wave.made].speed)
     return "This is your picture. The wave {name} made at {top_speed} hits your home."

@@ -33,7 +33,7 @@ test "the scale bar is as long as it says, to the nearest cell" {
 
 test "the other tall crest can be measured when a boat is beside it" {
   var game = Game(4, :calm)
-  twin = Trail(game.mystery.lake.boats[game.mystery.culprit()], game.mystery.wave()).twin
+  twin = Trail(game.mystery.culprit_boat(), game.mystery.wave()).twin
   game.look_at(twin.at)
   line = reading(game, Camera(game.cursor, 2, 80, 20))
   expect line.contains("Heron")
@@ -63,14 +63,14 @@ fn narrations(number: u32, level: Level) -> List<Text> {
 
 test "the replay doesn't scold a boat for doing the limit" {
   mystery = deal(5, :calm)
-  expect mystery.lake.boats[mystery.culprit()].track.any(fix => 15.0 < fix.speed * 3.6 < 15.5)
+  expect mystery.culprit_boat().track.any(fix => 15.0 < fix.speed * 3.6 < 15.5)
   expect not narrations(5, :calm).any(line => line.contains("doing 15 km/h! The limit is 15."))
 }
 
 test "the replay scolds just when the speed that it gives is over the limit" (number: u32) {
   set_time_limit(120s)
   mystery = deal(number, :calm)
-  track = mystery.lake.boats[mystery.culprit()].track[wake_ticks..]
+  track = mystery.culprit_boat().track[wake_ticks..]
   for index, line in narrations(number, :calm) {
     (_, some(rest)) = line.cut_text(" is doing ") else panic("it says {line}")
     said = rest.words().first()?.to_float() else panic("it says {line}")

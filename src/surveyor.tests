@@ -76,7 +76,7 @@ fn touches_twin(game: Game) -> Bool {
 // not.
 fn expect_drawn(game: Game, trail: [Point]) {
   lake = game.mystery.lake
-  culprit = lake.boats[game.mystery.culprit()]
+  culprit = game.mystery.culprit_boat()
   var crowded = past_briefing(game)
   var alone =
     past_briefing(Game.of(Mystery.of(Lake { ..lake, boats: [culprit] }), game.number, game.level))

@@ -29,7 +29,7 @@ pub fn judge(mystery: Mystery, suspect: Size, mark: Point) -> Verdict {
   // Nobody wins by accusing a boat whose wave didn't spill the soup.
   claim if result is :solved { spills_soup(mystery.lake.home, mystery.lake.boats[suspect]) }
 
-  match (suspect == mystery.culprit(), sped_near(mystery.lake.boats[mystery.culprit()], mark)) {
+  match (suspect == mystery.culprit(), sped_near(mystery.culprit_boat(), mark)) {
     (true, true) => :solved
     (true, false) => :wrong_place
     (false, true) => :wrong_boat

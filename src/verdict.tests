@@ -4,7 +4,7 @@ import ./deal { Level, deal }
 test "only the culprit, at the place where it sped, solves the case" {
   mystery = deal(each(1..=5), each(Level.all))
   (culprit, lake) = (mystery.culprit(), mystery.lake)
-  track = lake.boats[culprit].track
+  track = mystery.culprit_boat().track
   fix = track[mystery.wave().made]
   aside = fix.heading.perpendicular()
   for suspect in 0..lake.boats.size {

@@ -1,11 +1,9 @@
 // Whole cases, as they're played through the keys and the screen.
-import ./boat { Boat, photo_tick }
+import ./boat { photo_tick }
 import ./deal { Level }
 import ./geometry { Point, point }
 import ./names { name_of }
 import ./screen { message_after, message_of, past_briefing, press, press_in, title_of }
-
-fn culprit_of(game: Game) -> Boat { game.mystery.lake.boats[game.mystery.culprit()] }
 
 // Names the boat at one point, and zooms in to mark another.
 fn point_out(edit app: App, boat: Point, place: Point, size: (Int, Int) = (80, 24)) {
@@ -17,7 +15,7 @@ fn point_out(edit app: App, boat: Point, place: Point, size: (Int, Int) = (80, 2
 }
 
 fn point_out_truth(edit app: App, size: (Int, Int) = (80, 24)) {
-  track = culprit_of(app.game).track
+  track = app.game.mystery.culprit_boat().track
   point_out(edit app, track[photo_tick].at, track[app.game.mystery.wave().made].at, size)
 }
 
@@ -109,19 +107,19 @@ test "each verdict has its own words, and only a win is green, scores and leads 
   )
   var app = past_briefing(Game(5, :calm))
   mystery = app.game.mystery
-  (boat, name) = if is_right_boat {
-    (culprit_of(app.game), "Butterwick")
+  (fix, name) = if is_right_boat {
+    (mystery.culprit_boat().track[photo_tick], "Butterwick")
   } else {
-    (mystery.lake.boats[0], "Heron")
+    (mystery.lake.boats[0].track[photo_tick], "Heron")
   }
 
   place = if is_right_place {
-    culprit_of(app.game).track[mystery.wave().made].at
+    mystery.culprit_boat().track[mystery.wave().made].at
   } else {
     mystery.lake.home
   }
 
-  point_out(edit app, boat.track[photo_tick].at, place)
+  point_out(edit app, fix.at, place)
   expect press(edit app, "\r").text().contains("Accuse {name} of speeding at the X?")
 
   is_win = is_right_boat and is_right_place
@@ -139,7 +137,11 @@ test "each verdict has its own words, and only a win is green, scores and leads 
 
 test "a wrong accusation is final" {
   var app = past_briefing(Game(1, :calm))
-  point_out(edit app, culprit_of(app.game).track[photo_tick].at, app.game.mystery.lake.home)
+  point_out(
+    edit app,
+    app.game.mystery.culprit_boat().track[photo_tick].at,
+    app.game.mystery.lake.home,
+  )
   expect press(edit app, "\ry").text().contains("didn't speed where you said")
   point_out_truth(edit app)
   expect press(edit app, "\ry").text().contains("didn't speed where you said")
@@ -148,7 +150,7 @@ test "a wrong accusation is final" {
 test "a key that can't do anything says why" {
   var app = past_briefing(Game(1, :calm))
   expect press(edit app, "\r").text().contains("First name a boat")
-  app.game.look_at(culprit_of(app.game).track[photo_tick].at)
+  app.game.look_at(app.game.mystery.culprit_boat().track[photo_tick].at)
   expect press(edit app, "b\r").text().contains("First mark where it sped")
   app.game.look_at(point(600.0, 330.0))
   expect press(edit app, "b").text().contains("There's no boat")
@@ -159,7 +161,7 @@ test "a key that can't do anything says why" {
 
 test "zooming out to a boat takes away the message that there's none" {
   var app = past_briefing(Game(1, :calm))
-  app.game.look_at(culprit_of(app.game).track[photo_tick].at + point(15.0, 0.0))
+  app.game.look_at(app.game.mystery.culprit_boat().track[photo_tick].at + point(15.0, 0.0))
   expect press(edit app, "+++++b").text().contains("There's no boat")
   shown = press(edit app, "-----").text()
   expect shown.contains("km/h") and not shown.contains("There's no boat")
@@ -199,7 +201,7 @@ fn expect_replay_from_before_burst(number: u32, level: Level) {
   var app = past_briefing(Game(number, level))
   point_out_truth(edit app)
   _ = press(edit app, "\ry")
-  expect culprit_of(app.game).track[..=app.game.now].all(fix => fix.speed * 3.6 <= 15.0)
+  expect app.game.mystery.culprit_boat().track[..=app.game.now].all(fix => fix.speed * 3.6 <= 15.0)
 }
 
 test "the replay starts before the culprit speeds" (number: u32, level: Level) {
@@ -217,8 +219,8 @@ test "the replay's last line gives the speed at which the wave was made" {
   point_out_truth(edit app)
 
   // In this case the wave is from the height of the burst.
-  top_speed =
-    culprit_of(app.game).track.map(fix => fix.speed * 3.6).max() else panic("it has a track")
+  top_speed = app.game.mystery.culprit_boat().track.map(fix => fix.speed * 3.6).max()
+    else panic("it has a track")
   shown = press(edit app, "\ry" + ">".repeat(20)).text()
   expect shown.contains("The wave Butterwick made at {top_speed.round()} km/h hits your home.")
 }
@@ -239,7 +241,11 @@ test "solving a case leads to a harder one, and failing to another as hard" {
   expect press(edit app, "n").text().contains("Case 2 · busy · 1 of 1 solved")
   expect app.game.mystery.lake == Game(2, :busy).mystery.lake and app.game.suspect is none
 
-  point_out(edit app, culprit_of(app.game).track[photo_tick].at, app.game.mystery.lake.home)
+  point_out(
+    edit app,
+    app.game.mystery.culprit_boat().track[photo_tick].at,
+    app.game.mystery.lake.home,
+  )
   expect press(edit app, "\ryn").text().contains("Case 3 · busy · 1 of 2 solved")
 }
 
