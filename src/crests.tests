@@ -384,13 +384,14 @@ test "off the deck, the gauge takes every crest that's drawn in a cell" (
   expect_gauge_as_drawn_in(number, level)
 }
 
-test "it takes both crests of a fold that turns just outside the cell, and the last of a fading one" {
+test "the gauge takes both crests of a fold that turns just outside a cell, and a fading one's end" {
   set_time_limit(120s)
   (number, level) = each((0, Level.regatta), (256, :calm))
   expect_gauge_as_drawn_in(u32(number), level)
 }
 
-// For each of these cases, a lake is proposed in which one is.
+// For each of these cases, the dealer proposes a lake with an innocent boat's tall crest on the
+// deck, which has to be refused.
 test "no other boat's tall crest is drawn across the deck" {
   var app = past_briefing(each(Game(440, :calm), Game(382, :regatta)))
   _ = press(edit app, "t+++++")

@@ -185,7 +185,7 @@ test "the ring is as exact from the edge of a wide crest as from its middle" {
     == "If the crest is 20 s old, it came 30 m, from a boat doing 39 km/h"
 }
 
-test "p pins a wide crest from its edge, filtered or not, and the home reads as it did" {
+test "p pins a wide crest from its edge, filtered or not, and the home reads only what's under it" {
   var app = past_briefing(Game(7, :calm))
   expect message_after(edit app, each("", "f") + "+++++Kllllllp") == "Pin 1: 31.6 cm ↖"
   expect gauge_of(press(edit app, "g")) == "At your home: crests of 31.2 cm ↖, 4.3 cm ↗, 1.9 cm →"

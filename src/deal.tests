@@ -66,7 +66,7 @@ test "the case's wave is the one at the home, and all the others there add up to
   expect others < 20.0
 }
 
-// One lake that's proposed for it has five innocent crests at the home, of 21 cm in all.
+// One lake that's proposed for this case has five innocent crests at the home, of 21 cm in all.
 test "regatta case 228 isn't dealt with a folded wake that adds up to a spill" {
   lake = deal(228, :regatta).lake
   crests = measure.crests_near(lake, lake.home, 3.5, photo_tick)
@@ -244,9 +244,9 @@ fn expect_no_earlier_spill(mystery: Mystery) {
   }
 }
 
-// For each of these, a lake is proposed in which the tip of another boat's tall crest clips the
-// deck. After the first two, it's only tall at the edge of the deck.
-test "no other boat's wave spills the soup in any frame of these replays" {
+// For each of these cases, the dealer proposes a lake in which the tip of an innocent boat's tall
+// crest clips the deck. In the last three, that crest is only tall at the edge of the deck.
+test "a lake isn't dealt if an innocent boat's tall crest clips the deck in its replay" {
   set_time_limit(120s)
   expect_no_earlier_spill(
     each(
@@ -259,12 +259,15 @@ test "no other boat's wave spills the soup in any frame of these replays" {
   )
 }
 
-test "nor does one in any other replay" (number: u32, level: Level) {
+test "in no frame of a replay is an innocent boat's crest 20 cm tall under the deck" (
+  number: u32,
+  level: Level,
+) {
   set_time_limit(120s)
   expect_no_earlier_spill(deal(number, level))
 }
 
-test "a case with no such wave keeps its lake" {
+test "known cases keep their lakes" {
   (number, level, total) = each(
     (6, Level.calm, -12452.01),
     (7, :calm, 27184.02),

@@ -190,7 +190,7 @@ test "a case can be solved by keys, from the screen alone" {
   solve(edit seat)
 }
 
-test "so can the youngest waves and the oldest" {
+test "the detective solves cases with the youngest waves and the oldest" {
   set_time_limit(120s)
   (number, level, seconds) = each((9, Level.calm, 16), (2, :calm, 19), (8, :regatta, 60))
   expect (photo_tick - deal(number, level).wave().made) / 2 == seconds
@@ -198,7 +198,7 @@ test "so can the youngest waves and the oldest" {
   solve(edit seat)
 }
 
-test "so can cases of the kinds that once misled the detective" {
+test "the detective solves cases of the kinds that once misled it" {
   set_time_limit(120s)
   var seat = each(
     Seat(2147, :busy),     // the trail bends sharply among crossings

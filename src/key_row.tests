@@ -24,7 +24,7 @@ test "at 80 columns the keys for a pin and an answer are there, with the ring on
   expect ["p pin", "b boat", "x place", "Enter accuse", "? help"].all(wanted => shown.has(wanted))
 }
 
-test "the question and the replay have whole entries too" {
+test "during the question and the replay, every entry of the key row is whole" {
   var app = past_briefing(Game(7, :calm))
   _ = press(edit app, "++ghhKkbx\r" + each("", "y"))
   whole = entries_shown(edit app, 200)

@@ -109,7 +109,7 @@ test "at ×1, x takes the ring's center, but only from its cell" (number: u32, l
   expect accuse_culprit(app).starts_with("Solved!")
 }
 
-test "it's the ring's center that's marked, wherever in its cell the cursor is" {
+test "x marks the ring's center, wherever in its cell the cursor is" {
   var app = past_briefing(Game(1, :calm))
   _ = press(edit app, "+".repeat(each(0..=max_zoom)) + "r<<<")
   center = app.game.cursor

@@ -31,7 +31,7 @@ test "the scale bar is as long as it says, to the nearest cell" {
   }
 }
 
-test "the other tall crest can be measured when a boat is beside it" {
+test "the twin of the wave at the home can be measured when a boat is beside it" {
   var game = Game(4, :calm)
   twin = Trail(game.mystery.culprit_boat(), game.mystery.wave()).twin
   game.look_at(twin.at)

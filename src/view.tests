@@ -209,7 +209,7 @@ test "the replay starts before the culprit speeds" (number: u32, level: Level) {
   expect_replay_from_before_burst(number, level)
 }
 
-test "it does for the oldest wave too" {
+test "with the oldest wave that's dealt, the replay still starts before the culprit speeds" {
   expect photo_tick - Game(4, :regatta).mystery.wave().made == Level.regatta.oldest
   expect_replay_from_before_burst(4, :regatta)
 }
