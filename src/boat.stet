@@ -129,20 +129,9 @@ spec fn Boat.is_on_piece(self, wave: Wave, start: Int, target: Point, now: Tick)
     )
 }
 
-// For each piece of one side of the wake, from the boat back, its nearest point to `target`.
-pub fn Boat.nearest_points(self, side: Side, target: Point, now: ShownTick) -> List<Crest> {
-  claim result.size == wake_ticks
-  claim every crest in result { @has_crest(crest, now) }
-
-  arm = @arm(side, now)
-  var points = List<Crest>()
-  for age in 0..wake_ticks {
-    crest = arm[age].nearest_toward(arm[age + 1], target)
-    prove @has_made(Wave { crest, side, made: now - age }, target, now)
-    points.push(crest)
-  }
-
-  points
+// The age in ticks of a point on the piece from `arm[age]` to the next. It goes by the nearer end.
+pub fn age_on_piece(arm: [Crest], age: Int, at: Point) -> Int {
+  if distance(at, arm[age + 1].at) < distance(at, arm[age].at) { age + 1 } else { age }
 }
 
 // For each piece of the wake that comes within `reach` of `target`, its nearest point.
@@ -170,30 +159,37 @@ pub fn Boat.waves_near(self, target: Point, reach: F64, now: ShownTick) -> List<
       crest = arm[age].nearest_toward(arm[age + 1], target)
       if not (distance(crest.at, target) <= reach) { continue }
 
-      is_older = distance(crest.at, arm[age + 1].at) < distance(crest.at, arm[age].at)
-      waves.push(Wave { crest, side, made: now - if is_older { age + 1 } else { age } })
+      waves.push(Wave { crest, side, made: now - age_on_piece(arm, age, crest.at) })
     }
   }
 
   waves
 }
 
-// Groups the pieces of a wake into unbroken stretches. A crest that has folded can pass one spot
-// twice.
-pub fn passes(waves: [Wave]) -> List<List<Crest>> {
+// A wave is dated by either end of its piece, so the waves on two neighboring pieces can be this
+// many ticks apart. Allowing for that can also bridge a gap of a piece or two.
+const neighbor_ticks = 2
+
+// Groups some of a wake's pieces, given from the boat back, into stretches that were made without a
+// break. A crest that has folded can pass one spot twice.
+pub fn passes<T: Copy>(pieces: [T], wave_of: fn(T) -> Wave) -> List<List<T>> {
   claim every group in result {
-    every crest in group {
-      any wave in waves { identical(wave.crest, crest) }
+    every member in group {
+      any piece in pieces { identical(piece, member) }
     }
   }
 
-  var groups = List<List<Crest>>()
-  for at, wave in waves {
-    is_joined = at > 0 and waves[at - 1].side == wave.side and waves[at - 1].made - wave.made <= 2
-    if is_joined { groups[groups.size - 1].push(wave.crest) } else { groups.push([wave.crest]) }
+  var groups = List<List<T>>()
+  for at, piece in pieces {
+    is_joined = at > 0 and are_neighbors(wave_of(pieces[at - 1]), wave_of(piece))
+    if is_joined { groups[groups.size - 1].push(piece) } else { groups.push([piece]) }
   }
 
   groups
+}
+
+fn are_neighbors(newer: Wave, older: Wave) -> Bool {
+  newer.side == older.side and newer.made - older.made <= neighbor_ticks
 }
 
 pub fn Boat.is_speeding(self, tick: Tick) -> Bool { @track[tick].speed > speed_limit }

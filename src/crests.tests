@@ -7,7 +7,8 @@ import ./deal { Level, deal }
 import ./game { Game }
 import ./geometry { Point, direction, distance, point }
 import ./lake { Lake }
-import ./measure { crests_at, crests_near }
+import ./measure { crests_at }
+import ./nearby { crests_near }
 import ./picture { Picture }
 import ./screen {
   Cell, Reading, camera_of, gauge_of, lit_cell, past_briefing, picture_of, press, readings_in,

@@ -10,6 +10,7 @@ import ./lake { Lake }
 import ./measure { Ring }
 import ./mystery { Mystery }
 import ./names { name_of }
+import ./nearby { crests_near }
 import ./picture { Picture, arrow }
 import ./screen {
   camera_of, cursor_cell, cursor_in, direction_of, gauge_of, message_after, message_of,
@@ -36,8 +37,8 @@ test "with the home between the brackets, the ring goes on its wave, and not on 
   wave = readings_in(gauge_of(press(edit app, "")))[0]
   expect press(edit app, "++l--").text().contains("[⌂←")
   (lake, camera) = (app.game.mystery.lake, camera_of(app.game))
-  nearby = measure.crests_near(lake, camera.spot_of(lake.home).middle(), camera.reach(), photo_tick)
-  expect nearby[0].height > wave.height + 10.0
+  others = crests_near(lake, camera.spot_of(lake.home).middle(), camera.reach(), photo_tick)
+  expect others[0].height > wave.height + 10.0
   _ = press(edit app, "r")
   expect app.game.ring is some(ring) and ring.crest.height.is_near(wave.height, 0.051)
 }

@@ -1,6 +1,7 @@
 import ./camera { Camera }
 import ./geometry { distance }
 import ./measure { Ring }
+import ./nearby { crests_near }
 import ./verdict { judge }
 
 data PlainWave { made: Int, height: F64 }
@@ -69,7 +70,7 @@ test "the case's wave is the one at the home, and all the others there add up to
 // One lake that's proposed for this case has five innocent crests at the home, of 21 cm in all.
 test "regatta case 228 isn't dealt with a folded wake that adds up to a spill" {
   lake = deal(228, :regatta).lake
-  crests = measure.crests_near(lake, lake.home, 3.5, photo_tick)
+  crests = crests_near(lake, lake.home, 3.5, photo_tick)
   expect crests[1..].sum(crest => crest.height) < 20.0
 }
 

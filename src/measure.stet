@@ -1,9 +1,10 @@
 // The player's instruments. They only tell what could be read off the picture, and never how old a
 // crest is. Whose it is stays sealed in a Sighting, for after the verdict.
-import ./boat { Boat, ShownTick, hull_length, passes, wake_ticks }
+import ./boat { Boat, ShownTick, Wave, age_on_piece, hull_length, passes, wake_ticks }
 import ./camera { Spot }
 import ./geometry { Point, distance }
 import ./lake { Lake, deck_reach }
+import ./shore { Shore }
 import ./stroke { are_boats_arrows, is_drawn_in }
 import ./water { Crest, Side, ripple_speed, visible_height }
 
@@ -34,97 +35,121 @@ pub fn gauge_at(lake: Lake, spot: Spot, now: ShownTick) -> Gauge {
   Gauge { boat, listed: copy crests.first_items(room), has_more: crests.size > room }
 }
 
-// The crests that pass close by a cell's middle or are drawn in it, tallest first. On the home,
-// it's just those under its deck, so that a near miss isn't taken for the wave that hit.
-fn sightings_at(lake: Lake, spot: Spot, now: ShownTick) -> List<Sighting> {
-  claim every sighting in result { sighting.is_real(lake, now) }
-
-  if lake.is_deck(spot) { return sightings_near(lake, lake.home, deck_reach, now) }
-  if lake.is_land(spot) { return [] }
-
-  var sightings = sightings_near(lake, spot.middle(), spot.camera.reach(), now)
-  if are_boats_arrows(spot.camera) and lake.boats.any(boat => spot.holds(boat.track[now].at)) {
-    return sightings
-  }
-
-  for maker, boat in lake.boats {
-    invariant every sighting in sightings { sighting.is_real(lake, now) }
-
-    for side in Side.all {
-      for crest in also_drawn(boat, side, spot, now, sightings) {
-        sightings.push(Sighting { crest, maker })
-      }
-    }
-  }
-
-  sightings.sorted_by(sighting => -sighting.crest.height)
-}
-
-// The crests on one side of a wake that are drawn in a cell, and haven't been `found` already, such
-// as the edge of a wide one or one at the shore. Each is given by a point on its true line.
-fn also_drawn(
-  boat: Boat,
-  side: Side,
-  spot: Spot,
-  now: ShownTick,
-  found: [Sighting],
-) -> List<Crest> {
-  claim every crest in result { boat.has_crest(crest, now) }
-
-  arm = boat.arm(side, now)
-  is_drawn = List.filled_by(wake_ticks, age => is_drawn_in(spot, arm[age], arm[age + 1]))
-  if not is_drawn.has(true) { return [] }
-
-  nearest = boat.nearest_points(side, spot.middle(), now)
-  gaps = nearest.map(crest => distance(crest.at, spot.middle()))
-  var crests = List<Crest>()
-  for ages in visits(gaps, spot.camera.reach()) {
-    if ages.any(age => found.any(sighting => sighting.crest == nearest[age])) { continue }
-
-    drawn = ages.filter(age => is_drawn[age])
-    if drawn.min_by(age => gaps[age]) is some(age) { crests.push(nearest[age]) }
-  }
-
-  crests
-}
-
-// Given how far each piece of a crest is from a cell, groups their positions into its visits there.
-// A crest that has folded makes several: it goes out of `reach`, and then comes nearer again.
-fn visits(gaps: [F64], reach: F64) -> List<List<Size>> {
-  var groups = List<List<Size>>()
-  for at, gap in gaps {
-    is_returning = at >= 2 and gaps[at - 1] > max(gap, reach) and gaps[at - 1] >= gaps[at - 2]
-    if at == 0 or is_returning { groups.push([at]) } else { groups[groups.size - 1].push(at) }
-  }
-
-  groups
-}
-
+// All the crests that the gauge takes in a cell, whether or not there's room to list them.
 pub fn crests_at(lake: Lake, spot: Spot, now: ShownTick) -> List<Crest> {
   sightings_at(lake, spot, now).map(sighting => sighting.crest)
 }
 
-// The crests that pass within `radius` of `middle`, tallest first.
-pub fn sightings_near(lake: Lake, middle: Point, radius: F64, now: ShownTick) -> List<Sighting> {
+fn sightings_at(lake: Lake, spot: Spot, now: ShownTick) -> List<Sighting> {
   claim every sighting in result { sighting.is_real(lake, now) }
 
-  var sightings = List<Sighting>()
-  for maker, boat in lake.boats {
-    waves = boat.waves_near(middle, radius, now).filter(wave => {
-      wave.crest.height >= visible_height and lake.shore.is_water(wave.crest.at)
-    })
+  scope = scope_of(lake, spot, now) else return []
+  sightings_in(lake, scope, now)
+}
 
-    for pass in passes(waves) {
-      nearest = pass.min_by(crest => distance(crest.at, middle)) else panic("a pass isn't empty")
-      sightings.push(Sighting { crest: nearest, maker })
+// Where the gauge looks. A crest is close if its line can be seen on the water within `reach` of
+// `middle`. It's drawn if it lights a dot of `cell`, as it may from further off if it's wide, or
+// from just ashore. With no cell, only close crests count.
+data Scope { middle: Point, reach: F64, cell: Spot? = none }
+
+// This is none on land. On the home the gauge only looks under the deck, so that a near miss isn't
+// taken for the wave that hit.
+fn scope_of(lake: Lake, spot: Spot, now: ShownTick) -> Scope? {
+  if lake.is_deck(spot) { return Scope { middle: lake.home, reach: deck_reach } }
+  if lake.is_land(spot) { return none }
+
+  // No crest is drawn under a boat's arrow.
+  has_arrow =
+    are_boats_arrows(spot.camera) and lake.boats.any(boat => spot.holds(boat.track[now].at))
+  Scope {
+    middle: spot.middle(),
+    reach: spot.camera.reach(),
+    cell: if has_arrow { none } else { spot },
+  }
+}
+
+// What the gauge takes: each crest that's close or drawn, once, at a point on its true line. The
+// tallest comes first, and of two that are as tall, one that's close.
+fn sightings_in(lake: Lake, scope: Scope, now: ShownTick) -> List<Sighting> {
+  claim every sighting in result { sighting.is_real(lake, now) }
+
+  var close = List<Sighting>(), drawn = List<Sighting>()
+  for maker, boat in lake.boats {
+    invariant every sighting in close { sighting.is_real(lake, now) }
+    invariant every sighting in drawn { sighting.is_real(lake, now) }
+
+    for side in Side.all {
+      invariant every sighting in close { sighting.is_real(lake, now) }
+      invariant every sighting in drawn { sighting.is_real(lake, now) }
+
+      chosen = choose(pieces_in(scope, lake.shore, boat, side, now))
+      for piece in chosen.close { close.push(Sighting { crest: piece.wave.crest, maker }) }
+      for piece in chosen.drawn { drawn.push(Sighting { crest: piece.wave.crest, maker }) }
     }
   }
 
-  sightings.sorted_by(sighting => -sighting.crest.height)
+  (close + drawn).sorted_by(sighting => -sighting.crest.height)
 }
 
-pub fn crests_near(lake: Lake, middle: Point, radius: F64, now: ShownTick) -> List<Crest> {
-  sightings_near(lake, middle, radius, now).map(sighting => sighting.crest)
+// Half a second's piece of crest. `wave` is its nearest point to the scope's middle, and `gap` is
+// how far off that is. `visit` is how many times the crest has turned back before this piece.
+data Piece { wave: Wave, gap: F64, visit: Int, is_close: Bool, is_drawn: Bool }
+
+// The pieces on one side of a wake that are within reach or drawn, from the boat back.
+fn pieces_in(scope: Scope, shore: Shore, boat: Boat, side: Side, now: ShownTick) -> List<Piece> {
+  claim every piece in result { boat.has_crest(piece.wave.crest, now) }
+
+  arm = boat.arm(side, now)
+  var pieces = List<Piece>(), gaps = [0.0; wake_ticks], visit = 0
+  for age in 0..wake_ticks {
+    gap = arm[age].gap_toward(arm[age + 1], scope.middle)
+    gaps[age] = gap
+    if age >= 2 and is_returning(gaps[age - 2], gaps[age - 1], gap, scope.reach) { visit += 1 }
+
+    is_drawn = scope.cell is some(spot) and is_drawn_in(spot, arm[age], arm[age + 1])
+    if gap > scope.reach and not is_drawn { continue }
+
+    crest = arm[age].nearest_toward(arm[age + 1], scope.middle)
+    is_close = gap <= scope.reach and crest.height >= visible_height and shore.is_water(crest.at)
+    wave = Wave { crest, side, made: now - age_on_piece(arm, age, crest.at) }
+    prove boat.has_made(wave, scope.middle, now)
+    pieces.push(Piece { wave, gap, visit, is_close, is_drawn })
+  }
+
+  pieces
+}
+
+// Given the gaps of three pieces in a row, whether the crest has gone out of `reach` and now comes
+// nearer again.
+fn is_returning(first: F64, second: F64, third: F64, reach: F64) -> Bool {
+  second > reach and first <= second and third < second
+}
+
+// The pieces at which one side of a wake is read.
+data Chosen { close: List<Piece>, drawn: List<Piece> }
+
+// One crest has many pieces, and one that has folded may be in a cell twice. So this takes the
+// nearest piece of each pass, and then the nearest drawn piece of each visit that hasn't given one.
+//
+// A pass is a run of close pieces, but a visit only ends where the line turns back. Drawn pieces
+// can't be grouped by runs, since short ones between them may light no dot, and then one crest
+// would be read several times.
+fn choose(pieces: [Piece]) -> Chosen {
+  claim every piece in result.close { piece.is_among(pieces) }
+  claim every piece in result.drawn { piece.is_among(pieces) }
+
+  close = passes(pieces.filter(piece => piece.is_close), piece => piece.wave)
+    .map(pass => nearest_of(pass))
+  unread = pieces.filter(piece => piece.is_drawn and close.all(other => other.visit != piece.visit))
+  Chosen { close, drawn: unread.chunks_by(piece => piece.visit).map(visit => nearest_of(visit)) }
+}
+
+spec fn Piece.is_among(self, pieces: [Piece]) -> Bool {
+  any piece in pieces { identical(piece, self) }
+}
+
+fn nearest_of(pieces: [Piece]) -> Piece {
+  pieces.min_by(piece => piece.gap) else panic("a pass or a visit isn't empty")
 }
 
 // The boat that a cell shows, which of two is the one that's drawn last. The cursor needn't be

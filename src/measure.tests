@@ -2,6 +2,7 @@ import ./boat { Boat, Burst, Plan, Turn, photo_tick }
 import ./camera { Camera, max_zoom }
 import ./deal { Level, deal }
 import ./geometry { point }
+import ./nearby { crests_near }
 import ./water { Side }
 
 test "at the true age, the ring on the home's wave shows where the culprit was and how fast" {
@@ -33,7 +34,8 @@ test "at the true age, the ring on the home's wave shows where the culprit was a
 }
 
 test "there are no crests on land" {
-  expect crests_near(deal(1, :regatta).lake, point(599.0, 329.0), 60.0, photo_tick).is_empty()
+  corner = Scope { middle: point(599.0, 329.0), reach: 60.0 }
+  expect sightings_in(deal(1, :regatta).lake, corner, photo_tick).is_empty()
 }
 
 test "the ring stops at both ends" {
@@ -48,9 +50,28 @@ test "where a folded crest crosses itself, both parts are read" {
   swerve = Turn { start: 230, ticks: 30, angle: 1.5 }
   boat = Boat(Plan { heading: 0.0, cruise: 4.0, turns: [swerve] }, point(-450.0, -100.0))
   lake = Lake { ..deal(1, :calm).lake, boats: [boat] }
-  inside = boat.arm(:starboard, photo_tick)
-  expect inside[..55].all(crest => crests_near(lake, crest.at, 2.0, photo_tick).size >= 1)
-  expect inside[..60].any(crest => crests_near(lake, crest.at, 2.0, photo_tick).size == 2)
+  counts = boat.arm(:starboard, photo_tick)[..60].map(crest => {
+    sightings_in(lake, Scope { middle: crest.at, reach: 2.0 }, photo_tick).size
+  })
+
+  expect counts[..55].all(count => count >= 1) and counts.has(2)
+}
+
+// The surveyor reads the lake through `crests_near`, so this ties what it finds to the gauge.
+test "the gauge's close crests are just those that a plain search finds" (
+  number: u32,
+  level: Level,
+) {
+  set_time_limit(120s)
+  mystery = deal(number, level)
+  lake = mystery.lake
+  arm = mystery.culprit_boat().arm(mystery.wave().side, photo_tick)
+  for middle in [lake.home] + List.filled_by(19, step => arm[10 * step].at) {
+    for reach in [2.0, 3.5, 20.0] {
+      taken = sightings_in(lake, Scope { middle, reach }, photo_tick)
+      expect taken.map(sighting => sighting.crest) == crests_near(lake, middle, reach, photo_tick)
+    }
+  }
 }
 
 test "a crest is read once in a cell, however many of its pieces are drawn there" (heading: u8) {

@@ -110,8 +110,8 @@ proof fn lawful_piece_is_low(home: Point, boat: Boat, side: Side, made: Tick, no
 // All of a boat's crests that are under the deck in the picture, added up. A wake that has folded
 // may have several there.
 fn combined_height(home: Point, boat: Boat) -> F64 {
-  passes(boat.waves_near(home, deck_reach, photo_tick))
-    .sum(pass => pass.map(crest => crest.height).max() else panic("a pass isn't empty"))
+  passes(boat.waves_near(home, deck_reach, photo_tick), wave => wave)
+    .sum(pass => pass.map(wave => wave.crest.height).max() else panic("a pass isn't empty"))
 }
 
 // A boat that keeps to the limit never makes a ripple that could spill the soup.

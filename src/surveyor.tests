@@ -6,8 +6,8 @@ import ./deal { Level }
 import ./game { Game }
 import ./geometry { Point, distance }
 import ./lake { Lake }
-import ./measure
 import ./mystery { Mystery }
+import ./nearby { crests_near }
 import ./screen { camera_of, lit_cell, past_briefing, picture_of, press }
 import ./water { Crest, ripple_speed }
 
@@ -15,9 +15,7 @@ import ./water { Crest, ripple_speed }
 const stride = 4.0
 const reach = 2.0
 
-fn crests_at(lake: Lake, at: Point) -> List<Crest> {
-  measure.crests_near(lake, at, reach, photo_tick)
-}
+fn crests_at(lake: Lake, at: Point) -> List<Crest> { crests_near(lake, at, reach, photo_tick) }
 
 // Walks along a crest, to the left or the right of the way that it's traveling, until it ends. At a
 // crossing it keeps to the crest that's most like the one that it's on.

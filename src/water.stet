@@ -62,15 +62,27 @@ pub fn Crest.nearest_toward(self, next: Crest, target: Point) -> Crest {
   // Between two of a lawful boat's crests there's no tall one.
   claim if 0.0 <= @height <= 10.5 and 0.0 <= next.height <= 10.5 { not (result.height >= 11.0) }
 
-  piece = next.at - @at
-  if piece.length_squared() == 0.0 { return self }
-
-  part = ((target - @at).dot(piece) / piece.length_squared()).clamp(0.0, 1.0)
+  part = @nearest_part(next, target) else return self
   Crest {
     at: @at.mix(next.at, part),
     direction: @direction.mix(next.direction, part).normalize_or_zero(),
     height: @height + (next.height - @height) * part,
   }
+}
+
+// How far `nearest_toward` is from `target`. This is much quicker than working out all of it.
+pub fn Crest.gap_toward(self, next: Crest, target: Point) -> F64 {
+  claim identical(result, distance(@nearest_toward(next, target).at, target))
+
+  part = @nearest_part(next, target) else return distance(@at, target)
+  distance(@at.mix(next.at, part), target)
+}
+
+// How much of the way to `next` is nearest to `target`, or none if the piece has no length.
+fn Crest.nearest_part(self, next: Crest, target: Point) -> F64? {
+  piece = next.at - @at
+  if piece.length_squared() == 0.0 { return none }
+  ((target - @at).dot(piece) / piece.length_squared()).clamp(0.0, 1.0)
 }
 
 // The greatest height that's within `reach` of `target` on the piece of crest from here to `next`.
