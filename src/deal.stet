@@ -4,10 +4,10 @@ import random { Rng }
 import ./boat { Boat, Burst, Plan, Tick, photo_tick, tick_seconds, wake_ticks }
 import ./geometry { Point, direction, point }
 import ./lake { Lake }
-import ./mystery { Mystery, height_at, spill_height, wave_at }
+import ./mystery { Mystery, height_at, wave_at }
 import ./trail { Trail }
 import ./traffic { between, lawful_plan }
-import ./water { Side, speed_to_make }
+import ./water { Side, speed_to_make, spill_height }
 
 // A speeder was at its fastest from `youngest` to `oldest` ticks ago, and an older wave has a
 // longer trail. One place fits about 27 ticks' worth of waves, so each range is well over twice

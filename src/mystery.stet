@@ -5,10 +5,7 @@ import ./geometry { Point, distance }
 import ./lake { Lake, deck_reach }
 import ./measure { Sighting }
 import ./trail { Trail }
-import ./water { Side }
-
-// A crest this tall spills the soup. In centimeters.
-pub const spill_height = 20.0
+import ./water { Side, spill_height }
 
 // A tall crest is drawn up to 7 m wide, so it only clears the deck this many meters from the home's
 // middle.
@@ -112,12 +109,6 @@ proof fn lawful_piece_is_low(home: Point, boat: Boat, side: Side, made: Tick, no
 fn combined_height(home: Point, boat: Boat) -> F64 {
   passes(boat.waves_near(home, deck_reach, photo_tick), wave => wave)
     .sum(pass => pass.map(wave => wave.crest.height).max() else panic("a pass isn't empty"))
-}
-
-// A boat that keeps to the limit never makes a ripple that could spill the soup.
-pub proof fn lawful_ripples_are_harmless(speed: F64, age: F64) {
-  require 0.0 <= speed <= speed_limit, 0.0 <= age <= 1000.0
-  claim water.height(speed, age) < spill_height
 }
 
 pub type Unfair =

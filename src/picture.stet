@@ -6,10 +6,9 @@ import ./boat { ShownTick, hull_length, hull_width }
 import ./camera { Camera, Spot, dots_across, dots_down, whole }
 import ./geometry { Point, direction, point }
 import ./lake { Lake }
-import ./mystery { spill_height }
 import ./scenery { Rgb, rgb }
 import ./stroke { Stroke, are_boats_arrows, each_dot, each_piece_dot, piece_height }
-import ./water { Crest, Fix, Side }
+import ./water { Crest, Fix, Side, spill_height }
 
 const faint_crest = rgb(58, 104, 150)
 const plain_crest = rgb(110, 190, 225)

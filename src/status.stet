@@ -4,11 +4,10 @@ import ./camera { Camera, whole }
 import ./game { Game }
 import ./geometry { distance }
 import ./measure { Gauge, Ring }
-import ./mystery { spill_height }
 import ./names { name_of }
 import ./picture { arrow }
 import ./verdict { Verdict, first_stray }
-import ./water { Crest }
+import ./water { Crest, spill_height }
 
 fn rounded(number: F64) -> Int { whole(number + 0.5) }
 

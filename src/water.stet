@@ -17,6 +17,9 @@ const height_factor = 0.6
 pub const visible_height = 0.8
 pub const solid_height = 2.0
 
+// A crest this tall spills the soup.
+pub const spill_height = 20.0
+
 // The side of the boat that a crest spreads to. `turn` is 1 for clockwise from its heading.
 pub table Side | turn: F64 {
   port_side    | -1.0
