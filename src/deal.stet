@@ -4,7 +4,8 @@ import random { Rng }
 import ./boat { Boat, Burst, Plan, Tick, photo_tick, tick_seconds, wake_ticks }
 import ./geometry { Point, direction, point }
 import ./lake { Lake }
-import ./mystery { Mystery, height_at, wave_at }
+import ./mystery { Mystery }
+import ./spill { height_at, wave_at }
 import ./trail { Trail }
 import ./traffic { between, lawful_plan }
 import ./water { Side, speed_to_make, spill_height }
@@ -121,7 +122,7 @@ fn audition(edit rng: Rng, role: Role, home: Point, plot: Plot) -> Boat {
   }
 }
 
-// A quick look for a wave that would spill the soup earlier in the replay. `Mystery.of` catches the
+// A quick look for a crest that's tall on the deck earlier in the replay. `Mystery.of` catches the
 // few that it misses. Looking harder here would give many fair cases a new lake.
 fn seems_innocent(boat: Boat, home: Point) -> Bool {
   if not boat.has_sped() { return true }

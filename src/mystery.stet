@@ -1,115 +1,13 @@
 // What makes a lake a fair mystery. Nothing here knows how lakes are made up, and a Mystery can
 // only come from `Mystery.of`, which finds the culprit from the water itself.
-import ./boat { Boat, ShownTick, Tick, Wave, passes, photo_tick, speed_limit, wake_ticks }
-import ./geometry { Point, distance }
-import ./lake { Lake, deck_reach }
+import ./boat { Boat, Wave, photo_tick, speed_limit }
+import ./deck { is_ever_tall_on_deck, is_never_tall_on_deck }
+import ./geometry { distance }
+import ./lake { Lake }
 import ./measure { Sighting }
+import ./spill { combined_height, spills_soup, wave_at }
 import ./trail { Trail }
-import ./water { Side, spill_height }
-
-// A tall crest is drawn up to 7 m wide, so it only clears the deck this many meters from the home's
-// middle.
-const near_miss_gap = 8.0
-
-// The tallest of a boat's waves that's under the home's deck.
-pub fn wave_at(home: Point, boat: Boat, now: ShownTick) -> Wave? {
-  claim if result is some(wave) {
-    boat.has_made(wave, home, now) and distance(wave.crest.at, home) <= 3.5
-  }
-
-  boat.waves_near(home, deck_reach, now).max_by(wave => wave.crest.height)
-}
-
-pub fn height_at(home: Point, boat: Boat, now: ShownTick) -> F64 {
-  wave_at(home, boat, now)?.crest.height else 0.0
-}
-
-pub fn spills_soup(home: Point, boat: Boat) -> Bool {
-  claim result == (wave_at(home, boat, photo_tick) is some(wave) and wave.crest.height >= 20.0)
-
-  // A boat that kept to the limit is never to blame, wherever it went.
-  claim if boat.is_lawful() { not result }
-
-  height_at(home, boat, photo_tick) >= spill_height
-}
-
-// At no moment that can be shown is any piece of a boat's wake 20 cm tall under the deck.
-spec fn never_spills(home: Point, boat: Boat) -> Bool {
-  opaque
-  every made in 0..photo_tick {
-    every now: ShownTick { not is_tall_on_deck(home, boat, made, now) }
-  }
-}
-
-// This is about the piece on each side that was made in the half second after `made`. It lasts as
-// long as a ripple does, and a boat only has crests while it outruns its ripples.
-spec fn is_tall_on_deck(home: Point, boat: Boat, made: Tick, now: Tick) -> Bool {
-  opaque
-  made < now <= made + wake_ticks
-    and boat.track[made].speed > 1.5
-    and boat.track[made + 1].speed > 1.5
-    and any side: Side {
-      boat.crest(side, made, now).tallest_within(boat.crest(side, made + 1, now), home, 3.5) >= 20.0
-    }
-}
-
-// The tip of a tall crest can clip the edge of the deck for just one frame, so this tries them all.
-fn ever_spills(home: Point, boat: Boat) -> Bool {
-  claim result != never_spills(home, boat)
-
-  for made in 0..photo_tick {
-    if piece_ever_spills(home, boat, made) { return true }
-  }
-
-  false
-}
-
-fn piece_ever_spills(home: Point, boat: Boat, made: Tick) -> Bool {
-  require made < photo_tick
-  claim result == any now: ShownTick { is_tall_on_deck(home, boat, made, now) }
-
-  // Only speeding makes a tall crest.
-  if boat.track[made].speed <= speed_limit and boat.track[made + 1].speed <= speed_limit {
-    prove every now: ShownTick { not is_tall_on_deck(home, boat, made, now) } by {
-      lawful_piece_is_low(home, boat, :port_side, made, now)
-      lawful_piece_is_low(home, boat, :starboard, made, now)
-    }
-
-    return false
-  }
-
-  for now in max(made + 1, wake_ticks)..min(made + wake_ticks, photo_tick) + 1 {
-    if piece_spills(home, boat, made, now) { return true }
-  }
-
-  false
-}
-
-fn piece_spills(home: Point, boat: Boat, made: Tick, now: Tick) -> Bool {
-  require made < now <= made + wake_ticks
-  claim result == is_tall_on_deck(home, boat, made, now)
-
-  Side.all.any(side => {
-    (older, newer) = (boat.crest(side, made, now), boat.crest(side, made + 1, now))
-    older.tallest_within(newer, home, deck_reach) >= spill_height
-  })
-}
-
-proof fn lawful_piece_is_low(home: Point, boat: Boat, side: Side, made: Tick, now: Tick) {
-  claim if made < now <= made + wake_ticks
-      and 1.5 < boat.track[made].speed <= speed_limit
-      and 1.5 < boat.track[made + 1].speed <= speed_limit {
-    not (boat.crest(side, made, now).tallest_within(boat.crest(side, made + 1, now), home, 3.5)
-      >= 20.0)
-  }
-}
-
-// All of a boat's crests that are under the deck in the picture, added up. A wake that has folded
-// may have several there.
-fn combined_height(home: Point, boat: Boat) -> F64 {
-  passes(boat.waves_near(home, deck_reach, photo_tick), wave => wave)
-    .sum(pass => pass.map(wave => wave.crest.height).max() else panic("a pass isn't empty"))
-}
+import ./water { spill_height }
 
 pub type Unfair =
   | nobody_spilled
@@ -119,7 +17,7 @@ pub type Unfair =
   | miss_too_near
   | caught_speeding
   | trail_lost
-  | spilled_earlier
+  | other_tall_on_deck
 
 // `culprit` is a position in the lake's boats, and `wave` is the one that spilled the soup.
 pub type Mystery { pub readonly lake: Lake, culprit: Size, wave: Wave }
@@ -137,8 +35,10 @@ pub type Mystery { pub readonly lake: Lake, culprit: Size, wave: Wave }
   claim innocent_total(@lake, @culprit, @lake.boats.size) < 20.0
   // Nor is another boat's tall crest so near that it would be drawn on the deck.
   claim others_miss_clearly(@lake, @culprit)
-  // No other boat's wave spills the soup in any frame of the replay.
-  claim every number, boat in @lake.boats { number == @culprit or never_spills(@lake.home, boat) }
+  // No point of another boat's crest is 20 cm tall on the deck, in any frame of the replay.
+  claim every number, boat in @lake.boats {
+    number == @culprit or is_never_tall_on_deck(@lake.home, boat)
+  }
   // Every boat is behaving in the picture.
   claim every boat in @lake.boats { boat.track[photo_tick].speed <= 15.0 / 3.6 }
   claim can_follow(@lake, @culprit, @wave)
@@ -155,7 +55,9 @@ pub fn Mystery.of(take lake: Lake) -> Mystery {
 
   if not can_follow(lake, culprit, wave) { fail Unfair.trail_lost }
   for number, boat in lake.boats {
-    if number != culprit and ever_spills(lake.home, boat) { fail Unfair.spilled_earlier }
+    if number != culprit and is_ever_tall_on_deck(lake.home, boat) {
+      fail Unfair.other_tall_on_deck
+    }
   }
 
   Mystery { lake, culprit, wave }
@@ -207,6 +109,10 @@ fn height_of_others(lake: Lake, culprit: Size) -> F64 {
 
   total
 }
+
+// A tall crest is drawn up to 7 m wide, so it only clears the deck this many meters from the home's
+// middle. This goes by each piece's nearest point.
+const near_miss_gap = 8.0
 
 fn others_miss_clearly(lake: Lake, culprit: Size) -> Bool {
   claim if result {

@@ -1,12 +1,13 @@
 import math { pi }
 import random
 import extra/tui
-import ./boat { Burst, Plan, Turn }
+import ./boat { Burst, Plan, Turn, wake_ticks }
 import ./camera { Camera }
-import ./geometry { point }
+import ./geometry { Point, point }
 import ./picture { Picture }
 import ./screen { cells_of }
 import ./shore { Shore }
+import ./spill { height_at }
 
 const home = point(0.0, 0.0)
 
@@ -138,6 +139,6 @@ test "no other boat's tall wave may have passed under the deck, at any moment th
   if is_fair {
     expect mystery_of([speeder, earlier]) succeeds
   } else {
-    expect mystery_of([speeder, earlier]) fails :spilled_earlier
+    expect mystery_of([speeder, earlier]) fails :other_tall_on_deck
   }
 }

@@ -2,7 +2,8 @@
 import ./boat { Boat, photo_tick, speed_limit }
 import ./geometry { Point, distance }
 import ./measure { Sighting }
-import ./mystery { Mystery, spills_soup }
+import ./mystery { Mystery }
+import ./spill { spills_soup }
 import ./water { Fix }
 
 // How many meters a mark may be from where the culprit was speeding.
