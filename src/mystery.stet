@@ -77,6 +77,8 @@ pub spec fn is_answer_unseen() -> Bool {
   Mystery.culprit never called
     and Mystery.wave never called
     and wave_at never called
+    and combined_height never called
+    and is_ever_tall_on_deck never called
     and Boat.has_sped never called
     and Boat.is_speeding never called
     and Sighting.maker never called
