@@ -1,14 +1,16 @@
 // The aerial picture, as a grid of cells. The study and the replay are both drawn by `Picture.new`.
 import colors { ColorSupport }
 import math { tau }
-import extra/tui { Frame, Style }
+import extra/tui { Frame }
 import ./boat { ShownTick, hull_length, hull_width }
 import ./camera { Camera, Spot, dots_across, dots_down, whole }
+import ./cell { Cell, Highlight, Surface }
+import ./filter { Piece, pieces_of }
 import ./geometry { Point, direction, point }
 import ./lake { Lake }
 import ./scenery { Rgb, rgb }
-import ./stroke { Stroke, are_boats_arrows, each_dot, each_piece_dot, piece_height }
-import ./water { Crest, Fix, Side, spill_height }
+import ./stroke { Stroke, are_boats_arrows, each_dot, each_piece_dot }
+import ./water { Crest, Fix, Side }
 
 const faint_crest = rgb(58, 104, 150)
 const plain_crest = rgb(110, 190, 225)
@@ -20,37 +22,8 @@ const deck_color = rgb(170, 50, 50)
 
 const home_glyph = '⌂'
 
-// The filter leaves out crests that are under this height.
-const filter_height = 4.0
-
 // The bit of a braille pattern for each row and column of its dots.
 const dot_bits: [[u8; 2]; 4] = [[0x01, 0x08], [0x02, 0x10], [0x04, 0x20], [0x40, 0x80]]
-
-// What a note puts behind a cell. `basic_color` is for a terminal with 16 colors.
-pub table Highlight | color: Rgb      | basic_color: tui.Color {
-  line              | rgb(84, 24, 96) | :magenta
-  pin               | rgb(150, 96, 0) | :yellow
-  true_pin          | rgb(0, 140, 0)  | :green
-  stray_pin         | rgb(200, 0, 0)  | :red
-}
-
-// A cell shows its dots if it has any, and otherwise its glyph. `height` is its tallest crest's,
-// and `boat` is the one that it shows, or shows part of. `has_hidden_crest` is whether it would
-// have more dots without the filter.
-data Cell {
-  glyph: Char,
-  dots: u8 = 0,
-  height: F64 = 0.0,
-  has_hidden_crest: Bool = false,
-  color: Rgb,
-  background: Rgb,
-  is_water: Bool,
-  is_symbol: Bool = false,
-  boat: Size? = none,
-  highlight: Highlight? = none,
-  is_dull: Bool = false,
-  is_reversed: Bool = false,
-}
 
 pub type Picture { pub readonly camera: Camera, is_filtered: Bool, cells: List<Cell> }
 
@@ -77,7 +50,8 @@ fn ground_cells(lake: Lake, camera: Camera) -> List<Cell> {
   List.filled_by(camera.columns * camera.rows, index => {
     at = camera.middle_of(index % camera.columns, index / camera.columns)
     scenery.Ground { color, glyph, is_water } = scenery.ground(lake.shore, at, camera.cell_size())
-    Cell { glyph, color: scenery.treetops, background: color, is_water }
+    surface: Surface = if is_water { :water } else { :land }
+    Cell { glyph, color: scenery.treetops, background: color, surface }
   })
 }
 
@@ -98,34 +72,6 @@ fn Picture.locate(self, x: Int, y: Int) -> (Int, u8)? {
   (index, dot_bits[y.floor_mod(dots_down)][x.floor_mod(dots_across)])
 }
 
-// A crest from one of its points to the next. The filter leaves it out if it `is_clutter`.
-data Piece { height: F64, is_clutter: Bool }
-
-// The pieces of one side of a wake, from the boat back. The trail is often faint for a stretch, so
-// nothing is clutter between a boat and a crest that could spill soup. That has to go for every
-// boat, or the filter would pick out the culprit.
-fn pieces_of(arm: [Crest]) -> List<Piece> {
-  claim result.size == arm.size - 1
-  claim every age, piece in result {
-    piece.is_clutter
-      == ((arm[age].height + arm[age + 1].height) / 2.0 < 4.0
-        and every older in age + 1..arm.size { not (arm[older].height >= 20.0) })
-  }
-
-  // A wave that could spill soup is never cut off from its boat.
-  claim every age, crest in arm {
-    if crest.height >= 20.0 {
-      every piece in result[..age] { not piece.is_clutter }
-    }
-  }
-
-  spared = arm.find_last_where(crest => crest.height >= spill_height) else 0
-  List.filled_by(arm.size - 1, age => {
-    height = piece_height(arm[age], arm[age + 1])
-    Piece { height, is_clutter: height < filter_height and age >= spared }
-  })
-}
-
 // Calls `plot` with each dot of a crest, and the piece that it's on.
 fn each_crest_dot(arm: [Crest], camera: Camera, plot: fn(Int, Int, Piece)) {
   for age, piece in pieces_of(arm) {
@@ -136,7 +82,7 @@ fn each_crest_dot(arm: [Crest], camera: Camera, plot: fn(Int, Int, Piece)) {
 fn Picture.put_crest(edit self, x: Int, y: Int, piece: Piece) {
   (index, bit) = @locate(x, y) else return
   edit cell = @cells[index]
-  if not cell.is_water { return }
+  if cell.surface is not :water { return }
 
   if @is_filtered and piece.is_clutter {
     cell.has_hidden_crest = true
@@ -193,7 +139,7 @@ fn Picture.draw_home(edit self, lake: Lake) {
   for index in 0..@cells.size {
     spot = Spot { camera: @camera, column: index % @camera.columns, row: index / @camera.columns }
     if lake.is_deck(spot) {
-      @cells[index] = Cell { ..@cells[index], background: deck_color, is_water: false }
+      @cells[index] = Cell { ..@cells[index], background: deck_color, surface: :deck }
     }
   }
 
@@ -334,45 +280,7 @@ pub fn Picture.draw_cursor(edit self, at: Point, color: Rgb) {
 
 pub fn Picture.paint(self, edit frame: Frame, palette: ColorSupport) {
   for index, cell in @cells {
-    braille = Char.of(0x2800 + u32(cell.dots)) else panic("every braille pattern is a character")
-    glyph = if cell.dots == 0 { cell.glyph } else { braille }
-    frame.put(index % @camera.columns, index / @camera.columns, "{glyph}", cell.style(palette))
-  }
-}
-
-fn Cell.style(self, palette: ColorSupport) -> Style {
-  has_colors = palette is not :no_color | :plain
-  style = Style {
-    color: @color.color(),
-    background: @backdrop(palette),
-    bold: @is_symbol and not @is_dull,
-    dim: @is_dull and not has_colors,
-    reverse: @is_reversed,
-  }
-
-  highlight = @highlight else return style
-  if highlight is :line and (@is_deck() or not has_colors) {
-    return Style { ..style, underline: true }
-  }
-
-  if not has_colors { return Style { ..style, reverse: true } }
-  if palette is not :ansi16 {
-    return Style { ..style, background: highlight.color.color() }
-  }
-
-  // Among 16 colors the deck and the boats' names are red too, so there a stray is bright red.
-  is_red = highlight is :stray_pin and (@is_deck() or @is_symbol)
-  Style { ..style, background: if is_red { :numbered(9) } else { highlight.basic_color } }
-}
-
-fn Cell.is_deck(self) -> Bool { @background == deck_color }
-
-// With fewer colors the water is flat. Its nearest shades would be gray among 256, and among 16
-// they'd be the same as a crest's.
-fn Cell.backdrop(self, palette: ColorSupport) -> tui.Color {
-  match palette {
-    :ansi256 if @is_water => :numbered(17)
-    :ansi16 if @is_water => :black
-    else => @background.color()
+    (column, row) = (index % @camera.columns, index / @camera.columns)
+    frame.put(column, row, "{cell.character()}", cell.style(palette))
   }
 }

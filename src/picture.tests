@@ -29,7 +29,9 @@ fn Picture.lit_dots(self) -> List<Point> {
 
 fn Picture.is_open_water(self, at: Point) -> Bool {
   (column, row) = @camera.cell_of(at)
-  @index(column, row) is some(index) and @cells[index].is_water and @cells[index].glyph == ' '
+  @index(column, row) is some(index)
+    and @cells[index].surface is :water
+    and @cells[index].glyph == ' '
 }
 
 test "the dots are the boat's crests: nothing else, and nothing missing" {
