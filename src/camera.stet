@@ -59,6 +59,11 @@ pub fn whole(coordinate: F64) -> Int {
   coordinate.floor().to_int() else panic("a coordinate isn't a finite number")
 }
 
+// The column and row of the cell that a dot is in.
+pub fn cell_of_dot(x: Int, y: Int) -> (Int, Int) {
+  (x.floor_div(dots_across), y.floor_div(dots_down))
+}
+
 // The width and height of a cell, in meters.
 pub fn Camera.cell_size(self) -> Point { cell_size(@meters_per_dot) }
 

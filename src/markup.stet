@@ -41,7 +41,7 @@ pub fn Picture.draw_line(
   color: Rgb,
   stroke: Stroke = Stroke {},
 ) {
-  each_dot(@camera.dot_of(from), @camera.dot_of(to), stroke, (x, y) => @put_dot(x, y, color))
+  each_square(@camera.dot_of(from), @camera.dot_of(to), stroke, (x, y) => @put_dot(x, y, color))
 }
 
 // Changes the color of a crest that's already drawn, and none of its dots.
@@ -75,8 +75,9 @@ pub fn Picture.highlight(edit self, at: Point, highlight: Highlight) {
 
 // A highlighter's line is a whole cell wide, and passes under the home.
 pub fn Picture.highlight_line(edit self, from: Point, to: Point) {
-  cell = point(F64(dots_across), F64(dots_down))
-  each_dot(@camera.dot_of(from) / cell, @camera.dot_of(to) / cell, Stroke {}, (column, row) => {
+  dots_per_cell = point(F64(dots_across), F64(dots_down))
+  (start, end) = (@camera.dot_of(from) / dots_per_cell, @camera.dot_of(to) / dots_per_cell)
+  each_square(start, end, Stroke {}, (column, row) => {
     if @index(column, row) is some(index) and @cells[index].glyph != home_glyph {
       @cells[index].highlight = :line
     }

@@ -5,13 +5,13 @@ import colors { ColorSupport }
 import math { tau }
 import extra/tui { Frame }
 import ./boat { ShownTick, hull_length, hull_width }
-import ./camera { Camera, Spot, dots_across, dots_down, whole }
+import ./camera { Camera, Spot, cell_of_dot, dots_across, dots_down, whole }
 import ./cell { Cell, Highlight, Surface }
 import ./filter { Piece, pieces_of }
 import ./geometry { Point, direction, point }
 import ./lake { Lake }
 import ./scenery { Rgb, rgb }
-import ./stroke { Stroke, are_boats_arrows, each_dot, each_piece_dot }
+import ./stroke { Stroke, are_boats_arrows, each_square, each_piece_dot }
 import ./water { Crest, Fix, Side }
 
 const faint_crest = rgb(58, 104, 150)
@@ -70,7 +70,8 @@ fn Picture.index_of(self, at: Point) -> Int? {
 
 // The cell that a dot is in, and its bit there.
 fn Picture.locate(self, x: Int, y: Int) -> (Int, u8)? {
-  index = try @index(x.floor_div(dots_across), y.floor_div(dots_down))
+  (column, row) = cell_of_dot(x, y)
+  index = try @index(column, row)
   (index, dot_bits[y.floor_mod(dots_down)][x.floor_mod(dots_across)])
 }
 

@@ -1,21 +1,30 @@
 // Which dots a line or a piece of crest lights. The picture and the gauge both go by this, so that
 // they agree on what's in a cell.
 import ./boat { hull_length }
-import ./camera { Camera, Spot, dots_across, dots_down, whole }
+import ./camera { Camera, Spot, cell_of_dot, whole }
 import ./geometry { Point, distance }
 import ./water { Crest, solid_height, visible_height }
 
 // A crest is at least two dots wide from this height.
 const double_height = 15.0
 
-// A line is `width` dots wide, and has one dot in every `spacing` along it.
+// A crest is drawn this many meters wide for each centimeter of its height. That makes the tallest
+// that's dealt about 7 m wide, which the gap around the home in mystery.stet allows for.
+const width_per_height = 0.07
+
+// This is added to a width in dots before it's rounded down. It's over a half, so a crest that's
+// between two widths leans toward the wider.
+const width_rounding = 0.7
+
+// A line on a grid is `width` squares wide, and covers one square in every `spacing` along it.
 pub data Stroke { width: Int = 1, spacing: Int = 1 }
 
 pub const dotted = Stroke { spacing: 2 }
 
-// Calls `plot` with the dots of a line. It takes one step for each dot whose
-// middle the line passes, so the short pieces of a curve join up without gaps or lumps.
-pub fn each_dot(from: Point, to: Point, stroke: Stroke, plot: fn(Int, Int)) {
+// Calls `plot` with each square of a grid that a line covers. The grid is of dots or of cells,
+// whichever its ends are measured in. It takes one step for each square whose middle the line
+// passes, so the short pieces of a curve join up without gaps or lumps.
+pub fn each_square(from: Point, to: Point, stroke: Stroke, plot: fn(Int, Int)) {
   is_steep = (to.y - from.y).abs() > (to.x - from.x).abs()
   (start, end) = if is_steep { (from.y, to.y) } else { (from.x, to.x) }
   (side_start, side_end) = if is_steep { (from.x, to.x) } else { (from.y, to.y) }
@@ -44,7 +53,7 @@ pub fn each_piece_dot(from: Crest, to: Crest, camera: Camera, plot: fn(Int, Int)
     Stroke { width: crest_width(height, camera) }
   }
 
-  each_dot(camera.dot_of(from.at), camera.dot_of(to.at), stroke, plot)
+  each_square(camera.dot_of(from.at), camera.dot_of(to.at), stroke, plot)
 }
 
 // Whether any dot of a piece of crest is in a cell.
@@ -58,9 +67,7 @@ pub fn is_drawn_in(spot: Spot, from: Crest, to: Crest) -> Bool {
 
   var is_drawn = false
   each_piece_dot(from, to, camera, (x, y) => {
-    if (x.floor_div(dots_across), y.floor_div(dots_down)) == (spot.column, spot.row) {
-      is_drawn = true
-    }
+    if cell_of_dot(x, y) == (spot.column, spot.row) { is_drawn = true }
   })
 
   is_drawn
@@ -69,7 +76,7 @@ pub fn is_drawn_in(spot: Spot, from: Crest, to: Crest) -> Bool {
 // In dots. A taller crest is wider, so that heights can be told apart without colors.
 fn crest_width(height: F64, camera: Camera) -> Int {
   max(
-    whole(0.07 * height / camera.meters_per_dot + 0.7),
+    whole(width_per_height * height / camera.meters_per_dot + width_rounding),
     if height < double_height { 1 } else { 2 },
   )
 }
