@@ -1,5 +1,5 @@
-// The state of a game, and what the player can do to it. This module knows nothing about the
-// screen.
+// The state of a game, and what the player can do to it. Nothing here draws or reads keys, but an
+// action that goes by the cursor's cell takes the camera, which says where that cell is.
 part notes
 
 import ./boat { ShownTick, photo_tick, ticks_per_second, wake_ticks }
@@ -24,6 +24,12 @@ pub table Refusal | message: Str {
   no_mark         | "First mark where it sped: put the cursor there and press x."
 }
 
+// How an action ended.
+type Outcome =
+  | looked        // it only changed how the lake is viewed
+  | used_overlay  // it used something that's drawn over the water, such as the ring or a pin
+  | refused(Refusal)
+
 // The replay starts this many ticks before the wave was made.
 const lead_in = 30
 
@@ -47,8 +53,7 @@ pub type Game {
   // The moment that's on the screen. Only the replay leaves the one in the picture.
   pub readonly now: ShownTick = photo_tick,
   pub readonly is_playing: Bool = false,
-  // Whether the water is shown with nothing drawn over it but the cursor. Any key that changes
-  // what would be drawn over it turns this off.
+  // Whether the water is shown with nothing drawn over it but the cursor.
   pub readonly is_bare: Bool = false,
   // Whether the picture leaves out the faint crests.
   pub readonly is_filtered: Bool = false,
@@ -107,33 +112,47 @@ pub fn Game.of(take mystery: Mystery, number: u32, level: Level) -> Game {
   Game { number, level, cursor: mystery.lake.home, mystery: Frozen.of(mystery) }
 }
 
+// Each of the player's actions ends here, and nothing else sets or clears a refusal. An action that
+// doesn't apply just now, such as a pin after the verdict, returns without it and changes nothing.
+fn Game.finish(edit self, outcome: Outcome) {
+  @refusal = if outcome is :refused(reason) { reason } else { none }
+  ends_bare_view = match outcome {
+    :looked => false
+    :used_overlay => true
+    :refused(_) => @phase is :studying
+  }
+
+  if ends_bare_view { @is_bare = false }
+}
+
 // The cursor stops at the edge of the picture.
 pub fn Game.look_at(edit self, at: Point) {
   @cursor = point(at.x.clamp(-half_width, half_width), at.y.clamp(-half_height, half_height))
   @is_reviewing_pins = false
-  @refusal = none
+  @finish(:looked)
 }
 
 pub fn Game.zoom_in(edit self) {
   if @zoom < max_zoom { @zoom += 1 }
-  @refusal = none
+  @finish(:looked)
 }
 
 pub fn Game.zoom_out(edit self) {
   if @zoom > 0 { @zoom -= 1 }
-  @refusal = none
+  @finish(:looked)
 }
 
 pub fn Game.go_home(edit self) { @look_at(@mystery.lake.home) }
 
 // Takes the ring off, or else puts it on the tallest crest under the cursor.
 pub fn Game.toggle_ring(edit self, camera: Camera) {
-  @refusal = none
-  @is_bare = false
-  if @ring.take() is not none { return }
+  if @ring.take() is none {
+    crests = measure.crests_at(@mystery.lake, camera.spot_of(@cursor), photo_tick)
+    crest = crests.first() else return @finish(:refused(:no_crest))
+    @ring = Ring { crest }
+  }
 
-  crests = measure.crests_at(@mystery.lake, camera.spot_of(@cursor), photo_tick)
-  if crests.first() is some(crest) { @ring = Ring { crest } } else { @refusal = :no_crest }
+  @finish(:used_overlay)
 }
 
 // Changes the ring's age, and moves the cursor to where that would put the boat.
@@ -141,8 +160,15 @@ pub fn Game.wind_back(edit self, seconds: i8) {
   var ring = @ring else return
   ring.wind_back(seconds)
   @look_at(ring.center())
-  @is_bare = false
   @ring = ring
+  @finish(:used_overlay)
+}
+
+// The boat at the cursor. If there's none, this refuses the action that asked for it.
+fn Game.boat_or_refuse(edit self, camera: Camera) -> Size? {
+  boat = measure.boat_at(@mystery.lake, camera.spot_of(@cursor), @now)
+  if boat is none { @finish(:refused(:no_boat)) }
+  boat
 }
 
 pub fn Game.name_suspect(edit self, camera: Camera) {
@@ -153,11 +179,10 @@ pub fn Game.name_suspect(edit self, camera: Camera) {
 
   if @phase is not :studying { return }
 
-  @is_bare = false
-  boat = measure.boat_at(@mystery.lake, camera.spot_of(@cursor), @now)
-  @refusal = if boat is none { :no_boat } else { none }
-  @suspect = boat else @suspect
-  @ruled_out.retain(other => boat != other)
+  boat = @boat_or_refuse(camera) else return
+  @suspect = boat
+  @ruled_out.retain(other => other != boat)
+  @finish(:used_overlay)
 }
 
 // The player can't see where in its cell the cursor is, so it's only taken from a cell whose points
@@ -176,26 +201,20 @@ pub fn Game.mark_place(edit self, camera: Camera) {
     }
   }
 
-  // A new X is never a point that the player couldn't place to within 10 m, if they could zoom in.
-  claim identical(@mark, old @mark)
-    or (@ring is some(ring) and @mark is some(mark) and identical(mark, ring.center()))
-    or not (camera.cell_size().length() > 10.0)
-    or @zoom == max_zoom
-
   if @phase is not :studying { return }
 
-  @is_bare = false
-  @refusal = none
   cell = camera.spot_of(@cursor)
-  if @mystery.lake.is_land(cell) {
-    @refusal = :not_water
-  } else if @ring is some(ring) and cell.holds(ring.center()) {
+  if @mystery.lake.is_land(cell) { return @finish(:refused(:not_water)) }
+
+  if @ring is some(ring) and cell.holds(ring.center()) {
     @mark = ring.center()
   } else if camera.cell_size().length() > place_tolerance and @zoom < max_zoom {
-    @refusal = :too_far_out
+    return @finish(:refused(:too_far_out))
   } else {
     @mark = @cursor
   }
+
+  @finish(:used_overlay)
 }
 
 // There's only one try, so an accusation has to be confirmed.
@@ -206,13 +225,18 @@ pub fn Game.accuse(edit self) {
 
   if @phase is not :studying { return }
 
-  @is_bare = false
-  @refusal = if @suspect is none { :no_suspect } else if @mark is none { :no_mark } else { none }
-  if @refusal is none { @phase = :confirming }
+  if @suspect is none { return @finish(:refused(:no_suspect)) }
+  if @mark is none { return @finish(:refused(:no_mark)) }
+
+  @phase = :confirming
+  @finish(:used_overlay)
 }
 
 pub fn Game.withdraw(edit self) {
-  if @phase is :confirming { @phase = :studying }
+  if @phase is not :confirming { return }
+
+  @phase = :studying
+  @finish(:used_overlay)
 }
 
 pub fn Game.confirm(edit self) {
@@ -223,19 +247,20 @@ pub fn Game.confirm(edit self) {
     @ring = none
     @frame_story()
     @play_or_pause()
+    @finish(:used_overlay)
   }
 }
 
 pub fn Game.toggle_bare(edit self) {
   @is_bare = not @is_bare
-  @refusal = none
+  @finish(:looked)
 }
 
 pub fn Game.toggle_filter(edit self) {
   claim identical(self, Game { ..old self, is_filtered: not old @is_filtered, refusal: none })
 
   @is_filtered = not @is_filtered
-  @refusal = none
+  @finish(:looked)
 }
 
 // The moment at which the replay starts.
@@ -258,10 +283,11 @@ pub fn Game.play_or_pause(edit self) {
 
   if @now == photo_tick { @now = @opening() }
   @is_playing = not @is_playing
-  @refusal = none
+  @finish(:looked)
 }
 
-// Moves a replay that's playing on by one frame. It stops by itself on the picture.
+// Moves a replay that's playing on by one frame. It stops by itself on the picture. This is the
+// timer's doing and not the player's, so a refusal stays.
 pub fn Game.advance(edit self) {
   claim if old @is_playing { @now == old @now + 1 and @is_playing == (@now != photo_tick) }
 
@@ -277,7 +303,7 @@ pub fn Game.rewind(edit self, seconds: i8) {
 
   @now = (@now - Int(seconds) * ticks_per_second).clamp(wake_ticks, photo_tick)
   @is_playing = false
-  @refusal = none
+  @finish(:looked)
 }
 
 // The verdicts of this sitting, oldest first.

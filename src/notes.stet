@@ -19,10 +19,8 @@ pub fn Game.pin(edit self, camera: Camera) {
 
   if @phase is not :studying { return }
 
-  @is_bare = false
   listed = measure.gauge_at(@mystery.lake, camera.spot_of(@cursor), photo_tick).listed
-  @refusal = if listed.is_empty() { :nothing_to_pin } else { none }
-  if listed.is_empty() { return }
+  if listed.is_empty() { return @finish(:refused(:nothing_to_pin)) }
 
   var choice = 0
   if @pin_choice is some(earlier) {
@@ -32,9 +30,11 @@ pub fn Game.pin(edit self, camera: Camera) {
 
   @pins.push(listed[choice])
   @pin_choice = choice
+  @finish(:used_overlay)
 }
 
-// Leaves the last pin as it is, so that the next one is a new pin.
+// Leaves the last pin as it is, so that the next one is a new pin. This comes before another key's
+// action and isn't one itself, so a refusal stays.
 pub fn Game.settle_pin(edit self) { @pin_choice = none }
 
 pub fn Game.go_to_last_pin(edit self) {
@@ -42,8 +42,9 @@ pub fn Game.go_to_last_pin(edit self) {
 
   if @phase is not :studying { return }
 
-  @is_bare = false
-  if @pins.last() is some(last) { @look_at(last.crest.at) } else { @refusal = :no_pins }
+  last = @pins.last() else return @finish(:refused(:no_pins))
+  @look_at(last.crest.at)
+  @finish(:used_overlay)
 }
 
 pub fn Game.remove_last_pin(edit self) {
@@ -51,13 +52,11 @@ pub fn Game.remove_last_pin(edit self) {
 
   if @phase is not :studying { return }
 
-  @is_bare = false
   @pin_choice = none
-  if @pins.pop() is none {
-    @refusal = :no_pins
-  } else {
-    @look_at(@pins.last()?.crest.at else @mystery.lake.home)
-  }
+  if @pins.pop() is none { return @finish(:refused(:no_pins)) }
+
+  @look_at(@pins.last()?.crest.at else @mystery.lake.home)
+  @finish(:used_overlay)
 }
 
 // Rules out the boat that would be named here, or rules it back in.
@@ -68,16 +67,15 @@ pub fn Game.toggle_ruled_out(edit self, camera: Camera) {
 
   if @phase is not :studying { return }
 
-  @is_bare = false
-  found = measure.boat_at(@mystery.lake, camera.spot_of(@cursor), @now)
-  @refusal = if found is none { :no_boat } else { none }
-  boat = found else return
+  boat = @boat_or_refuse(camera) else return
   if @ruled_out.has(boat) {
     @ruled_out.retain(other => other != boat)
   } else {
     @ruled_out.push(boat)
     if @suspect == boat { @suspect = none }
   }
+
+  @finish(:used_overlay)
 }
 
 // After the verdict, goes back to the picture and to the first pin that strayed, or else the last.
@@ -87,15 +85,12 @@ pub fn Game.review_pins(edit self) {
   }
 
   if @phase is not :closed(_) { return }
-  if @pins.is_empty() {
-    @refusal = :no_pins
-    return
-  }
+  if @pins.is_empty() { return @finish(:refused(:no_pins)) }
 
   @is_playing = false
   @now = photo_tick
-  @is_bare = false
   shown = first_stray(@mystery.value, @pins) else @pins.size - 1
   @look_at(@pins[shown].crest.at)
   @is_reviewing_pins = true
+  @finish(:used_overlay)
 }
