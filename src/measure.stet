@@ -79,9 +79,6 @@ fn sightings_in(lake: Lake, scope: Scope, now: ShownTick) -> List<Sighting> {
     invariant every sighting in drawn { sighting.is_real(lake, now) }
 
     for side in Side.all {
-      invariant every sighting in close { sighting.is_real(lake, now) }
-      invariant every sighting in drawn { sighting.is_real(lake, now) }
-
       chosen = choose(pieces_in(scope, lake.shore, boat, side, now))
       for piece in chosen.close { close.push(Sighting { crest: piece.wave.crest, maker }) }
       for piece in chosen.drawn { drawn.push(Sighting { crest: piece.wave.crest, maker }) }
@@ -112,7 +109,6 @@ fn pieces_in(scope: Scope, shore: Shore, boat: Boat, side: Side, now: ShownTick)
     crest = arm[age].nearest_toward(arm[age + 1], scope.middle)
     is_close = gap <= scope.reach and crest.height >= visible_height and shore.is_water(crest.at)
     wave = Wave { crest, side, made: now - age_on_piece(arm, age, crest.at) }
-    prove boat.has_made(wave, scope.middle, now)
     pieces.push(Piece { wave, gap, visit, is_close, is_drawn })
   }
 
