@@ -1,6 +1,8 @@
 // The tools with which the overlay draws on a finished picture.
 part of picture
 
+const dull_hull_color = rgb(128, 128, 128)
+
 fn Picture.put_text(edit self, column: Int, row: Int, text: Str, color: Rgb) {
   for offset, glyph in text.char_list() { @put_cell(column + offset, row, glyph, color) }
 }

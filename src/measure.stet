@@ -127,9 +127,9 @@ data Chosen { close: List<Piece>, drawn: List<Piece> }
 // One crest has many pieces, and one that has folded may be in a cell twice. So this takes the
 // nearest piece of each pass, and then the nearest drawn piece of each visit that hasn't given one.
 //
-// A pass is a run of close pieces, but a visit only ends where the line turns back. Drawn pieces
-// can't be grouped by runs, since short ones between them may light no dot, and then one crest
-// would be read several times.
+// A pass is a run of close pieces, so it also ends where a crest fades or goes ashore. That won't
+// do for drawn pieces, since short ones between them may light no dot, and one crest would be read
+// several times. So they go by visits, which only end where the line turns back.
 fn choose(pieces: [Piece]) -> Chosen {
   claim every piece in result.close { piece.is_among(pieces) }
   claim every piece in result.drawn { piece.is_among(pieces) }

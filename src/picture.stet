@@ -11,7 +11,7 @@ import ./filter { Piece, pieces_of }
 import ./geometry { Point, direction, point }
 import ./lake { Lake }
 import ./scenery { Rgb, rgb }
-import ./stroke { Stroke, are_boats_arrows, each_square, each_piece_dot }
+import ./stroke { Stroke, are_boats_arrows, each_piece_dot, each_square }
 import ./water { Crest, Fix, Side }
 
 const faint_crest = rgb(58, 104, 150)
@@ -19,7 +19,6 @@ const plain_crest = rgb(110, 190, 225)
 const tall_crest = rgb(255, 255, 255)
 const foam = rgb(90, 150, 185)
 pub const hull_color = rgb(255, 170, 80)
-const dull_hull_color = rgb(128, 128, 128)
 const deck_color = rgb(170, 50, 50)
 
 const home_glyph = '⌂'

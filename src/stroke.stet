@@ -9,7 +9,7 @@ import ./water { Crest, solid_height, visible_height }
 const double_height = 15.0
 
 // A crest is drawn this many meters wide for each centimeter of its height. That makes the tallest
-// that's dealt about 7 m wide, which the gap around the home in mystery.stet allows for.
+// in a picture about 7 m wide, which the gap around the home in mystery.stet allows for.
 const width_per_height = 0.07
 
 // This is added to a width in dots before it's rounded down. It's over a half, so a crest that's
