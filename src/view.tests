@@ -3,7 +3,7 @@ import ./boat { photo_tick }
 import ./deal { Level }
 import ./geometry { Point, point }
 import ./names { name_of }
-import ./screen { message_after, message_of, past_briefing, press, press_in, title_of }
+import ./screen { gauge_of, message_after, message_of, past_briefing, press, press_in, title_of }
 
 // Names the boat at one point, and zooms in to mark another.
 fn point_out(edit app: App, boat: Point, place: Point, size: (Int, Int) = (80, 24)) {
@@ -88,6 +88,21 @@ test "the right boat and place solve the case, once the accusation is confirmed"
   expect press(edit app, "n").text().contains("You say that {name} sped at the X.")
   expect press(edit app, "y").text().contains("You say that")
   expect press(edit app, "\ry").text().contains("Solved! It was {name}")
+}
+
+test "the case in README.md plays as it's shown there" {
+  var app = App { game: Game(7, :calm) }
+  expect gauge_of(press(edit app, " ")) == "At your home: crests of 31.2 cm ↖, 4.3 cm ↗, 1.9 cm →"
+  for (keys, message) in [
+    ("++LKp", "Pin 1: 10.9 cm ↖"),
+    ("LllKp", "Pin 2: 7.1 cm ↖"),
+    ("LLlllKkkkb", "You suspect Marigold. Now mark where it sped, with x."),
+    ("gr<<<<<<<<,", "If the crest is 41 s old, it came 62 m, from a boat doing 35 km/h"),
+    ("x\r", "Accuse Marigold of speeding at the X? You get one try."),
+    ("y", "Solved! It was Marigold, right where you said. They owe you soup."),
+  ] {
+    expect message_after(edit app, keys) == message
+  }
 }
 
 test "Escape withdraws an accusation" {
